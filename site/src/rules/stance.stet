@@ -1,0 +1,85 @@
+// How a wrestler stands, and how much force that lets him take from the ground. Forces are in
+// newtons. Most numbers here come in pairs: one for standing tall, and one for sinking all the way.
+import ./feet { Feet }
+import ./ring { cm, mm }
+import ./vector { Share, Vector, approach, blend, whole }
+
+pub const full_breath = 100 * whole
+
+pub type Mass = Int where 50 <= it <= 300
+pub type Percent = Int where 50 <= it <= 200
+
+// The mass is in kilograms, and the rest compare him with an average wrestler.
+pub data Build { mass: Mass, quickness: Percent = 100, stamina: Percent = 100 }
+
+pub fn Build.weight(self) -> Int { @mass * 98 / 10 }
+
+pub type Breath = Int where 0 <= it <= full_breath
+
+pub data Stance {
+  build: Build,
+  feet: Feet,
+  facing: Vector,
+  depth: Share = 0,
+  breath: Breath = full_breath,
+  // How far he has turned his chest to let the other man by, in thousandths. It's positive when he
+  // goes to his right.
+  twist: Int = 0,
+}
+
+// How high he carries his weight.
+pub fn Stance.height(self) -> Int { blend(100 * cm, 78 * cm, @depth) }
+
+// How far each foot is from the middle of his stance.
+pub fn Stance.spread(self) -> Int { blend(24 * cm, 34 * cm, @depth) }
+
+// How far a lifted foot moves in a tick.
+pub fn Stance.stride(self) -> Size { blend(35 * mm, 26 * mm, @depth) * @build.quickness / 100 }
+
+// In millimeters a second.
+pub fn Stance.top_speed(self) -> Int { blend(1800, 1150, @depth) }
+
+// The force that he could push with if both feet were planted. Sinking and the straw add to it, and
+// it fades once he has used half of his breath.
+pub fn Stance.strength(self) -> Int {
+  claim 0 < result <= @build.weight()
+
+  traction = blend(560, 780, @depth) + (if @feet.are_braced() { 200 } else { 0 })
+  freshness = blend(600, whole, min(@breath / 50, whole))
+  @build.weight() * (traction * freshness / whole) / whole
+}
+
+// The most that his planted feet allow him to push with.
+pub fn Stance.grip(self) -> Int {
+  claim 0 <= result <= @build.weight()
+  claim (result == 0) == (@feet.planted_count() == 0)
+  claim (result == @strength()) == (@feet.planted_count() == 2)
+
+  match @feet.planted_count() {
+    2 => @strength()
+    1 => @strength() * 85 / 100
+    else => 0
+  }
+}
+
+pub fn Stance.sink_or_rise(edit self, is_sinking: Bool) {
+  @depth = approach(@depth, if is_sinking { whole } else { 0 }, 40)
+}
+
+// Staying low burns breath, the more so while he pushes. Standing tall and easy gets it back.
+pub fn Stance.breathe(edit self, push: Vector) {
+  effort = min(push.length() * whole / @strength(), whole)
+  burned = blend(64, 128, effort) * @depth / whole * 100 / @build.stamina
+  regained = blend(160, 0, effort) * (whole - @depth) / whole
+  @breath = (@breath + regained - burned).clamp(0, full_breath)
+}
+
+// He turns to face the other man, who is in the direction `ahead`. If he's leaning more across that
+// line than along it, he also twists out of the way.
+pub fn Stance.turn(edit self, ahead: Vector, lean: Vector) {
+  @facing = @facing.times(30).plus(ahead).direction()
+
+  across = lean.along(ahead.turned_right())
+  sideways = across.abs() - 200 - max(lean.along(ahead), 0) / 2
+  @twist = approach(@twist, across.sign() * (sideways * 5 / 2).clamp(0, whole), 64)
+}

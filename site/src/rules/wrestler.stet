@@ -1,0 +1,153 @@
+// A wrestler is a weight balanced over two feet. He can only push by getting that weight ahead of
+// his feet, and the further ahead it is, the more he needs someone there to hold him up.
+import ./feet { Feet }
+import ./ring { cm }
+import ./stance { Build, Stance }
+import ./vector { Vector, whole }
+
+// The milliseconds of movement in one tick.
+pub const step_ms = 8
+
+// By rocking on his soles, he can press on the ground this far from the middle of his stance.
+pub const base_radius = 22 * cm
+
+// With his weight this far from the middle of his stance, no step can save him.
+pub const tipping_lean = 78 * cm
+pub const ticks_to_fall = 44
+
+// Legs don't last for ever. Between these two ticks, the lean that they can bear shrinks to
+// nothing.
+const weary_tick = 2500
+const spent_tick = 5000
+pub const last_tick = spent_tick + ticks_to_fall
+
+// It takes about this many ticks to come to rely on the other man, or to stop relying on him.
+const ticks_to_trust = 90
+
+// What a wrestler is trying to do. A lean whose length is `whole` asks for all that he has.
+pub data Intent { lean: Vector = Vector {}, is_sinking: Bool = false }
+
+pub type Wrestler {
+  pub readonly stance: Stance,
+  // The point on the floor that's under his weight.
+  pub readonly position: Vector,
+  // In newton milliseconds.
+  pub readonly momentum: Vector = Vector {},
+  // The force that he took from the ground on the latest tick.
+  pub readonly push: Vector = Vector {},
+  // The force that he's counting on the other man to take, in thousandths of a newton.
+  trust: Vector = Vector {},
+  pub readonly ticks: Size = 0,
+  pub readonly ticks_falling: Size = 0,
+}
+  // Nobody can push harder than his planted feet allow.
+  claim @push.is_within(@stance.grip())
+  // Nobody stays up past `last_tick`.
+  claim @ticks_falling >= @ticks - spent_tick
+
+// He starts in a crouch, and expects to be met.
+pub fn Wrestler.new(build: Build, position: Vector, facing: Vector) -> Wrestler {
+  require position.x.abs() <= ring.radius, position.y.abs() <= ring.radius
+  require facing.x.abs() <= whole, facing.y.abs() <= whole
+
+  feet = Feet.around(position, facing, 34 * cm)
+  Wrestler {
+    stance: Stance { build, feet, facing, depth: whole },
+    position,
+    trust: facing.times(build.weight() * 7 / 10),
+  }
+}
+
+// In millimeters a second.
+pub fn Wrestler.velocity(self) -> Vector { @momentum.scaled(1, over: @stance.build.mass) }
+
+// Where his weight is, measured from the middle of his stance.
+pub fn Wrestler.lean(self) -> Vector { @position.minus(@stance.feet.middle()) }
+
+pub fn Wrestler.is_falling(self) -> Bool { @ticks_falling > 0 }
+pub fn Wrestler.has_touched_down(self) -> Bool { @ticks_falling >= ticks_to_fall }
+pub fn Wrestler.has_stepped_out(self) -> Bool { @stance.feet.are_out() }
+
+// The wrestler one tick later. `contact` is the force of the other man's body on his.
+pub fn Wrestler.next(self, intent: Intent, other: Vector, contact: Vector) -> Wrestler {
+  // Nothing moves him but his own feet and the other man.
+  claim result.momentum == @momentum.plus(result.push.plus(contact).times(step_ms))
+  claim result.ticks == @ticks + 1
+
+  lean = intent.lean.limited_to(whole)
+  pressure_goal = @position.minus(@lean_for(@wanted_push(lean)))
+  is_toppling = @is_toppling()
+  stance = if is_toppling {
+    @swept_stance()
+  } else {
+    @next_stance(Intent { ..intent, lean }, other, pressure_goal)
+  }
+
+  push = @push_from(stance, pressure_goal)
+  momentum = @momentum.plus(push.plus(contact).times(step_ms))
+  felt = contact.times(-whole)
+  Wrestler {
+    stance,
+    position: @position.plus(momentum.scaled(step_ms, over: stance.build.mass)),
+    momentum,
+    push,
+    trust: @trust.plus(felt.minus(@trust).scaled(1, over: ticks_to_trust)),
+    ticks: @ticks + 1,
+    ticks_falling: if is_toppling { @ticks_falling + 1 } else { 0 },
+  }
+}
+
+// The furthest that he can lean and still recover.
+pub fn Wrestler.lean_limit(self) -> Int {
+  tipping_lean * (spent_tick - @ticks).clamp(0, spent_tick - weary_tick) / (spent_tick - weary_tick)
+}
+
+fn Wrestler.is_toppling(self) -> Bool { @is_falling() or @lean().length() >= @lean_limit() }
+
+// By himself, he only dares a push that his feet can keep up with. All the rest he borrows from the
+// other man, and he goes on borrowing for a moment after that man has gone.
+fn Wrestler.wanted_push(self, lean: Vector) -> Vector {
+  strength = @stance.strength()
+  safe_push = @stance.build.weight() * 26 / 100
+  shortfall = lean.minus(@velocity().scaled(whole, over: @stance.top_speed()))
+  own = shortfall.scaled(strength).limited_to(safe_push)
+
+  trusted = @trust.scaled(1)
+  borrowed = trusted.limited_to(strength * max(lean.along(trusted.direction()), 0) / whole)
+  own.plus(borrowed).limited_to(max(strength * lean.length() / whole, safe_push))
+}
+
+// How far his weight has to be ahead of where he presses on the ground, to give this push.
+fn Wrestler.lean_for(self, push: Vector) -> Vector {
+  push.scaled(@stance.height(), over: @stance.build.weight())
+}
+
+// The reverse of `lean_for`. He presses as near to `pressure_goal` as his soles reach, and gets the
+// push that comes of that, whether or not it's the one that he wanted.
+fn Wrestler.push_from(self, stance: Stance, pressure_goal: Vector) -> Vector {
+  middle = stance.feet.middle()
+  pressure = middle.plus(pressure_goal.minus(middle).limited_to(base_radius))
+  push = @position.minus(pressure).scaled(stance.build.weight(), over: stance.height())
+  push.limited_to(stance.grip())
+}
+
+fn Wrestler.next_stance(self, intent: Intent, other: Vector, pressure_goal: Vector) -> Stance {
+  var stance = @stance
+  stance.sink_or_rise(intent.is_sinking)
+  stance.breathe(@push)
+  stance.turn(other.minus(@position).direction(), intent.lean)
+
+  // He steps to where he'll need his feet in 130 ms, and keeps them in while his weight is in.
+  free_goal =
+    Feet.around(pressure_goal.plus(@velocity().times(130)), stance.facing, stance.spread())
+  goal = if ring.room_at(@position) > 12 * cm { free_goal.kept_in_ring() } else { free_goal }
+  stance.feet.shuffle(goal, stance.stride())
+  stance
+}
+
+// As he falls, his feet trail after him.
+fn Wrestler.swept_stance(self) -> Stance {
+  drift = @velocity().times(step_ms)
+  (left, right) = (@stance.feet.left.plus(drift), @stance.feet.right.plus(drift))
+  Stance { ..@stance, feet: Feet { left, right, footing: :swept } }
+}

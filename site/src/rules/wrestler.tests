@@ -1,0 +1,54 @@
+const east = Vector { x: whole }
+const far_east = Vector { x: 5000 * cm }
+
+fn standing_at(x: Int) -> Wrestler { Wrestler(Build { mass: 150 }, Vector { x }, east) }
+
+// This waits until he no longer expects to be met.
+fn settled_at(x: Int) -> Wrestler {
+  var man = standing_at(x)
+  for _ in 0..400 { man = man.next(Intent {}, far_east, Vector {}) }
+  man
+}
+
+test "left alone, he stands where he is" {
+  man = settled_at(0)
+  expect man.position.is_within(10 * cm) and man.lean().is_within(base_radius)
+}
+
+test "his feet follow his weight across the ring" (is_sinking: Bool) {
+  var man = settled_at(-150 * cm)
+  for _ in 0..250 {
+    man = man.next(Intent { lean: east.scaled(700), is_sinking }, far_east, Vector {})
+    expect man.lean().is_within(40 * cm)
+  }
+
+  expect man.position.x > -50 * cm and not man.is_falling()
+}
+
+test "he walks out of the ring if he's led there" {
+  var man = settled_at(150 * cm)
+  for _ in 0..250 {
+    man = man.next(Intent { lean: east.scaled(500) }, far_east, Vector {})
+  }
+
+  expect man.has_stepped_out() and not man.is_falling()
+}
+
+// Leans on a post for three seconds, and then goes on leaning after it's taken away.
+fn falls_without_post(effort: Int) -> Bool {
+  var man = standing_at(-150 * cm)
+  for tick in 0..550 {
+    squeeze = (man.position.x + 140 * cm) / 70 + man.velocity().x
+    is_held = tick < 375 and man.position.x > -140 * cm
+    contact = Vector { x: if is_held { -max(squeeze, 0) } else { 0 } }
+    man = man.next(Intent { lean: east.scaled(effort), is_sinking: true }, far_east, contact)
+    expect tick >= 375 or not man.is_falling()
+  }
+
+  man.has_touched_down()
+}
+
+test "a hard push needs something to lean on, and a gentle one doesn't" {
+  expect falls_without_post(whole)
+  expect not falls_without_post(550)
+}
