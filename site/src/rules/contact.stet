@@ -1,0 +1,41 @@
+// What happens where two bodies meet. They act as a spring, and only pass on the force and the
+// momentum that feet have given them.
+import ./ring { cm, mm }
+import ./stance { Build }
+import ./vector { Vector, blend, whole }
+import ./wrestler { Wrestler }
+
+const newtons_per_mm = 14
+
+pub fn belly_radius(build: Build) -> Int { 30 * cm + build.mass * 4 * mm / 10 }
+
+// His arms add to his reach, unless he has twisted away.
+fn reach(man: Wrestler) -> Int {
+  belly_radius(man.stance.build) + blend(11 * cm, 0, man.stance.twist.abs())
+}
+
+// How far the two are pressed into each other. It's negative while they're apart.
+pub fn overlap(one: Wrestler, other: Wrestler) -> Int {
+  reach(one) + reach(other) - other.position.minus(one.position).length()
+}
+
+// The force of `one` on `other`.
+pub fn force(one: Wrestler, other: Wrestler) -> Vector {
+  squeeze = overlap(one, other) / mm
+  if squeeze <= 0 { return Vector {} }
+
+  ahead = other.position.minus(one.position).direction()
+  closing = one.velocity().minus(other.velocity())
+  cushion = closing.along(ahead) * min(squeeze, 50) * 18 / whole
+  pressure = max(squeeze * newtons_per_mm + cushion, 0)
+
+  // A twisted chest is like a door that's ajar, and turns the force to one side.
+  across = ahead.turned_right()
+  twist = (one.stance.twist + other.stance.twist).clamp(-whole, whole)
+  shove = ahead.minus(across.scaled(twist)).direction().scaled(pressure)
+
+  // While both are square on, their hold keeps them from sliding past each other.
+  hold = blend(pressure / 4, 0, max(one.stance.twist.abs(), other.stance.twist.abs()))
+  drag = across.scaled(closing.along(across) * 3 / 2).limited_to(hold)
+  shove.plus(drag)
+}

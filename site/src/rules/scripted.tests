@@ -1,0 +1,48 @@
+// Wrestlers who follow a script, for other tests to use.
+import ./bout { Bout, Side }
+import ./stance { Build }
+import ./vector { Vector }
+import ./wrestler { Intent }
+
+pub const average = Build { mass: 150 }
+
+pub type Script =
+  | stand
+  | push(effort: Int, is_sinking: Bool)
+  | back_away
+  // He pushes with this effort, and steps to the side at this tick.
+  | sidestep(effort: Int, at: Int)
+
+pub const charge: Script = :push(1000, true)
+
+pub fn Script.intent(self, bout: Bout, side: Side) -> Intent {
+  ahead = bout.man(side.other()).position.minus(bout.man(side).position).direction()
+  match self {
+    :stand => Intent {}
+    :push(effort, is_sinking) => Intent { lean: ahead.scaled(effort), is_sinking }
+    :back_away => Intent { lean: ahead.scaled(-600) }
+    :sidestep(effort, at) => {
+      if bout.tick() < at {
+        return Intent { lean: ahead.scaled(effort), is_sinking: true }
+      }
+
+      Intent { lean: if bout.tick() < at + 60 { ahead.turned_right() } else { Vector {} } }
+    }
+  }
+}
+
+// Every tick of a bout, from the start to the verdict.
+pub fn play(east: Script, west: Script) -> List<Bout> {
+  var bout = Bout(average, average)
+  var frames: List<Bout> = [bout]
+  while bout.verdict() is none {
+    bout.advance(east.intent(bout, :east), west.intent(bout, :west))
+    frames.push(bout)
+  }
+
+  frames
+}
+
+pub fn ending(east: Script, west: Script) -> Bout {
+  play(east, west).last() else panic("a bout has at least one frame")
+}
