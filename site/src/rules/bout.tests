@@ -28,7 +28,7 @@ test "a bout in which nobody moves ends when their legs give out" {
 }
 
 test "a man at the edge braces on the straw before he goes out" {
-  frames = play(:push(600, true), :push(450, true))
+  frames = play(:push(600, true), :push(450, true)).frames
   expect frames.count(bout => bout.west.stance.feet.are_braced()) > 50
 }
 

@@ -1,5 +1,7 @@
 // Wrestlers who follow a script, for other tests to use.
 import ./bout { Bout, Side }
+import ./film { Film }
+import ./rival { Plan, Rival }
 import ./stance { Build }
 import ./vector { Vector }
 import ./wrestler { Intent }
@@ -31,18 +33,22 @@ pub fn Script.intent(self, bout: Bout, side: Side) -> Intent {
   }
 }
 
-// Every tick of a bout, from the start to the verdict.
-pub fn play(east: Script, west: Script) -> List<Bout> {
-  var bout = Bout(average, average)
-  var frames: List<Bout> = [bout]
-  while bout.verdict() is none {
-    bout.advance(east.intent(bout, :east), west.intent(bout, :west))
-    frames.push(bout)
+pub fn play(east: Script, west: Script) -> Film {
+  var film = Film(average, average)
+  while film.verdict() is none {
+    film.advance(east.intent(film.now(), :east), west.intent(film.now(), :west))
   }
 
-  frames
+  film
 }
 
-pub fn ending(east: Script, west: Script) -> Bout {
-  play(east, west).last() else panic("a bout has at least one frame")
+pub fn ending(east: Script, west: Script) -> Bout { play(east, west).now() }
+
+pub fn against_rival(east: Script, plan: Plan) -> Film {
+  var film = Film(average, average), rival = Rival(plan)
+  while film.verdict() is none {
+    film.advance(east.intent(film.now(), :east), rival.decide(film, :west))
+  }
+
+  film
 }

@@ -1,0 +1,30 @@
+// A bout with every one of its ticks. Rivals watch it as it grows, and it's replayed afterward.
+import ./bout { Bout, Side, Verdict }
+import ./glimpse { Glimpse }
+import ./stance { Build }
+import ./wrestler { Intent }
+
+pub type Film { pub readonly frames: List<Bout> }
+  claim @frames.size >= 1
+  // Nobody was beaten before the last frame, so its verdict goes against whoever was first.
+  claim every tick in 0..@frames.size - 1 { @frames[tick].verdict() is none }
+
+pub fn Film.new(east: Build, west: Build) -> Film { Film { frames: [Bout(east, west)] } }
+
+pub fn Film.now(self) -> Bout { @frames[@frames.size - 1] }
+pub fn Film.verdict(self) -> Verdict? { @now().verdict() }
+
+pub fn Film.advance(edit self, east: Intent, west: Intent) {
+  claim @frames.size == old @frames.size + (if old @verdict() is none { 1 } else { 0 })
+  claim every tick, frame in old @frames { @frames[tick] == frame }
+
+  if @verdict() is not none { return }
+  var next = @now()
+  next.advance(east, west)
+  @frames.push(next)
+}
+
+// How the man on `side` looked `delay` ticks ago, or at the start if that was more recent.
+pub fn Film.glimpse(self, side: Side, delay: Size) -> Glimpse {
+  Glimpse.of(@frames[max(@frames.size - 1 - delay, 0)].man(side))
+}

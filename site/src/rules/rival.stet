@@ -1,0 +1,152 @@
+// How a rival fights. He works the same two controls as the player, and chooses what to do with
+// them from his plan, the feel of his own body, and a slightly late glimpse of the other man.
+import ./bout { Side }
+import ./feet { Hand }
+import ./film { Film }
+import ./glimpse { Glimpse }
+import ./ring { cm }
+import ./stance { full_breath }
+import ./vector { Share, Vector, whole }
+import ./wrestler { Intent, Wrestler }
+
+pub const opening_ticks = 65
+const dodge_ticks = 65
+const recovery_ticks = 30
+
+// A man who leans this far is depending on whoever is in front of him.
+pub const heavy_lean = 42 * cm
+
+pub type Opening = charge | meet | sidestep
+
+pub data Plan {
+  opening: Opening,
+  // How hard he pushes between drives.
+  effort: Share,
+  // How long each drive lasts, and the pause after it, in ticks.
+  drive_ticks: Size,
+  pause_ticks: Size,
+  // How many ticks he'll be leaned on before he gives way. With none, he never does.
+  patience: Size? = none,
+  favorite_side: Hand = :left,
+  // How many ticks old his view of the other man is.
+  reaction: Size,
+}
+
+type Tactic = drive | press | give_way(toward: Vector) | recover
+
+pub type Rival {
+  plan: Plan,
+  tactic: Tactic = :press,
+  ticks_left: Int = 0,
+  ticks_leaned_on: Int = 0,
+}
+
+pub fn Rival.new(plan: Plan) -> Rival { Rival { plan } }
+
+// What he does on the next tick of `film`, in which he's on `side`.
+pub fn Rival.decide(edit self, film: Film, side: Side) -> Intent {
+  @respond(film.now().man(side), film.glimpse(side.other(), @plan.reaction))
+}
+
+// Nothing about the other man matters but how he looked, `reaction` ticks ago.
+pub proof fn sees_only_movement(rival: Rival, one: Film, another: Film, side: Side) {
+  require one.now().man(side) == another.now().man(side)
+  require one.glimpse(side.other(), rival.plan.reaction)
+    == another.glimpse(side.other(), rival.plan.reaction)
+  claim decision(rival, one, side) == decision(rival, another, side)
+}
+
+fn decision(rival: Rival, film: Film, side: Side) -> (Intent, Rival) {
+  var after = rival
+  intent = after.decide(film, side)
+  (intent, after)
+}
+
+fn Rival.respond(edit self, me: Wrestler, other: Glimpse) -> Intent {
+  is_leaned_on = other.lean_toward(me.position) > heavy_lean
+  @ticks_leaned_on = if is_leaned_on { @ticks_leaned_on + 1 } else { max(@ticks_leaned_on - 1, 0) }
+  @ticks_left -= 1
+  if @change_of_tactic(me, other) is some((tactic, ticks)) {
+    (@tactic, @ticks_left) = (tactic, ticks)
+  }
+
+  intent = @intent(me, other)
+  Intent { ..intent, lean: away_from_edge(me, intent.lean) }
+}
+
+// A new tactic and how long to keep to it, or none to carry on.
+fn Rival.change_of_tactic(self, me: Wrestler, other: Glimpse) -> (Tactic, Int)? {
+  if me.ticks == 0 { return (@opening_tactic(me, other), opening_ticks) }
+  if @tactic is :give_way(_) {
+    return if @ticks_left > 0 { none } else { (:press, @plan.pause_ticks / 2) }
+  }
+
+  is_exposed = other.is_giving_way() and me.lean().length() > heavy_lean
+  if is_exposed or other.is_falling { return (:recover, recovery_ticks) }
+  if @has_had_enough(me, other) { return (:give_way(@way_out(me, other)), dodge_ticks) }
+  if @ticks_left > 0 { return none }
+  if @tactic == :press { (:drive, @plan.drive_ticks) } else { (:press, @plan.pause_ticks) }
+}
+
+fn Rival.opening_tactic(self, me: Wrestler, other: Glimpse) -> Tactic {
+  match @plan.opening {
+    :charge => :drive
+    :meet => :press
+    :sidestep => :give_way(@way_out(me, other))
+  }
+}
+
+// His patience runs out four times as fast once his back is to the edge.
+fn Rival.has_had_enough(self, me: Wrestler, other: Glimpse) -> Bool {
+  patience = @plan.patience else return false
+  is_cornered = ring.room_at(me.position) < 90 * cm
+  other.lean_toward(me.position) > heavy_lean
+    and @ticks_leaned_on > (if is_cornered { patience / 4 } else { patience })
+}
+
+// He steps to his favorite side, unless there's clearly more room on the other.
+fn Rival.way_out(self, me: Wrestler, other: Glimpse) -> Vector {
+  right = other.position.minus(me.position).direction().turned_right()
+  favorite = if @plan.favorite_side == :right { right } else { right.reversed() }
+  if me.position.along(favorite) > 30 * cm { favorite.reversed() } else { favorite }
+}
+
+fn Rival.intent(self, me: Wrestler, other: Glimpse) -> Intent {
+  // He makes up for some of his late view by aiming at where the other man is headed.
+  ahead = other.position.plus(other.velocity.times(200)).minus(me.position).direction()
+  has_breath = me.stance.breath > full_breath / 4
+  match @tactic {
+    :drive => Intent { lean: ahead, is_sinking: has_breath }
+    :press => {
+      is_pushed_back = me.velocity().along(ahead) < -250
+      effort = if is_pushed_back { min(@plan.effort + 200, whole) } else { @plan.effort }
+      is_fresh = me.stance.breath > full_breath / 2
+      Intent { lean: ahead.scaled(effort), is_sinking: is_fresh or has_breath and is_pushed_back }
+    }
+    :give_way(toward) => Intent { lean: toward }
+    :recover => Intent {}
+  }
+}
+
+// When his own speed is about to carry him to the edge, he gives up the outward part of his lean.
+fn away_from_edge(me: Wrestler, lean: Vector) -> Vector {
+  soon = me.position.plus(me.velocity().times(450))
+  danger = ((60 * cm - ring.room_at(soon)) * whole / (30 * cm)).clamp(0, whole)
+  outward = soon.direction()
+  if lean.along(outward) <= 0 { return lean }
+  lean.minus(outward.scaled((lean.along(outward) + 300) * danger / whole))
+}
+
+// Plays out a bout between two rivals.
+pub fn fight(take film: Film, east: Plan, west: Plan) -> Film {
+  claim result.verdict() is not none
+
+  var played = film, east_rival = Rival(east), west_rival = Rival(west)
+  while played.verdict() is none {
+    (east_intent, west_intent) =
+      (east_rival.decide(played, :east), west_rival.decide(played, :west))
+    played.advance(east_intent, west_intent)
+  }
+
+  played
+}

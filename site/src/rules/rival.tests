@@ -1,0 +1,45 @@
+import ./scripted { Script, against_rival, average, charge }
+
+const steady = Plan { opening: :meet, effort: 600, drive_ticks: 60, pause_ticks: 100, reaction: 30 }
+const reckless = Plan { ..steady, opening: :charge, drive_ticks: 1000, reaction: 50 }
+
+test "a rival pushes out a man who just stands there" {
+  expect against_rival(:stand, steady).verdict() == some(:won(:west))
+}
+
+test "a rival who opens with a sidestep drops a man who charges" {
+  bout = against_rival(charge, Plan { ..steady, opening: :sidestep }).now()
+  expect bout.east.has_touched_down() and bout.tick() < 200
+}
+
+test "a rival gives way once he has been leaned on for long enough" {
+  expect against_rival(charge, steady).verdict() == some(:won(:east))
+  expect against_rival(charge, Plan { ..steady, patience: 40 }).now().east.has_touched_down()
+}
+
+test "a slow rival falls for a sidestep that a quick one survives" {
+  sidestep: Script = :sidestep(1000, 150)
+  expect against_rival(sidestep, reckless).now().west.has_touched_down()
+  expect not against_rival(sidestep, Plan { ..reckless, reaction: 10 }).now().west.is_falling()
+}
+
+test "a rival can't answer a sidestep before he has had time to see it" {
+  var pushed = Film(average, average), dodged = Film(average, average)
+  var one = Rival(Plan { ..reckless, reaction: 20 }), other = copy one
+  var first_recovery: Int? = none
+  for tick in 0..200 {
+    pushed.advance(charge.intent(pushed.now(), :east), one.decide(pushed, :west))
+    dodged.advance(
+      Script.sidestep(1000, 150).intent(dodged.now(), :east),
+      other.decide(dodged, :west),
+    )
+    if one.tactic != other.tactic and first_recovery is none { first_recovery = tick }
+  }
+
+  // The twist takes eight ticks to show, and he takes twenty more to see it.
+  expect first_recovery == 178
+}
+
+test "two rivals fight to a verdict" {
+  expect fight(Film(average, average), reckless, steady).verdict() == some(:won(:east))
+}
