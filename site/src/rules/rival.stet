@@ -1,5 +1,6 @@
 // How a rival fights. He works the same two controls as the player, and chooses what to do with
 // them from his plan, the feel of his own body, and a slightly late glimpse of the other man.
+import json { Json }
 import ./bout { Side }
 import ./feet { Hand }
 import ./film { Film }
@@ -17,6 +18,7 @@ const recovery_ticks = 30
 pub const heavy_lean = 42 * cm
 
 pub type Opening = charge | meet | sidestep
+pub Opening is Json
 
 pub data Plan {
   opening: Opening,

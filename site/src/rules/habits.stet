@@ -1,0 +1,52 @@
+// What the other wrestlers learn about a man by watching his bouts.
+import json { Json }
+import ./bout { Side }
+import ./film { Film }
+import ./glimpse { Glimpse }
+import ./rival { Opening, heavy_lean, opening_ticks }
+
+// Leaning heavily for this many ticks after the opening counts as a habit, and not as an accident.
+const noticeable_ticks = 50
+
+// What one man was seen to do in one bout.
+pub data Habits { opening: Opening, leaned_hard: Bool = false, gave_way: Bool = false }
+pub Habits is Json
+
+// This is none until the bout is over, since only completed bouts are studied.
+pub fn Habits.seen_in(film: Film, side: Side) -> Habits? {
+  claim (result is none) == (film.verdict() is none)
+
+  if film.verdict() is none { return none }
+  seen = film.frames.map(frame => Glimpse.of(frame.man(side)))
+  split = min(opening_ticks, seen.size)
+  (early, late) = (seen[..split], seen[split..])
+  Habits {
+    opening: opening_in(early),
+    leaned_hard: late.count(is_leaning_hard) >= noticeable_ticks,
+    gave_way: late.any(glimpse => glimpse.is_giving_way()),
+  }
+}
+
+fn is_leaning_hard(glimpse: Glimpse) -> Bool {
+  glimpse.lean.length() > heavy_lean and not glimpse.is_falling
+}
+
+fn opening_in(early: [Glimpse]) -> Opening {
+  if early.any(glimpse => glimpse.is_giving_way()) { return :sidestep }
+  if early.any(is_leaning_hard) { :charge } else { :meet }
+}
+
+// What a rival makes of the last few bouts that he watched.
+pub data Reading { bouts: Size, opening: Opening?, leans_hard: Bool, gives_way: Bool }
+
+// He believes whatever he saw in more than half of the last `memory` bouts.
+pub fn Reading.of(watched: [Habits], memory: Size) -> Reading {
+  recent = watched[max(watched.size - memory, 0)..]
+  half = recent.size / 2
+  Reading {
+    bouts: recent.size,
+    opening: Opening.all.first_where(opening => recent.count(it => it.opening == opening) > half),
+    leans_hard: recent.count(it => it.leaned_hard) > half,
+    gives_way: recent.count(it => it.gave_way or it.opening == :sidestep) > half,
+  }
+}

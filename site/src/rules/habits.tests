@@ -1,0 +1,39 @@
+import ./scripted { average, charge, play }
+
+fn east_habits(east: scripted.Script, west: scripted.Script) -> Habits? {
+  Habits.seen_in(play(east, west), :east)
+}
+
+test "a bout that isn't over shows no habits" {
+  expect Habits.seen_in(Film(average, average), :east) is none
+}
+
+test "each opening is recognized, whatever the other man does" {
+  other = each(charge, :push(550, true), :sidestep(0, 0))
+  expect east_habits(charge, other)?.opening == some(:charge)
+  expect east_habits(:push(550, true), other)?.opening == some(:meet)
+  expect east_habits(:sidestep(0, 0), other)?.opening == some(:sidestep)
+}
+
+test "leaning hard and giving way are noticed after the opening" {
+  film = play(charge, :sidestep(1000, 200))
+  expect Habits.seen_in(film, :east) == Habits { opening: :charge, leaned_hard: true }
+  expect Habits.seen_in(film, :west)
+    == Habits { opening: :charge, leaned_hard: true, gave_way: true }
+  expect east_habits(:push(400, false), :stand) == Habits { opening: :meet }
+}
+
+const charged = Habits { opening: :charge, leaned_hard: true }
+const dodged = Habits { opening: :sidestep }
+
+test "a rival believes what he saw in most of the bouts that he remembers" {
+  watched = [charged, charged, dodged]
+  expect Reading.of(watched, 3)
+    == Reading { bouts: 3, opening: :charge, leans_hard: true, gives_way: false }
+  expect Reading.of(watched, 2)
+    == Reading { bouts: 2, opening: none, leans_hard: false, gives_way: false }
+  expect Reading.of(watched, 1)
+    == Reading { bouts: 1, opening: :sidestep, leans_hard: false, gives_way: true }
+  expect Reading.of([], 3)
+    == Reading { bouts: 0, opening: none, leans_hard: false, gives_way: false }
+}
