@@ -24,7 +24,7 @@ test "two men who back out on the same tick are tied" {
 
 test "a bout in which nobody moves ends when their legs give out" {
   bout = ending(:stand, :stand)
-  expect bout.verdict() == some(:tied) and bout.tick() > 4000
+  expect bout.verdict() == some(:tied) and bout.tick() > 3000
 }
 
 test "a man at the edge braces on the straw before he goes out" {

@@ -87,7 +87,10 @@ fn Rival.change_of_tactic(self, me: Wrestler, other: Glimpse) -> (Tactic, Int)? 
   if is_exposed or other.is_falling { return (:recover, recovery_ticks) }
   if @has_had_enough(me, other) { return (:give_way(@way_out(me, other)), dodge_ticks) }
   if @ticks_left > 0 { return none }
-  if @tactic == :press { (:drive, @plan.drive_ticks) } else { (:press, @plan.pause_ticks) }
+  if @tactic != :press { return (:press, @plan.pause_ticks) }
+
+  // The longer a bout drags on, the more he risks to end it.
+  (:drive, @plan.drive_ticks + me.ticks / 8)
 }
 
 fn Rival.opening_tactic(self, me: Wrestler, other: Glimpse) -> Tactic {

@@ -18,7 +18,7 @@ test "a rival answers the opening that he expects" {
 
 test "a rival gives way sooner to a man who leans, and drives less against one who gives way" {
   expect plan_against(:yanagi, [Habits { opening: :meet, leaned_hard: true }]).patience == 35
-  expect plan_against(:shirotaka, [Habits { opening: :meet, gave_way: true }]).drive_ticks == 60
+  expect plan_against(:shirotaka, [Habits { opening: :meet, gave_way: true }]).drive_ticks == 80
 }
 
 test "a rival is seen to open in the way that he planned to" {

@@ -39,12 +39,12 @@ pub fn Stance.stride(self) -> Size { blend(35 * mm, 26 * mm, @depth) * @build.qu
 // In millimeters a second.
 pub fn Stance.top_speed(self) -> Int { blend(1800, 1150, @depth) }
 
-// The force that he could push with if both feet were planted. Sinking and the straw add to it, and
-// it fades once he has used half of his breath.
+// The force that he could push with if both feet were planted. Sinking adds to it, and so does the
+// straw while his breath lasts. All of it fades once he has used half of that breath.
 pub fn Stance.strength(self) -> Int {
   claim 0 < result <= @build.weight()
 
-  traction = blend(560, 780, @depth) + (if @feet.are_braced() { 200 } else { 0 })
+  traction = blend(560, 780, @depth) + (if @feet.are_braced() { @breath / 500 } else { 0 })
   freshness = blend(600, whole, min(@breath / 50, whole))
   @build.weight() * (traction * freshness / whole) / whole
 }
@@ -66,12 +66,14 @@ pub fn Stance.sink_or_rise(edit self, is_sinking: Bool) {
   @depth = approach(@depth, if is_sinking { whole } else { 0 }, 40)
 }
 
-// Staying low burns breath, the more so while he pushes. Standing tall and easy gets it back.
+// Staying low burns breath, the more so while he pushes, and so does holding out on the straw.
+// Standing tall and easy gets it back.
 pub fn Stance.breathe(edit self, push: Vector) {
   effort = min(push.length() * whole / @strength(), whole)
   burned = blend(64, 128, effort) * @depth / whole * 100 / @build.stamina
+  strained = if @feet.are_braced() { blend(0, 260, effort) } else { 0 }
   regained = blend(160, 0, effort) * (whole - @depth) / whole
-  @breath = (@breath + regained - burned).clamp(0, full_breath)
+  @breath = (@breath + regained - burned - strained).clamp(0, full_breath)
 }
 
 // He turns to face the other man, who is in the direction `ahead`. If he's leaning more across that

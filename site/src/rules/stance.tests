@@ -28,6 +28,12 @@ test "staying low burns breath, and standing tall gets it back" {
   expect stance.breath == full_breath - 4800
 }
 
+test "holding out on the straw burns breath, even for a man who stands tall" {
+  var stance = standing_at(-220 * cm)
+  stance.breathe(Vector { x: stance.grip() })
+  expect stance.breath == full_breath - 260
+}
+
 test "he twists when he leans across the other man, and not when he's just a little off line" {
   var stance = standing_at(0)
   for _ in 0..20 { stance.turn(east, Vector { x: 900, y: 400 }) }

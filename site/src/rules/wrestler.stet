@@ -17,8 +17,8 @@ pub const ticks_to_fall = 44
 
 // Legs don't last for ever. Between these two ticks, the lean that they can bear shrinks to
 // nothing.
-const weary_tick = 2500
-const spent_tick = 5000
+const weary_tick = 2000
+const spent_tick = 4000
 pub const last_tick = spent_tick + ticks_to_fall
 
 // It takes about this many ticks to come to rely on the other man, or to stop relying on him.
