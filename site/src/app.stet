@@ -1,3 +1,5 @@
+import ./picture/frame
+import ./picture/hall { Hall, Referee }
 import ./picture/wrestlers { Wrestlers }
 import ./rules/bout { Bout }
 import ./rules/roster { build_of }
@@ -6,7 +8,16 @@ view Page() {
   live bout = Bout(build_of(roster.player), build_of(:mochiyama))
 
   <main>
-    <svg viewBox="-320 -295 640 510" role="img" aria-label="The ring">
+    <svg
+      viewBox="{frame.left} {frame.top} {frame.width} {frame.height}"
+      role="img"
+      aria-label="The ring"
+      style.background-color="#2b2030"
+      style.height="100vh"
+      style.width="100%"
+    >
+      <Hall/>
+      <Referee winner={none}/>
       <Wrestlers east={@bout.east} west={@bout.west} rival={:mochiyama}/>
     </svg>
   </main>
