@@ -1,24 +1,20 @@
-import ./picture/frame
-import ./picture/hall { Hall, Referee }
-import ./picture/wrestlers { Wrestlers }
-import ./rules/bout { Bout }
-import ./rules/roster { build_of }
+// A sumo tournament, in which the player shifts a wrestler's weight with the pointer.
+import ./controls
+import ./ringside
+import ./views/deck { Deck }
+import ./views/stage { Stage }
 
 view Page() {
-  live bout = Bout(build_of(roster.player), build_of(:mochiyama))
+  <div class="app dark" on.keydown={press_key(event)} on.keyup={controls.release(event.key)}>
+    <header><h1>"At the Edge of the Ring"</h1></header>
+    <main><Stage/><Deck/></main>
+  </div>
+}
 
-  <main>
-    <svg
-      viewBox="{frame.left} {frame.top} {frame.width} {frame.height}"
-      role="img"
-      aria-label="The ring"
-      style.background-color="#2b2030"
-      style.height="100vh"
-      style.width="100%"
-    >
-      <Hall/>
-      <Referee winner={none}/>
-      <Wrestlers east={@bout.east} west={@bout.west} rival={:mochiyama}/>
-    </svg>
-  </main>
+fn press_key(event: KeyEvent) {
+  if not controls.is_control(event.key) { return }
+
+  // A key that's still down when a bout ends mustn't press the button that comes up next.
+  if ringside.is_under_way or event.key == " " and event.repeat { event.prevent_default() }
+  if ringside.is_under_way { controls.hold(event.key) }
 }

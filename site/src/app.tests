@@ -1,7 +1,60 @@
-import test_tabs { css, open_tab }
+import test_tabs { css, role, wait }
+import ./playing { charge, gauge, open_page, point_to, start_bout, waits_for }
 
-test "the page shows two wrestlers, each in his own colors" with test_tabs {
-  tab = open_tab("/")
+with test_tabs
+
+test "the page shows two wrestlers, each in his own colors" {
+  tab = open_page()
   expect tab.count(css(".colors-aozora .belt")) == 1
   expect tab.count(css(".colors-mochiyama .belt")) == 1
+}
+
+test "a player who does nothing is pushed out" {
+  tab = open_page()
+  start_bout(tab)
+  expect waits_for(tab, "You lose")
+}
+
+test "pointing through the first rival and sinking drives him out" {
+  tab = open_page()
+  start_bout(tab)
+  point_to(tab, 310.0, 0.0)
+  tab.key_down("space")
+  expect tab.texts(css(".tether text")) == ["All in"]
+  expect waits_for(tab, "You win")
+}
+
+test "the word at the pointer says what it will do" {
+  tab = open_page()
+  for (x, y, word) in [(-85.0, 0.0, "Stand"), (0.0, 0.0, "Push"), (-85.0, 130.0, "Sidestep")] {
+    point_to(tab, x, y)
+    expect tab.texts(css(".tether text")) == [word]
+  }
+}
+
+test "sinking uses breath, and standing gets it back" {
+  tab = open_page()
+  start_bout(tab)
+  tab.key_down("space")
+  wait(1500ms)
+  spent = gauge(tab, "Your breath")
+  expect 85 < spent < 95
+  tab.key_up("space")
+  wait(1s)
+  expect gauge(tab, "Your breath") > spent
+}
+
+test "leaving the window pauses the bout and lets go of the keys" {
+  tab = open_page()
+  start_bout(tab)
+  charge(tab)
+  wait(1s)
+  tab.hide()
+  tab.show()
+  breath = gauge(tab, "Your breath")
+  wait(10s)
+  expect tab.is_visible("Paused") and gauge(tab, "Your breath") == breath
+  tab.click("Resume")
+  expect tab.attribute("Sink", "aria-pressed") == "false"
+  expect waits_for(tab, "You lose")
 }

@@ -2,7 +2,6 @@
 // ends, and the parts of both men are drawn from the furthest to the nearest.
 import ../rules/bout { Side }
 import ../rules/feet { Hand }
-import ../rules/rival { heavy_lean }
 import ../rules/wrestler { Wrestler }
 import ./pose { Limb, Torso }
 import ./space { Point, path_through, toward_camera, up }
@@ -145,7 +144,7 @@ fn expression(man: Wrestler) -> Expression {
     ]
   }
 
-  if man.lean().length() > heavy_lean {
+  if man.poise() == :depending {
     return [
       [(0.12, 0.1), (0.62, 0.38)],
       [(0.24, -0.08), (0.56, 0.0)],

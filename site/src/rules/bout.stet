@@ -78,19 +78,9 @@ pub fn Bout.advance(edit self, east: Intent, west: Intent) {
   }
 
   if @verdict() is not none { return }
-  (@east, @west) = next_tick(@east, @west, east, west)
-}
 
-// Both men move from where both were, so neither gains by going first.
-pub fn next_tick(
-  one: Wrestler,
-  other: Wrestler,
-  one_intent: Intent,
-  other_intent: Intent,
-) -> (Wrestler, Wrestler) {
-  force = contact.force(one, other)
-  (
-    one.next(one_intent, other.position, force.reversed()),
-    other.next(other_intent, one.position, force),
-  )
+  // Both men move from where both were, so neither gains by going first.
+  force = contact.force(@east, @west)
+  (@east, @west) =
+    (@east.next(east, @west.position, force.reversed()), @west.next(west, @east.position, force))
 }

@@ -3,7 +3,8 @@ import json { Json }
 import ./bout { Side }
 import ./film { Film }
 import ./glimpse { Glimpse }
-import ./rival { Opening, heavy_lean, opening_ticks }
+import ./rival { Opening, opening_ticks }
+import ./wrestler { heavy_lean }
 
 // Leaning heavily for this many ticks after the opening counts as a habit, and not as an accident.
 const noticeable_ticks = 50

@@ -8,14 +8,11 @@ import ./glimpse { Glimpse }
 import ./ring { cm }
 import ./stance { full_breath }
 import ./vector { Share, Vector, whole }
-import ./wrestler { Intent, Wrestler }
+import ./wrestler { Intent, Wrestler, heavy_lean }
 
 pub const opening_ticks = 65
 const dodge_ticks = 65
 const recovery_ticks = 30
-
-// A man who leans this far is depending on whoever is in front of him.
-pub const heavy_lean = 42 * cm
 
 pub type Opening = charge | meet | sidestep
 pub Opening is Json
@@ -83,7 +80,7 @@ fn Rival.change_of_tactic(self, me: Wrestler, other: Glimpse) -> (Tactic, Int)? 
     return if @ticks_left > 0 { none } else { (:press, @plan.pause_ticks / 2) }
   }
 
-  is_exposed = other.is_giving_way() and me.lean().length() > heavy_lean
+  is_exposed = other.is_giving_way() and me.poise() == :depending
   if is_exposed or other.is_falling { return (:recover, recovery_ticks) }
   if @has_had_enough(me, other) { return (:give_way(@way_out(me, other)), dodge_ticks) }
   if @ticks_left > 0 { return none }

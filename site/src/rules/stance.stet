@@ -76,12 +76,15 @@ pub fn Stance.breathe(edit self, push: Vector) {
   @breath = (@breath + regained - burned - strained).clamp(0, full_breath)
 }
 
-// He turns to face the other man, who is in the direction `ahead`. If he's leaning more across that
-// line than along it, he also twists out of the way.
+// He turns to face the other man, who is in the direction `ahead`.
 pub fn Stance.turn(edit self, ahead: Vector, lean: Vector) {
   @facing = @facing.times(30).plus(ahead).direction()
+  @twist = approach(@twist, twist_for(ahead, lean), 64)
+}
 
+// A man who leans more across the line to his opponent than along it twists out of the way.
+pub fn twist_for(ahead: Vector, lean: Vector) -> Int {
   across = lean.along(ahead.turned_right())
   sideways = across.abs() - 200 - max(lean.along(ahead), 0) / 2
-  @twist = approach(@twist, across.sign() * (sideways * 5 / 2).clamp(0, whole), 64)
+  across.sign() * (sideways * 5 / 2).clamp(0, whole)
 }

@@ -11,6 +11,9 @@ pub const step_ms = 8
 // By rocking on his soles, he can press on the ground this far from the middle of his stance.
 pub const base_radius = 22 * cm
 
+// A man who leans further than this is depending on whoever is in front of him.
+pub const heavy_lean = 42 * cm
+
 // With his weight this far from the middle of his stance, no step can save him.
 pub const tipping_lean = 78 * cm
 pub const ticks_to_fall = 44
@@ -67,6 +70,14 @@ pub fn Wrestler.lean(self) -> Vector { @position.minus(@stance.feet.middle()) }
 pub fn Wrestler.is_falling(self) -> Bool { @ticks_falling > 0 }
 pub fn Wrestler.has_touched_down(self) -> Bool { @ticks_falling >= ticks_to_fall }
 pub fn Wrestler.has_stepped_out(self) -> Bool { @stance.feet.are_out() }
+
+pub type Poise = steady | leaning | depending | falling
+
+pub fn Wrestler.poise(self) -> Poise {
+  if @is_falling() { return :falling }
+  if @lean().is_within(base_radius) { return :steady }
+  if @lean().is_within(heavy_lean) { :leaning } else { :depending }
+}
 
 // The wrestler one tick later. `contact` is the force of the other man's body on his.
 pub fn Wrestler.next(self, intent: Intent, other: Vector, contact: Vector) -> Wrestler {

@@ -1,0 +1,23 @@
+.balance { fill: none; stroke: var(--tone); stroke-width: 2.5; stroke-linecap: round }
+.weight { fill: var(--tone); stroke: #fffaf0; stroke-width: 1.5 }
+.steady { --tone: #1d7a5f }
+.leaning { --tone: #b96a00 }
+.depending, .falling { --tone: #cf2318 }
+
+.tether { --tone: #fffaf0; fill: none; stroke: var(--tone); stroke-width: 2.5; stroke-linecap: round }
+.push { --tone: #ffd257 }
+.all_in { --tone: #ff7a63 }
+.sidestep { --tone: #6fe5d0 }
+.halo { stroke: var(--ink); stroke-width: 5; opacity: 0.55 }
+.tether circle { fill: var(--tone); stroke: var(--ink); stroke-width: 1.5 }
+
+text {
+  fill: var(--tone);
+  stroke: var(--ink);
+  stroke-width: 4;
+  stroke-linejoin: round;
+  paint-order: stroke;
+  font-size: 14px;
+  font-weight: 700;
+  text-anchor: middle;
+}

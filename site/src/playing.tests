@@ -1,0 +1,36 @@
+// Steps and readings that the page's tests share.
+import test_tabs { BrowserTab, becomes_true, css, open_tab, role, wait }
+
+pub fn open_page() -> BrowserTab {
+  tab = open_tab("/")
+  tab.set_frame_rate(10)
+  tab
+}
+
+// Points at a place in the ring, which is given in centimeters from its middle.
+pub fn point_to(tab: BrowserTab, x: F64, y: F64) {
+  tab.point_at(role(:img, "The ring"), x, y * 0.574 - 64.0)
+}
+
+pub fn start_bout(tab: BrowserTab) {
+  tab.click("Fight")
+  wait(1600ms)
+}
+
+pub fn gauge(tab: BrowserTab, label: Str) -> Int {
+  tab.attribute(css("[aria-label='{label}']"), "aria-valuenow")?.to_int()
+    else panic("no reading for {label}")
+}
+
+pub fn waits_for(tab: BrowserTab, text: Str) -> Bool {
+  becomes_true(60s, () => tab.is_visible(text))
+}
+
+// Goes all in with the keys, which needs no layout.
+pub fn charge(tab: BrowserTab) {
+  for key in ["space", "shift", "right"] { tab.key_down(key) }
+}
+
+pub fn let_go(tab: BrowserTab) {
+  for key in ["space", "shift", "right"] { tab.key_up(key) }
+}

@@ -1,0 +1,45 @@
+// What the player's pointer asks of his wrestler.
+import ./bout { Bout }
+import ./ring { cm }
+import ./vector { Vector, whole }
+import ./stance
+
+// With the pointer this far away, he gives all that he has. A rival who's in contact is about 90 cm
+// away, so pointing at him is a push that's safe, and pointing through him is one that isn't.
+pub const full_reach = 150 * cm
+
+// Past about this much effort, a man can't catch himself if the other gives way.
+const safe_effort = 700
+
+pub fn lean_toward(target: Vector, from: Vector) -> Vector {
+  target.minus(from).scaled(whole, over: full_reach).limited_to(whole)
+}
+
+pub table Urge | word: Str {
+  stand        | "Stand"
+  push         | "Push"
+  all_in       | "All in"
+  sidestep     | "Sidestep"
+  back_off     | "Back off"
+}
+
+// A word for what this lean would have the player do.
+pub fn Urge.of(lean: Vector, bout: Bout) -> Urge {
+  ahead = bout.west.position.minus(bout.east.position).direction()
+  if stance.twist_for(ahead, lean).abs() > whole / 2 { return :sidestep }
+  match lean.along(ahead) {
+    forward if forward > safe_effort => :all_in
+    forward if forward > 200 => :push
+    forward if forward < -200 => :back_off
+    else => :stand
+  }
+}
+
+test "each place for the pointer has its word" {
+  bout = Bout(stance.Build { mass: 150 }, stance.Build { mass: 150 })
+  words = [(-80, 10), (0, 0), (85, 30), (-70, -120), (-160, 0)].map(((x, y)) => {
+    Urge.of(lean_toward(Vector { x: x * cm, y: y * cm }, bout.east.position), bout).word
+  })
+
+  expect words == ["Stand", "Push", "All in", "Sidestep", "Back off"]
+}

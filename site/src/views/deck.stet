@@ -1,0 +1,47 @@
+// The strip under the stage, which has whatever the player can do next.
+import icons { Icon }
+import ../controls
+import ../ringside
+
+pub view Deck() {
+  <div class="deck">
+    match ringside.phase {
+      :waiting | :decided => {
+        <Hint/>
+        <button class="primary" autofocus on.click={ringside.begin()}>"Fight"</button>
+      }
+      :crouching | :fighting => {
+        <Hint/>
+        <button class="ghost" on.click={ringside.pause()}><Icon name={icons.pause}/>"Pause"</button>
+        <SinkButton/>
+      }
+      :paused => {
+        <Hint/>
+        <button class="primary" autofocus on.click={ringside.resume()}>"Resume"</button>
+      }
+    }
+  </div>
+}
+
+view Hint() {
+  <ul class="hint">
+    <li><b>"Point at him"</b>" to push, and through him to go all in."</li>
+    <li><b>"Point to one side"</b>" to let him fall past you."</li>
+    <li><b>"Hold Space"</b>" or Sink for more grip, while your breath lasts."</li>
+  </ul>
+}
+
+// The empty handler for moves makes the button keep the pointer, so that it hears it let go.
+view SinkButton() {
+  <button
+    class="sink"
+    aria-pressed={controls.is_sinking}
+    on.pointerdown={controls.set_pressing(true)}
+    on.pointermove={}
+    on.pointerup={controls.set_pressing(false)}
+    on.pointercancel={controls.set_pressing(false)}
+    on.contextmenu={event.prevent_default()}
+  >
+    <Icon name={icons.chevrons_down}/>"Sink"
+  </button>
+}
