@@ -129,7 +129,7 @@ fn Wrestler.wanted_push(self, lean: Vector) -> Vector {
 }
 
 // How far his weight has to be ahead of where he presses on the ground, to give this push.
-fn Wrestler.lean_for(self, push: Vector) -> Vector {
+pub fn Wrestler.lean_for(self, push: Vector) -> Vector {
   push.scaled(@stance.height(), over: @stance.build.weight())
 }
 

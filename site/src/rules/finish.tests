@@ -1,0 +1,34 @@
+import ./scripted { Script, average, charge, play }
+
+fn finish_of(east: Script, west: Script) -> Finish {
+  Finish.of(play(east, west)) else panic("the bout was played to its end")
+}
+
+test "a bout that isn't over has no finish" { expect Finish.of(Film(average, average)) is none }
+
+test "a man who's driven out lost his balance when he was hit" {
+  frames = play(charge, :stand).frames
+  hit = frames.find_where(is_in_contact) else panic("they never met")
+  finish = finish_of(charge, :stand)
+  expect finish.beaten == :west and finish.technique == :oshidashi
+  expect finish.moment is some(moment) and hit <= moment <= hit + 10
+}
+
+test "a man who's let through lost his balance just after the other gave way" {
+  finish = finish_of(charge, :sidestep(1000, 250))
+  expect finish.beaten == :east and finish.technique == :hatakikomi
+  expect finish.moment is some(moment) and 250 < moment < 290
+}
+
+test "a man who walks out by himself is told so" {
+  expect finish_of(:back_away, :stand) is Finish { beaten: :east, technique: :fumidashi, .. }
+}
+
+test "a man who stands until his legs give out is told so" {
+  expect finish_of(:stand, :stand).technique == :koshikudake
+}
+
+test "a man who leans hard is in balance for as long as he's held up" {
+  bout = play(charge, charge).frames[250]
+  expect bout.east.poise() == :depending and not is_off_balance(bout, :east)
+}
