@@ -9,10 +9,23 @@
   --font-heading: "Iowan Old Style", "Palatino Linotype", Palatino, Georgia, serif;
 }
 
-.app { display: grid; grid-template-rows: auto minmax(0, 1fr); height: 100dvh; min-height: 34rem }
-.app > header { display: flex; align-items: center; gap: 0.25rem; padding: 0.5rem 1.25rem }
+.app {
+  display: grid;
+  grid-template: auto minmax(0, 1fr) / minmax(0, 1fr) 23.5rem;
+  height: 100dvh;
+  min-height: 34rem;
+}
+
+.app > header { grid-column: 1 / -1; display: flex; align-items: center; gap: 0.25rem; padding: 0.5rem 1.25rem }
 .app > main { display: grid; grid-template-rows: minmax(0, 1fr) auto; min-width: 0 }
+.app > aside { display: grid; align-content: start; gap: 1rem; padding: 0 1rem 1rem; overflow-y: auto }
 h1 { margin: 0 auto 0 0; color: var(--gold); font-size: 1.5rem }
+
+.paper { display: grid; gap: 0.5rem; padding: 1rem; border-radius: 4px; background: var(--paper); color: var(--ink) }
+.paper :is(p, h2, h3) { margin: 0 }
+.paper h2 { font-size: 1.6rem; line-height: 1.1 }
+.paper .link { color: #a52c1d }
+.eyebrow { color: #a52c1d; font-size: 0.78rem; font-weight: 700; letter-spacing: 0.06em }
 
 .colors-aozora { --belt: #2b7bd6; --skin: #f6cba0 }
 .colors-mochiyama { --belt: #e685a3; --skin: #fbdcc0 }

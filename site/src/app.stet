@@ -2,12 +2,16 @@
 import ./controls
 import ./ringside
 import ./views/deck { Deck }
+import ./views/report { Report }
 import ./views/stage { Stage }
 
 view Page() {
   <div class="app dark" on.keydown={press_key(event)} on.keyup={controls.release(event.key)}>
     <header><h1>"At the Edge of the Ring"</h1></header>
     <main><Stage/><Deck/></main>
+    <aside>
+      if ringside.finish is some(finish) { <Report finish={finish}/> }
+    </aside>
   </div>
 }
 

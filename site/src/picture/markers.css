@@ -21,3 +21,12 @@ text {
   font-weight: 700;
   text-anchor: middle;
 }
+
+.sway { --tone: #fffaf0 }
+.sway circle { fill: var(--tone); stroke: var(--ink); stroke-width: 1.5 }
+.sway text { font-size: 11px; stroke-width: 3 }
+.plumb { stroke: var(--ink); stroke-width: 1.6; stroke-dasharray: 4 3 }
+.cross { stroke: #cf2318; stroke-width: 4; stroke-linecap: round }
+
+.fault { fill: rgb(207 35 24 / 0.35); stroke: #cf2318; stroke-width: 3; animation: spread 0.3s ease-out }
+@keyframes spread { from { scale: 0.2 } }

@@ -1,10 +1,13 @@
 // The marks that explain what's going on: where each man's weight is, and where the player is
 // sending his.
 import ../rules/aim { Urge }
-import ../rules/bout { Bout }
+import ../rules/bout { Bout, Side }
+import ../rules/feet { Hand }
+import ../rules/finish
 import ../rules/vector { Vector }
 import ../rules/wrestler { Wrestler }
 import ./frame { pointer_height }
+import ./pose
 import ./space { Point, centimeters, floor_squash, path_through }
 
 // The ring is the ground that his soles cover, and the dot is under his weight.
@@ -33,5 +36,41 @@ pub view Tether(bout: Bout, lean: Vector) {
       <circle r="6"/>
       <text y="-13">{@urge.word}</text>
     </g>
+  </g>
+}
+
+// A plumb line from his weight, and an arrow from his feet to where he needed them.
+pub view Sway(bout: Bout, side: Side) {
+  live man = bout.man(side)
+  live base = Point.on_floor(@man.stance.feet.middle())
+  live needed = @base + Point.on_floor(finish.sway(bout, side))
+  live belly = pose.torso_of(@man).belly
+
+  <g class="sway">
+    <path class="plumb" d={path_through([@belly, @belly.at_height(0.0)])}/>
+    <circle transform="translate({@belly.drawn()})" r="5"/>
+    if finish.is_off_balance(bout, side) and not @man.is_falling() {
+      <path class="plumb" d={path_through([@base, @needed])}/>
+      <g transform="translate({@needed.drawn()})">
+        <path class="cross" d="M -7 -4 l 14 8 M -7 4 l 14 -8"/>
+        <text y="20">"Feet needed here"</text>
+      </g>
+    }
+  </g>
+}
+
+// Rings on the clay where a beaten man stepped out or touched down.
+pub view Fault(man: Wrestler) {
+  for foot in Hand.all {
+    if man.stance.feet.is_out(foot) {
+      <Ripple place={man.stance.feet.place(foot)} radius={20.0}/>
+    }
+  }
+  if man.has_touched_down() { <Ripple place={man.position} radius={70.0}/> }
+}
+
+view Ripple(place: Vector, radius: F64) {
+  <g transform="translate({Point.on_floor(place).drawn()})">
+    <ellipse class="fault" rx={radius} ry={radius * floor_squash}/>
   </g>
 }

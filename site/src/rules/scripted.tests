@@ -44,8 +44,8 @@ pub fn play(east: Script, west: Script) -> Film {
 
 pub fn ending(east: Script, west: Script) -> Bout { play(east, west).now() }
 
-pub fn against_rival(east: Script, plan: Plan) -> Film {
-  var film = Film(average, average), rival = Rival(plan)
+pub fn against_rival(east: Script, plan: Plan, build: Build = average) -> Film {
+  var film = Film(average, build), rival = Rival(plan)
   while film.verdict() is none {
     film.advance(east.intent(film.now(), :east), rival.decide(film, :west))
   }

@@ -11,5 +11,6 @@
 .hint { flex: 1; margin: 0; padding: 0; list-style: none; color: var(--muted-foreground); line-height: 1.7 }
 .hint b { color: var(--foreground) }
 .primary, .sink { min-width: 9rem; min-height: 3.25rem; font-size: 1.1rem }
+.choices { display: grid; gap: 0.35rem }
 .sink { touch-action: none; user-select: none }
 .sink[aria-pressed="true"] { background: var(--gold); color: var(--ink) }

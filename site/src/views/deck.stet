@@ -1,12 +1,24 @@
 // The strip under the stage, which has whatever the player can do next.
 import icons { Icon }
 import ../controls
+import ../replay
 import ../ringside
+import ./timeline { Timeline }
 
 pub view Deck() {
   <div class="deck">
     match ringside.phase {
-      :waiting | :decided => {
+      :decided => <Hint/>
+      :reviewing => {
+        <Timeline/>
+        <div class="choices">
+          <button class="primary" autofocus on.click={ringside.begin()}>"Fight"</button>
+          <button class="ghost" on.click={replay.start()}>
+            <Icon name={icons.rotate_ccw}/>"Replay"
+          </button>
+        </div>
+      }
+      :waiting => {
         <Hint/>
         <button class="primary" autofocus on.click={ringside.begin()}>"Fight"</button>
       }

@@ -1,6 +1,8 @@
 .stage { position: relative; min-height: 0; overflow: hidden; background: #2b2030; user-select: none }
 svg { position: absolute; inset: 0; width: 100%; height: 100%; touch-action: none; cursor: crosshair }
 
+.camera { transition: scale 0.5s ease-out, translate 0.5s ease-out }
+
 .call { position: absolute; inset: auto 0 4%; display: grid; place-items: center; pointer-events: none }
 
 .call p {
@@ -13,5 +15,14 @@ svg { position: absolute; inset: 0; width: 100%; height: 100%; touch-action: non
   animation: arrive 0.18s ease-out;
 }
 
+.call small {
+  padding: 0.2em 1em;
+  border-radius: 1em;
+  background: rgb(27 20 34 / 0.8);
+  color: var(--gold);
+  letter-spacing: 0.15em;
+  text-transform: uppercase;
+}
+
 @keyframes arrive { from { opacity: 0; scale: 1.3 } }
-@media (prefers-reduced-motion: reduce) { .call p { animation: none } }
+@media (prefers-reduced-motion: reduce) { .call p, .camera { animation: none; transition: none } }

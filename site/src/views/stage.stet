@@ -2,16 +2,17 @@
 import ../controls
 import ../picture/frame
 import ../picture/hall { Hall, Referee }
-import ../picture/markers { Balance, Tether }
+import ../picture/markers { Balance, Fault, Sway, Tether }
+import ../picture/space { Point }
 import ../picture/wrestlers { Wrestlers }
+import ../replay
 import ../ringside
-import ../rules/bout { Side }
+import ../rules/bout { Bout, Side }
 import ./meters { Meters }
 
-pub view Stage() {
-  live bout = ringside.shown
-  live winner: Side? = if @bout.verdict() is some(:won(side)) { side } else { none }
+const replay_zoom = 1.35
 
+pub view Stage() {
   <div class="stage">
     <svg
       viewBox="{frame.left} {frame.top} {frame.width} {frame.height}"
@@ -22,18 +23,42 @@ pub view Stage() {
       on.pointerup={controls.lift(event)}
       on.pointercancel={controls.lift(event)}
     >
-      <Hall/>
-      <Referee winner={@winner}/>
-      <Balance man={@bout.east}/>
-      <Balance man={@bout.west}/>
-      <Wrestlers east={@bout.east} west={@bout.west} rival={ringside.opponent}/>
-      if ringside.phase != :decided {
-        <Tether bout={@bout} lean={controls.intent_at(@bout.east.position).lean}/>
-      }
+      <Scene bout={ringside.shown}/>
     </svg>
-    <Meters bout={@bout}/>
+    <Meters bout={ringside.shown}/>
     <div class="call" role="status"><Call/></div>
   </div>
+}
+
+view Scene(bout: Bout) {
+  live is_replay = ringside.phase == :reviewing
+  live winner: Side? = if bout.verdict() is some(:won(side)) { side } else { none }
+
+  // A replay closes in on the two men, and follows them.
+  live zoom = if @is_replay { replay_zoom } else { 1.0 }
+  live focus = if @is_replay {
+    Point.on_floor(bout.east.position.plus(bout.west.position)) * (0.5 * replay_zoom)
+  } else {
+    Point {}
+  }
+
+  <g class="camera" style.scale={@zoom} style.translate="{-@focus.x}px {-@focus.screen_y()}px">
+    <Hall/>
+    <Referee winner={@winner}/>
+    for side in Side.all {
+      <Fault man={bout.man(side)}/>
+      if not @is_replay { <Balance man={bout.man(side)}/> }
+    }
+    <Wrestlers east={bout.east} west={bout.west} rival={ringside.opponent}/>
+    if ringside.finish is some(finish) {
+      if @is_replay and bout.verdict() is none {
+        <Balance man={bout.man(finish.beaten)}/>
+        <Sway bout={bout} side={finish.beaten}/>
+      }
+    } else {
+      <Tether bout={bout} lean={controls.intent_at(bout.east.position).lean}/>
+    }
+  </g>
 }
 
 view Call() {
@@ -46,6 +71,11 @@ view Call() {
       some(:won(:east)) => <p>"You win"</p>
       some(:won(:west)) => <p>"You lose"</p>
       else => <p>"A tie"</p>
+    }
+    :reviewing => if ringside.finish?.moment == replay.playhead {
+      <p>"Balance lost"</p>
+    } else {
+      <small>"Replay"</small>
     }
   }
 }

@@ -1,0 +1,73 @@
+import test_tabs { BrowserTab, css, wait }
+import ./playing { open_page, start_bout, waits_for }
+import ./rules/bout { Side }
+import ./rules/film { Film }
+import ./rules/finish { Finish }
+import ./rules/roster { build_of, style_of }
+import ./rules/scripted
+
+with test_tabs
+
+// The first bout as the rules play it, with a player who does nothing.
+fn idle_bout() -> (Film, Int) {
+  played = scripted.against_rival(:stand, style_of(:mochiyama).habit, build: build_of(:mochiyama))
+  (played, Finish.of(played)?.moment else panic("he lost his balance"))
+}
+
+fn lose_first_bout() -> BrowserTab {
+  tab = open_page()
+  start_bout(tab)
+  expect waits_for(tab, "Replay")
+  tab
+}
+
+test "a result replays the moment when balance was lost, holds it, and plays on to the end" {
+  (played, lost_at) = idle_bout()
+  tab = lose_first_bout()
+  expect tab.value("Replay position") == "{lost_at - 45}"
+  expect waits_for(tab, "Balance lost")
+  wait(1s)
+  expect tab.value("Replay position") == "{lost_at}" and tab.is_visible("Feet needed here")
+  expect tab.count(css(".fault")) == 0
+  wait(10s)
+  expect tab.value("Replay position") == "{played.frames.size - 1}"
+  expect tab.count(css(".fault")) == 1 and not tab.is_visible("Balance lost")
+}
+
+test "the report says who won, how and when" {
+  (played, lost_at) = idle_bout()
+  tab = lose_first_bout()
+  expect tab.texts(css("[aria-label=Result] :is(h2, p)"))[..4] == [
+    "Oshidashi · {pace.seconds_at(played.frames.size - 1)} s",
+    "Mochiyama beat you",
+    "Mochiyama pushed you out of the ring.",
+    "You went off balance at {pace.seconds_at(lost_at)} s, and never got it back.",
+  ]
+
+  tab.click("{pace.seconds_at(lost_at)} s")
+  wait(5s)
+  expect tab.is_visible("Balance lost")
+}
+
+test "the slider stops the replay where it's put, and Replay starts it again" {
+  (_, lost_at) = idle_bout()
+  tab = lose_first_bout()
+  tab.type("Replay position", "25")
+  wait(3s)
+  expect tab.texts(css(".clock")) == ["0.30 s"]
+  tab.click("Replay")
+  expect waits_for(tab, "Balance lost")
+  tab.click("Replay")
+  expect tab.value("Replay position") == "{lost_at - 45}"
+  expect waits_for(tab, "Balance lost")
+}
+
+test "the chart draws each man's own sway, and shades from the moment on" {
+  (played, lost_at) = idle_bout()
+  tab = lose_first_bout()
+  expect tab.attribute(css(".lost"), "x") == "{lost_at}"
+  for (side, name) in [(Side.east, "aozora"), (Side.west, "mochiyama")] {
+    points = tab.attribute(css("polyline.colors-{name}"), "points") else ""
+    expect points.contains(" 200,{finish.sway(played.frames[200], side).length() / 10_000} ")
+  }
+}

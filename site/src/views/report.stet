@@ -1,0 +1,35 @@
+// What happened in the bout that has just ended.
+import ../pace { seconds_at }
+import ../replay
+import ../ringside
+import ../rules/finish { Finish }
+import ../rules/roster { player }
+import ../words { capitalized, name_of, subject }
+
+pub view Report(finish: Finish) {
+  live rival = ringside.opponent
+  live loser = subject(if finish.beaten == :east { player } else { @rival })
+  live winner = subject(if finish.beaten == :east { @rival } else { player })
+  live end = seconds_at(replay.last_tick)
+
+  <section class="paper" aria-label="Result">
+    if ringside.film.verdict() is some(:tied) {
+      <p class="eyebrow">"Torinaoshi · {@end} s"</p>
+      <h2>"A tie"</h2>
+      <p>"You were both beaten on the same tick, so the bout is fought again."</p>
+    } else {
+      <p class="eyebrow">"{capitalized(finish.technique.name)} · {@end} s"</p>
+      <h2>"{capitalized(@winner)} beat {@loser}"</h2>
+      <p>{words.how(finish.technique, @winner, @loser)}</p>
+    }
+    <p class="moment">
+      if finish.moment is some(tick) {
+        "{capitalized(@loser)} went off balance at "
+        <button class="link" on.click={replay.seek(tick)}>"{seconds_at(tick)} s"</button>
+        ", and never got it back."
+      } else {
+        "{capitalized(@loser)} stayed in balance, but ran out of ring."
+      }
+    </p>
+  </section>
+}

@@ -1,0 +1,67 @@
+// A chart of both men's balance through the bout, which is also the replay's slider.
+import ../pace { seconds_at }
+import ../replay
+import ../ringside
+import ../rules/bout { Bout, Side }
+import ../rules/finish
+import ../rules/ring { cm }
+import ../rules/wrestler { base_radius }
+
+// The chart's units are ticks across, and centimeters of sway down from the top.
+const deepest_sway = 110
+const most_points = 240
+
+pub view Timeline() {
+  <div class="timeline">
+    <div class="legend">
+      <b>"Balance"</b>
+      <span class="key colors-aozora">"You"</span>
+      <span class="key colors-{ringside.opponent.name}">"Him"</span>
+      <span class="wide-only">"Below the green band, a man has to step or fall."</span>
+      <span class="clock">"{seconds_at(replay.playhead)} s"</span>
+    </div>
+    <div class="chart">
+      <Chart/>
+      <input
+        type="range"
+        aria-label="Replay position"
+        aria-valuetext="{seconds_at(replay.playhead)} seconds"
+        min="0"
+        max={replay.last_tick}
+        value={replay.playhead}
+        on.input={replay.seek(value)}
+      />
+    </div>
+  </div>
+}
+
+view Chart() {
+  <svg
+    viewBox="0 -4 {replay.last_tick} {deepest_sway + 8}"
+    preserveAspectRatio="none"
+    aria-hidden="true"
+  >
+    <rect class="safe" y="-4" width={replay.last_tick} height={base_radius / cm + 4}/>
+    <rect
+      class="lost"
+      x={replay.moment}
+      y="-4"
+      width={replay.last_tick - replay.moment}
+      height={deepest_sway + 8}
+    />
+    <polyline
+      class="colors-{ringside.opponent.name}"
+      points={trace_of(ringside.film.frames, :west)}
+    />
+    <polyline class="colors-aozora" points={trace_of(ringside.film.frames, :east)}/>
+  </svg>
+}
+
+fn trace_of(frames: [Bout], side: Side) -> Text {
+  var points = List<Text>()
+  for tick in 0..frames.size by frames.size.ceil_div(most_points) {
+    points.push("{tick},{min(finish.sway(frames[tick], side).length() / cm, deepest_sway)}")
+  }
+
+  points.join(" ")
+}
