@@ -23,7 +23,7 @@ h1 { margin: 0 auto 0 0; color: var(--gold); font-size: 1.5rem }
 
 .paper { display: grid; gap: 0.5rem; padding: 1rem; border-radius: 4px; background: var(--paper); color: var(--ink) }
 .paper :is(p, h2, h3) { margin: 0 }
-.paper h2 { font-size: 1.6rem; line-height: 1.1 }
+.paper h2 { font: 700 1.6rem / 1.1 var(--font-heading) }
 .paper .link { color: #a52c1d }
 .eyebrow { color: #a52c1d; font-size: 0.78rem; font-weight: 700; letter-spacing: 0.06em }
 

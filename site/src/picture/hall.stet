@@ -98,7 +98,7 @@ pub view Referee(winner: Side?) {
     none => 0
   }
 
-  <g class="referee" transform="translate(-232 -128)">
+  <g class="referee" transform="translate(0 -150) scale(0.92)">
     <ellipse class="shadow" rx="34" ry="14"/>
     <path class="tabi" d="M -19 1 h 10 M 9 1 h 10"/>
     <path class="robe" d="M -13 -58 L -27 -3 h 23 l 4 -24 l 4 24 h 23 L 13 -58 Z"/>

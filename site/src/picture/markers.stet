@@ -49,7 +49,7 @@ pub view Sway(bout: Bout, side: Side) {
   <g class="sway">
     <path class="plumb" d={path_through([@belly, @belly.at_height(0.0)])}/>
     <circle transform="translate({@belly.drawn()})" r="5"/>
-    if finish.is_off_balance(bout, side) and not @man.is_falling() {
+    if not finish.sway(bout, side).is_within(wrestler.base_radius) and not @man.is_falling() {
       <path class="plumb" d={path_through([@base, @needed])}/>
       <g transform="translate({@needed.drawn()})">
         <path class="cross" d="M -7 -4 l 14 8 M -7 4 l 14 -8"/>

@@ -18,29 +18,45 @@ pub fn sway(bout: Bout, side: Side) -> Vector {
   man.lean().plus(man.velocity().times(stopping_ms)).plus(shove)
 }
 
-// He's off balance if his soles don't reach that place, so that he has to step or go over.
-pub fn is_off_balance(bout: Bout, side: Side) -> Bool {
-  bout.man(side).is_falling() or not sway(bout, side).is_within(base_radius)
+// The way that a man went in the end, and how much sway in that direction was too much for him.
+data Downfall { side: Side, way: Vector, limit: Int }
+
+// A man who's driven out is off balance once his soles can't hold him, so that he has to give
+// ground. But one who falls or runs out may have meant to rush. He's only off balance once he has
+// swayed further than any step could reach.
+fn Downfall.of(last: Bout, side: Side) -> Downfall {
+  final_sway = sway(last, side)
+  is_running = not is_in_contact(last) and not final_sway.is_within(tipping_lean)
+  limit = if last.man(side).is_falling() or is_running { tipping_lean } else { base_radius }
+  Downfall { side, way: final_sway.direction(), limit }
+}
+
+fn Downfall.is_under_way(self, bout: Bout) -> Bool {
+  bout.man(@side).is_falling() or sway(bout, @side).along(@way) > @limit
 }
 
 // The tick on which he lost his balance for good. It's none if he still had it at the end.
-pub fn balance_lost_at(frames: [Bout], side: Side) -> Size? {
-  claim (result is none) == (frames.is_empty() or not is_off_balance(frames[frames.size - 1], side))
+fn Downfall.start_in(self, frames: [Bout]) -> Size? {
+  claim (result is none) == (frames.is_empty() or not @is_under_way(frames[frames.size - 1]))
   claim if result is some(moment) {
     moment < frames.size
-      and (moment == 0 or not is_off_balance(frames[moment - 1], side))
-      and every tick in moment..frames.size { is_off_balance(frames[tick], side) }
+      and (moment == 0 or not @is_under_way(frames[moment - 1]))
+      and every tick in moment..frames.size { @is_under_way(frames[tick]) }
   }
 
   var moment = frames.size
-  while moment > 0 and is_off_balance(frames[moment - 1], side) {
+  while moment > 0 and @is_under_way(frames[moment - 1]) {
     invariant moment <= frames.size
-    invariant every tick in moment..frames.size { is_off_balance(frames[tick], side) }
+    invariant every tick in moment..frames.size { @is_under_way(frames[tick]) }
 
     moment -= 1
   }
 
   if moment < frames.size { moment } else { none }
+}
+
+fn balance_lost_at(film: Film, side: Side) -> Size? {
+  Downfall.of(film.now(), side).start_in(film.frames)
 }
 
 // These are the referee's names for the ways that a bout can end.
@@ -63,19 +79,19 @@ pub data Finish { beaten: Side, technique: Technique, moment: Size? }
 pub fn Finish.of(film: Film) -> Finish? {
   beaten = match try film.verdict() {
     :won(winner) => winner.other()
-    :tied => first_off_balance(film.frames)
+    :tied => first_off_balance(film)
   }
 
-  moment = balance_lost_at(film.frames, beaten)
+  moment = balance_lost_at(film, beaten)
 
   // What beat him may have begun a little before he lost his balance.
   ending = film.frames[max((moment else film.frames.size) - 100, 0)..]
   Finish { beaten, technique: technique_against(ending, beaten), moment }
 }
 
-fn first_off_balance(frames: [Bout]) -> Side {
-  east = balance_lost_at(frames, :east) else frames.size
-  west = balance_lost_at(frames, :west) else frames.size
+fn first_off_balance(film: Film) -> Side {
+  east = balance_lost_at(film, :east) else film.frames.size
+  west = balance_lost_at(film, :west) else film.frames.size
   if west < east { :west } else { :east }
 }
 

@@ -17,7 +17,16 @@ test "a man who's driven out lost his balance when he was hit" {
 test "a man who's let through lost his balance just after the other gave way" {
   finish = finish_of(charge, :sidestep(1000, 250))
   expect finish.beaten == :east and finish.technique == :hatakikomi
-  expect finish.moment is some(moment) and 250 < moment < 290
+  expect finish.moment is some(moment) and 250 < moment < 310
+}
+
+test "a man who steps forward and is then driven back didn't lose his balance by stepping" {
+  hit = play(charge, :push(480, true)).frames.find_where(is_in_contact) else panic("they never met")
+  expect finish_of(charge, :push(480, true)).moment is some(moment) and moment >= hit
+}
+
+test "a charge that meets nobody isn't off balance from its first step" {
+  expect finish_of(charge, :sidestep(0, 0)).moment is some(moment) and moment > 30
 }
 
 test "a man who walks out by himself is told so" {
@@ -30,5 +39,5 @@ test "a man who stands until his legs give out is told so" {
 
 test "a man who leans hard is in balance for as long as he's held up" {
   bout = play(charge, charge).frames[250]
-  expect bout.east.poise() == :depending and not is_off_balance(bout, :east)
+  expect bout.east.poise() == :depending and sway(bout, :east).is_within(base_radius)
 }

@@ -8,7 +8,8 @@
 .chart { position: relative; height: 4.6rem; border-radius: 4px; background: rgb(255 255 255 / 0.06) }
 svg, input { position: absolute; inset: 0; width: 100%; height: 100% }
 .safe { fill: #5fd0a8; opacity: 0.22 }
-.lost { fill: #ff6a52; opacity: 0.18 }
+.doomed { fill: #ff6a52; opacity: 0.22 }
+.lost { fill: white; opacity: 0.1 }
 
 polyline {
   fill: none;

@@ -5,7 +5,7 @@ import ../ringside
 import ../rules/bout { Bout, Side }
 import ../rules/finish
 import ../rules/ring { cm }
-import ../rules/wrestler { base_radius }
+import ../rules/wrestler { base_radius, tipping_lean }
 
 // The chart's units are ticks across, and centimeters of sway down from the top.
 const deepest_sway = 110
@@ -17,7 +17,7 @@ pub view Timeline() {
       <b>"Balance"</b>
       <span class="key colors-aozora">"You"</span>
       <span class="key colors-{ringside.opponent.name}">"Him"</span>
-      <span class="wide-only">"Below the green band, a man has to step or fall."</span>
+      <span class="wide-only">"Green stands firm, gray has to step, red is toppling."</span>
       <span class="clock">"{seconds_at(replay.playhead)} s"</span>
     </div>
     <div class="chart">
@@ -42,6 +42,7 @@ view Chart() {
     aria-hidden="true"
   >
     <rect class="safe" y="-4" width={replay.last_tick} height={base_radius / cm + 4}/>
+    <rect class="doomed" y={tipping_lean / cm} width={replay.last_tick} height={deepest_sway}/>
     <rect
       class="lost"
       x={replay.moment}
