@@ -1,0 +1,76 @@
+// A tournament: its results so far, and what the wrestlers have seen of each other in it.
+import json { Json }
+import ./film { Film }
+import ./habits { Habits, Reading }
+import ./rival { Plan }
+import ./roster { Rikishi, build_of, player, style_of }
+import ./schedule { Pairing, Win }
+
+pub data Sighting { rikishi: Rikishi, habits: Habits }
+pub Sighting is Json
+
+pub type Basho {
+  pub readonly wins: List<Win> = [],
+  // Each completed bout, even a tied one, adds a sighting of each man.
+  pub readonly sightings: List<Sighting> = [],
+  // The length of the latest bout, which gives the rivals' timing some variety.
+  latest_ticks: u16 = 0,
+}
+
+pub Basho is Json
+
+pub fn Basho.new() -> Basho { Basho {} }
+
+pub fn Basho.next_pairing(self) -> Pairing? { schedule.next_pairing(@wins) }
+
+pub fn Basho.habits_of(self, rikishi: Rikishi) -> List<Habits> {
+  @sightings.filter(it => it.rikishi == rikishi).map(it => it.habits)
+}
+
+pub fn Basho.reading(self, by: Rikishi, of: Rikishi) -> Reading {
+  Reading.of(@habits_of(of), style_of(by).memory)
+}
+
+pub fn Basho.plan(self, by: Rikishi, against: Rikishi) -> Plan {
+  style_of(by).plan(@reading(by, against), @latest_ticks)
+}
+
+// Enters a film as that of the next bout.
+pub fn Basho.record(edit self, film: Film) {
+  spec due = old @next_pairing()
+
+  // Nothing is scored or studied until a bout is over.
+  claim if film.verdict() is none or due is none { identical(self, old self) }
+
+  // A tie scores nothing, and the same two men are up next.
+  claim if film.verdict() is some(:tied) { @wins == old @wins and @next_pairing() == due }
+  claim if due is some(Pairing { east, west }) and film.verdict() is some(:won(side)) {
+    spec win = if side == :east {
+      Win { winner: east, loser: west }
+    } else {
+      Win { winner: west, loser: east }
+    }
+
+    @wins == old @wins + [win]
+  }
+
+  Pairing { east, west } = @next_pairing() else return
+  east_habits = Habits.seen_in(film, :east) else return
+  west_habits = Habits.seen_in(film, :west) else return
+  @sightings.push(Sighting { rikishi: east, habits: east_habits })
+  @sightings.push(Sighting { rikishi: west, habits: west_habits })
+  @latest_ticks = u16(film.now().tick())
+  match film.verdict() {
+    some(:won(:east)) => @wins.push(Win { winner: east, loser: west })
+    some(:won(:west)) => @wins.push(Win { winner: west, loser: east })
+    else => {}
+  }
+}
+
+// Fights every bout up to the player's next one, by the same rules as his.
+pub fn Basho.play_rivals(edit self) {
+  while @next_pairing() is some(Pairing { east, west }) and east != player {
+    film = Film(build_of(east), build_of(west))
+    @record(rival.fight(film, @plan(east, west), @plan(west, east)))
+  }
+}

@@ -1,0 +1,36 @@
+import ./scripted { charge, play }
+
+test "a win is scored, and the rest of the day is fought" {
+  var basho = Basho()
+  basho.record(play(charge, :stand))
+  basho.play_rivals()
+  expect basho.wins.size == 4 and basho.wins[0] == Win { winner: player, loser: :mochiyama }
+  expect basho.next_pairing() == Pairing { east: player, west: :inoshishi }
+}
+
+test "a tie is fought again, though it's studied" {
+  var basho = Basho()
+  basho.record(play(:back_away, :back_away))
+  basho.play_rivals()
+  expect basho.wins.is_empty() and basho.habits_of(player).size == 1
+  expect basho.next_pairing() == Pairing { east: player, west: :mochiyama }
+}
+
+test "a rival plans against the man he's about to meet, and not against himself" {
+  var basho = Basho()
+  basho.record(play(charge, :stand))
+  expect basho.plan(:yanagi, player).opening == :sidestep
+  expect basho.plan(:yanagi, :mochiyama).opening == :charge
+}
+
+test "a tournament reaches a champion, and reads back as it was saved" {
+  script = each(charge, :stand, :push(600, true))
+  var basho = Basho()
+  while basho.next_pairing() is some(Pairing { west, .. }) {
+    basho.record(scripted.against_rival(script, basho.plan(west, player), build: build_of(west)))
+    basho.play_rivals()
+  }
+
+  expect schedule.champion(basho.wins) is not none
+  expect json.decode<Basho>(json.encode(basho)) == basho
+}

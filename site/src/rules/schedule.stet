@@ -1,0 +1,67 @@
+// Who fights whom. Everyone meets everyone over seven days, and those who share the most wins then
+// fight a playoff. All of it follows from the list of results.
+import json { Json }
+import ./roster { Rikishi, player }
+
+pub const days = 7
+const bouts_a_day = 4
+const regular_bouts = days * bouts_a_day
+
+// The player is always on the east side.
+pub data Pairing { east: Rikishi, west: Rikishi }
+
+pub data Win { winner: Rikishi, loser: Rikishi }
+pub Win is Json
+
+pub fn Win.involves(self, rikishi: Rikishi) -> Bool { @winner == rikishi or @loser == rikishi }
+
+// Picture the seven rivals round a table. Each day the player takes on the next one, and the
+// others pair off across the table from there.
+fn regular_pairing(bout: Int) -> Pairing {
+  (day, offset) = (bout / bouts_a_day, bout % bouts_a_day)
+  east = if offset == 0 { player } else { rival_at(day - offset) }
+  Pairing { east, west: rival_at(day + offset) }
+}
+
+fn rival_at(seat: Int) -> Rikishi { Rikishi.all[1 + seat.floor_mod(days)] }
+
+// This is none once there's a champion.
+pub fn next_pairing(wins: [Win]) -> Pairing? {
+  if wins.size < regular_bouts { return regular_pairing(wins.size) }
+
+  // In a playoff, those who have fought least go next.
+  waiting = contenders(wins).sorted_by(rikishi => playoff(wins).count(win => win.involves(rikishi)))
+  [one, other, ..] = waiting else return none
+  if other == player {
+    Pairing { east: other, west: one }
+  } else {
+    Pairing { east: one, west: other }
+  }
+}
+
+// The day of the next bout, from 1. It's none once the seven days are over.
+pub fn day_after(wins: [Win]) -> Int? {
+  if wins.size < regular_bouts { wins.size / bouts_a_day + 1 } else { none }
+}
+
+pub fn champion(wins: [Win]) -> Rikishi? {
+  if next_pairing(wins) is none { contenders(wins).first() } else { none }
+}
+
+// One man's bouts, without the playoff. Each is true if he won it.
+pub fn stars_of(wins: [Win], rikishi: Rikishi) -> List<Bool> {
+  regular = wins[..min(wins.size, regular_bouts)]
+  regular.filter(win => win.involves(rikishi)).map(win => win.winner == rikishi)
+}
+
+pub fn score_of(wins: [Win], rikishi: Rikishi) -> Size { stars_of(wins, rikishi).count(won => won) }
+
+pub fn playoff(wins: [Win]) -> [Win] { wins[min(wins.size, regular_bouts)..] }
+
+// Those with the best score who haven't lost in the playoff.
+fn contenders(wins: [Win]) -> List<Rikishi> {
+  best = Rikishi.all.map(rikishi => score_of(wins, rikishi)).max() else 0
+  Rikishi.all.filter(rikishi => {
+    score_of(wins, rikishi) == best and not playoff(wins).any(win => win.loser == rikishi)
+  })
+}
