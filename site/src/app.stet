@@ -1,16 +1,31 @@
 // A sumo tournament, in which the player shifts a wrestler's weight with the pointer.
 import ./controls
 import ./ringside
+import ./season
 import ./views/deck { Deck }
 import ./views/report { Report }
+import ./views/scouting { Scouting }
 import ./views/stage { Stage }
+import ./views/standings { Standings }
 
 view Page() {
   <div class="app dark" on.keydown={press_key(event)} on.keyup={controls.release(event.key)}>
     <header><h1>"At the Edge of the Ring"</h1></header>
-    <main><Stage/><Deck/></main>
+    <main>
+      if ringside.contest is some(contest) {
+        <Stage contest={contest}/>
+        <Deck contest={contest}/>
+      }
+    </main>
     <aside>
-      if ringside.finish is some(finish) { <Report finish={finish}/> }
+      if ringside.contest is some(contest) {
+        if contest.finish is some(finish) {
+          <Report contest={contest} finish={finish}/>
+        } else {
+          <Scouting card={contest.card}/>
+        }
+      }
+      <Standings wins={season.current.wins}/>
     </aside>
   </div>
 }

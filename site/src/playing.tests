@@ -34,3 +34,23 @@ pub fn charge(tab: BrowserTab) {
 pub fn let_go(tab: BrowserTab) {
   for key in ["space", "shift", "right"] { tab.key_up(key) }
 }
+
+pub fn win_first_bout(tab: BrowserTab) {
+  start_bout(tab)
+  charge(tab)
+  expect waits_for(tab, "You win")
+  let_go(tab)
+}
+
+pub fn move_on(tab: BrowserTab) {
+  expect waits_for(tab, "Continue")
+  tab.click("Continue")
+}
+
+// Each row of the standings, as in "Yanagi 2–1".
+pub fn standings(tab: BrowserTab) -> List<Text> {
+  scores = tab.texts(css(".standings td:last-child"))
+  var rows = List<Text>()
+  for i, name in tab.texts(css(".standings .name")) { rows.push("{name} {scores[i]}") }
+  rows
+}

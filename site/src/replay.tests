@@ -65,7 +65,7 @@ test "the slider stops the replay where it's put, and Replay starts it again" {
 test "the chart draws each man's own sway, and shades from the moment on" {
   (played, lost_at) = idle_bout()
   tab = lose_first_bout()
-  expect tab.attribute(css(".lost"), "x") == "{lost_at}"
+  expect tab.attribute(css(".chart .lost"), "x") == "{lost_at}"
   for (side, name) in [(Side.east, "aozora"), (Side.west, "mochiyama")] {
     points = tab.attribute(css("polyline.colors-{name}"), "points") else ""
     expect points.contains(" 200,{finish.sway(played.frames[200], side).length() / 10_000} ")

@@ -1,39 +1,44 @@
-// The bout that's on the clay, from the crouch to the verdict.
+// The bout that's on the clay, from the crouch to the replay.
+import ./card { Card }
 import ./controls
 import ./pace { Metronome }
 import ./replay
-import ./rules/bout { Bout }
 import ./rules/film { Film }
 import ./rules/finish { Finish }
 import ./rules/rival { Rival }
-import ./rules/roster { Rikishi, build_of, player }
+import ./season
 
 const crouch_time = 1600ms
 const verdict_time = 1500ms
 
 pub type Phase = waiting | crouching | fighting | paused | decided | reviewing
 
-pub var phase = Phase.waiting
-pub const opponent = Rikishi.mochiyama
-pub var film = Film(build_of(player), build_of(opponent))
-var rival = Rival(roster.style_of(opponent).habit)
+// A bout that has begun. It keeps its own card, since the tournament moves on as soon as it ends.
+pub data Contest { card: Card, film: Film, rival: Rival, finish: Finish? = none }
 
-pub var finish: Finish? = none
-
-pub live shown: Bout = if @phase == :reviewing {
-  @film.frames[replay.playhead]
-} else {
-  @film.now()
+fn Contest.new(card: Card) -> Contest {
+  Contest { card, film: card.new_film(), rival: Rival(card.plan) }
 }
 
+pub var phase = Phase.waiting
+var begun: Contest? = none
+
+live upcoming: Contest? = Card.next_in(season.current).map(card => Contest(card))
+
+// The bout that has begun, or else the next one. It's none once there's nothing left to fight.
+pub live contest: Contest? = if @begun is none { @upcoming } else { @begun }
 pub live is_under_way = @phase is :crouching | :fighting
 
 pub fn begin() {
-  if @phase is not (:waiting | :reviewing) { return }
-  @finish = none
-  @film = Film(build_of(player), build_of(opponent))
-  @rival = Rival(roster.style_of(opponent).habit)
+  if @phase != :waiting or @upcoming is none { return }
+  @begun = @upcoming
   @phase = :crouching
+}
+
+// A bout that's left before its verdict is forgotten.
+pub fn leave() {
+  @begun = none
+  @phase = :waiting
 }
 
 pub fn pause() {
@@ -63,13 +68,26 @@ task fight {
   run while @phase == :fighting
 
   var metronome = Metronome(await Window.next_frame())
-  while @film.verdict() is none {
+  loop {
     now = await Window.next_frame()
-    for _ in 0..metronome.ticks_until(now) { play_tick() }
+    play(metronome.ticks_until(now))
+  }
+}
+
+fn play(ticks: Int) {
+  if edit @begun is some(bout) {
+    for _ in 0..ticks {
+      answer = bout.rival.decide(bout.film, :west)
+      bout.film.advance(controls.intent_at(bout.film.now().east.position), answer)
+    }
+
+    bout.finish = Finish.of(bout.film)
   }
 
-  @finish = Finish.of(@film)
-  @phase = :decided
+  if @begun is some(Contest { card, film, finish: some(_), .. }) and @phase == :fighting {
+    season.record(film, card.basho)
+    @phase = :decided
+  }
 }
 
 // The last tick stays on the screen for a moment, so that the player can see who went first.
@@ -79,9 +97,4 @@ task announce {
   await sleep(verdict_time)
   replay.start()
   @phase = :reviewing
-}
-
-fn play_tick() {
-  answer = @rival.decide(@film, :west)
-  @film.advance(controls.intent_at(@film.now().east.position), answer)
 }

@@ -1,5 +1,6 @@
 // The names and sentences that the page uses for things in the rules.
 import ./rules/finish { Technique }
+import ./rules/rival { Opening }
 import ./rules/roster { Rikishi }
 
 pub fn name_of(rikishi: Rikishi) -> Text { capitalized(rikishi.name) }
@@ -24,3 +25,31 @@ pub fn subject(rikishi: Rikishi) -> Text {
 }
 
 pub fn capitalized(text: Str) -> Text { text[..1].upper_ascii() + text[1..] }
+
+pub table past_tense(opening: Opening) -> Str {
+  :charge   => "charged"
+  :meet     => "held back"
+  :sidestep => "sidestepped"
+}
+
+pub table title_of(rikishi: Rikishi) -> Str {
+  :aozora    => "Blue Sky"
+  :mochiyama => "Rice Cake Mountain"
+  :inoshishi => "The Wild Boar"
+  :yanagi    => "The Willow"
+  :iwakabe   => "The Rock Wall"
+  :kitsunebi => "Foxfire"
+  :kaminari  => "Thunder"
+  :shirotaka => "The White Hawk"
+}
+
+pub table sketch_of(rikishi: Rikishi) -> Str {
+  :aozora    => "A newcomer, with everything to prove."
+  :mochiyama => "Soft, cheerful and slow to react. He never gives way, so lean on him all you like."
+  :inoshishi => "You won't outpush him. But once he's moving, he's the last to know that you've gone."
+  :yanagi    => "Light enough to walk backward, and he knows it. Lean too hard, and he won't be there."
+  :iwakabe   => "The heaviest man here. He never gives way, and he's short of breath."
+  :kitsunebi => "Quick and sly. He remembers only your last bout, and has an answer to it."
+  :kaminari  => "He drives in long bursts, and gives way just when you've stopped expecting it."
+  :shirotaka => "The grand champion. He sees a sidestep coming, so wear him down or use the edge."
+}

@@ -2,17 +2,17 @@
 import icons { Icon }
 import ../controls
 import ../replay
-import ../ringside
+import ../ringside { Contest }
 import ./timeline { Timeline }
 
-pub view Deck() {
+pub view Deck(contest: Contest) {
   <div class="deck">
     match ringside.phase {
       :decided => <Hint/>
       :reviewing => {
-        <Timeline/>
+        <Timeline film={contest.film} rival={contest.card.opponent}/>
         <div class="choices">
-          <button class="primary" autofocus on.click={ringside.begin()}>"Fight"</button>
+          <button class="primary" autofocus on.click={ringside.leave()}>"Continue"</button>
           <button class="ghost" on.click={replay.start()}>
             <Icon name={icons.rotate_ccw}/>"Replay"
           </button>

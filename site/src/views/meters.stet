@@ -1,13 +1,12 @@
 // The gauges at the top of the stage. A rival can't see the player's breath, so the player isn't
 // shown his.
-import ../ringside
 import ../rules/bout { Bout }
 import ../rules/roster { Rikishi }
 import ../rules/stance { full_breath }
 import ../rules/wrestler { Wrestler, tipping_lean }
 import ../words
 
-pub view Meters(bout: Bout) {
+pub view Meters(bout: Bout, rival: Rikishi) {
   <div class="meters">
     <Plate who={roster.player} man={bout.east}>
       <Gauge
@@ -17,7 +16,7 @@ pub view Meters(bout: Bout) {
       />
     </Plate>
     if bout.east.lean_limit() < tipping_lean { <p class="weary">"Legs are giving out"</p> }
-    <Plate who={ringside.opponent} man={bout.west}></Plate>
+    <Plate who={rival} man={bout.west}></Plate>
   </div>
 }
 

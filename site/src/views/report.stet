@@ -1,19 +1,19 @@
 // What happened in the bout that has just ended.
 import ../pace { seconds_at }
 import ../replay
-import ../ringside
+import ../ringside { Contest }
 import ../rules/finish { Finish }
 import ../rules/roster { player }
 import ../words { capitalized, name_of, subject }
 
-pub view Report(finish: Finish) {
-  live rival = ringside.opponent
+pub view Report(contest: Contest, finish: Finish) {
+  live rival = contest.card.opponent
   live loser = subject(if finish.beaten == :east { player } else { @rival })
   live winner = subject(if finish.beaten == :east { @rival } else { player })
   live end = seconds_at(replay.last_tick)
 
   <section class="paper" aria-label="Result">
-    if ringside.film.verdict() is some(:tied) {
+    if contest.film.verdict() is some(:tied) {
       <p class="eyebrow">"Torinaoshi · {@end} s"</p>
       <h2>"A tie"</h2>
       <p>"You were both beaten on the same tick, so the bout is fought again."</p>

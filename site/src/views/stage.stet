@@ -6,13 +6,19 @@ import ../picture/markers { Balance, Fault, Sway, Tether }
 import ../picture/space { Point }
 import ../picture/wrestlers { Wrestlers }
 import ../replay
-import ../ringside
+import ../ringside { Contest }
 import ../rules/bout { Bout, Side }
 import ./meters { Meters }
 
 const replay_zoom = 1.35
 
-pub view Stage() {
+pub view Stage(contest: Contest) {
+  live shown = if ringside.phase == :reviewing {
+    contest.film.frames[replay.playhead]
+  } else {
+    contest.film.now()
+  }
+
   <div class="stage">
     <svg
       viewBox="{frame.left} {frame.top} {frame.width} {frame.height}"
@@ -23,14 +29,14 @@ pub view Stage() {
       on.pointerup={controls.lift(event)}
       on.pointercancel={controls.lift(event)}
     >
-      <Scene bout={ringside.shown}/>
+      <Scene contest={contest} bout={@shown}/>
     </svg>
-    <Meters bout={ringside.shown}/>
-    <div class="call" role="status"><Call/></div>
+    <Meters bout={@shown} rival={contest.card.opponent}/>
+    <div class="call" role="status"><Call contest={contest}/></div>
   </div>
 }
 
-view Scene(bout: Bout) {
+view Scene(contest: Contest, bout: Bout) {
   live is_replay = ringside.phase == :reviewing
   live winner: Side? = if bout.verdict() is some(:won(side)) { side } else { none }
 
@@ -49,8 +55,8 @@ view Scene(bout: Bout) {
       <Fault man={bout.man(side)}/>
       if not @is_replay { <Balance man={bout.man(side)}/> }
     }
-    <Wrestlers east={bout.east} west={bout.west} rival={ringside.opponent}/>
-    if ringside.finish is some(finish) {
+    <Wrestlers east={bout.east} west={bout.west} rival={contest.card.opponent}/>
+    if contest.finish is some(finish) {
       if @is_replay and bout.verdict() is none {
         <Balance man={bout.man(finish.beaten)}/>
         <Sway bout={bout} side={finish.beaten}/>
@@ -61,18 +67,18 @@ view Scene(bout: Bout) {
   </g>
 }
 
-view Call() {
+view Call(contest: Contest) {
   match ringside.phase {
     :waiting => {}
     :crouching => <p>"Ready…"</p>
-    :fighting => if ringside.shown.tick() < 50 { <p>"Hakkeyoi!"</p> }
+    :fighting => if contest.film.now().tick() < 50 { <p>"Hakkeyoi!"</p> }
     :paused => <p>"Paused"</p>
-    :decided => match ringside.film.verdict() {
+    :decided => match contest.film.verdict() {
       some(:won(:east)) => <p>"You win"</p>
       some(:won(:west)) => <p>"You lose"</p>
       else => <p>"A tie"</p>
     }
-    :reviewing => if ringside.finish?.moment == replay.playhead {
+    :reviewing => if contest.finish?.moment == replay.playhead {
       <p>"Balance lost"</p>
     } else {
       <small>"Replay"</small>

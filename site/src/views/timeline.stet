@@ -1,27 +1,28 @@
 // A chart of both men's balance through the bout, which is also the replay's slider.
 import ../pace { seconds_at }
 import ../replay
-import ../ringside
 import ../rules/bout { Bout, Side }
+import ../rules/film { Film }
 import ../rules/finish
 import ../rules/ring { cm }
+import ../rules/roster { Rikishi }
 import ../rules/wrestler { base_radius, tipping_lean }
 
 // The chart's units are ticks across, and centimeters of sway down from the top.
 const deepest_sway = 110
 const most_points = 240
 
-pub view Timeline() {
+pub view Timeline(film: Film, rival: Rikishi) {
   <div class="timeline">
     <div class="legend">
       <b>"Balance"</b>
       <span class="key colors-aozora">"You"</span>
-      <span class="key colors-{ringside.opponent.name}">"Him"</span>
+      <span class="key colors-{rival.name}">"Him"</span>
       <span class="wide-only">"Green stands firm, gray has to step, red is toppling."</span>
       <span class="clock">"{seconds_at(replay.playhead)} s"</span>
     </div>
     <div class="chart">
-      <Chart/>
+      <Chart film={film} rival={rival}/>
       <input
         type="range"
         aria-label="Replay position"
@@ -35,7 +36,7 @@ pub view Timeline() {
   </div>
 }
 
-view Chart() {
+view Chart(film: Film, rival: Rikishi) {
   <svg
     viewBox="0 -4 {replay.last_tick} {deepest_sway + 8}"
     preserveAspectRatio="none"
@@ -50,11 +51,8 @@ view Chart() {
       width={replay.last_tick - replay.moment}
       height={deepest_sway + 8}
     />
-    <polyline
-      class="colors-{ringside.opponent.name}"
-      points={trace_of(ringside.film.frames, :west)}
-    />
-    <polyline class="colors-aozora" points={trace_of(ringside.film.frames, :east)}/>
+    <polyline class="colors-{rival.name}" points={trace_of(film.frames, :west)}/>
+    <polyline class="colors-aozora" points={trace_of(film.frames, :east)}/>
   </svg>
 }
 

@@ -1,0 +1,29 @@
+// The tournament that's under way, which is kept in the browser.
+import storage
+import ./rules/basho { Basho }
+import ./rules/film { Film }
+import ./rules/roster { Rikishi }
+import ./rules/schedule
+
+live saved = storage.slot("basho", Basho())
+
+// A save only ever stops at the player's turn, but one that was changed by hand may not.
+pub live current: Basho = caught_up(@saved.value)
+pub live champion: Rikishi? = schedule.champion(@current.wins)
+
+fn caught_up(take basho: Basho) -> Basho {
+  var played = basho
+  played.play_rivals()
+  played
+}
+
+// `before` is the tournament as it stood when the bout began. If another tab has moved it on since,
+// the film isn't that of the next bout, and doesn't count.
+pub fn record(film: Film, before: Basho) {
+  if @current != before { return }
+  var after = before
+  after.record(film)
+  @saved.set(caught_up(after))
+}
+
+pub fn start_over() { @saved.set(Basho()) }

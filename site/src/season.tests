@@ -1,0 +1,77 @@
+import test_tabs { BrowserTab, becomes_true, css, wait }
+import ./playing {
+  charge, let_go, move_on, open_page, standings, start_bout, waits_for, win_first_bout,
+}
+
+with test_tabs
+
+fn heading(tab: BrowserTab) -> List<Text> { tab.texts(css(".paper :is(.eyebrow, h2)")) }
+
+test "the first day starts with no results, and a rival who knows nothing" {
+  tab = open_page()
+  expect heading(tab) == ["Day 1 of 7", "Mochiyama"]
+  expect tab.is_visible("Rice Cake Mountain · 132 kg to your 150")
+  expect tab.texts(css("dd")) == ["Nothing yet, but every rival will be watching this bout."]
+  expect standings(tab).size == 8 and standings(tab).all(row => row.ends_with(" 0–0"))
+}
+
+test "a win goes in the standings with the rest of the day, and outlasts a reload" {
+  tab = open_page()
+  win_first_bout(tab)
+  tab.reload()
+  expect heading(tab) == ["Day 2 of 7", "Inoshishi"]
+  expect standings(tab)[0] == "Aozora (you) 1–0" and standings(tab)[4] == "Mochiyama 0–1"
+  expect tab.count(css(".stars .won")) == 4 and tab.count(css(".stars .lost")) == 4
+  expect tab.attribute(css("tr:has(.you) .stars"), "aria-label") == "won"
+}
+
+test "a rival who has watched the player charge steps aside when he charges again" {
+  tab = open_page()
+  win_first_bout(tab)
+  move_on(tab)
+  expect tab.texts(css("dd"))
+    == ["Charged.", "From your last bout: you charged at the start, you lean hard."]
+  start_bout(tab)
+  charge(tab)
+  expect waits_for(tab, "You lose")
+  let_go(tab)
+  move_on(tab)
+
+  expect heading(tab) == ["Day 3 of 7", "Yanagi"]
+  expect tab.attribute(css("tr:has(.you) .stars"), "aria-label") == "won, lost"
+  start_bout(tab)
+  charge(tab)
+  expect becomes_true(
+    3s,
+    () => tab.is_visible("Yanagi gave way, and you went down with nobody to lean on."),
+  )
+}
+
+test "a bout that's cut short by a reload is neither scored nor studied" {
+  tab = open_page()
+  start_bout(tab)
+  charge(tab)
+  wait(2s)
+  tab.reload()
+  expect heading(tab) == ["Day 1 of 7", "Mochiyama"] and tab.stored(:local, "basho") is none
+}
+
+test "one bout that's fought in two tabs at once counts once" {
+  (one, other) = (open_page(), open_page())
+  one.click("Fight")
+  other.click("Fight")
+  wait(20s)
+  for tab in [one, other] {
+    if tab.is_visible("Resume") { tab.click("Resume") }
+    expect waits_for(tab, "Mochiyama beat you")
+  }
+
+  expect standings(one).has("Aozora (you) 0–1") and standings(other) == standings(one)
+}
+
+test "a save that can't be read starts a new tournament" {
+  tab = open_page()
+  tab.store(:local, "basho", `{"wins": [{"winner": "nobody"}]}`)
+  tab.reload()
+  expect heading(tab) == ["Day 1 of 7", "Mochiyama"]
+}

@@ -1,0 +1,52 @@
+// Before a bout: who the rival is, what he has been doing, and what he has seen of the player.
+import ../card { Card }
+import ../rules/habits { Reading }
+import ../rules/roster { build_of, player }
+import ../rules/schedule
+import ../words
+
+pub view Scouting(card: Card) {
+  live rival = card.opponent
+  live openings = card.basho.habits_of(@rival).map(it => words.past_tense(it.opening))
+
+  <section class="paper colors-{@rival.name}" aria-label="Next bout">
+    <p class="eyebrow">
+      if schedule.day_after(card.basho.wins) is some(day) {
+        "Day {day} of {schedule.days}"
+      } else {
+        "Playoff"
+      }
+    </p>
+    <hgroup>
+      <h2><span class="swatch"></span>{words.name_of(@rival)}</h2>
+      <p>"{words.title_of(@rival)} · {build_of(@rival).mass} kg to your {build_of(player).mass}"</p>
+    </hgroup>
+    <p>{words.sketch_of(@rival)}</p>
+    <dl>
+      if not @openings.is_empty() {
+        <dt>"His last starts"</dt>
+        <dd>"{words.capitalized(@openings[max(@openings.size - 3, 0)..].join(", "))}."</dd>
+      }
+      <dt>"What he has on you"</dt>
+      <dd>{notes_in(card.basho.reading(@rival, player))}</dd>
+    </dl>
+  </section>
+}
+
+fn notes_in(reading: Reading) -> Text {
+  if reading.bouts == 0 {
+    return "Nothing yet, but every rival will be watching this bout."
+  }
+
+  var notes: List<Text> = [
+    match reading.opening {
+      some(opening) => "you {words.past_tense(opening)} at the start"
+      none => "your starts were mixed"
+    },
+  ]
+
+  if reading.leans_hard { notes.push("you lean hard") }
+  if reading.gives_way { notes.push("you give way") }
+  watched = if reading.bouts == 1 { "bout" } else { "{reading.bouts} bouts" }
+  "From your last {watched}: {notes.join(", ")}."
+}

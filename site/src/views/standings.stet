@@ -1,0 +1,65 @@
+// The table of results. As on a real sumo sheet, a white star is a win and a black one a loss.
+import fields
+import extra/data_table
+import ../rules/roster { Rikishi, player }
+import ../rules/schedule { Win }
+import ../words { name_of, subject }
+
+data Standing { rikishi: Rikishi, name: Text, stars: Text, wins: Int, losses: Int }
+Standing is fields.Fields
+
+pub view Standings(wins: List<Win>) {
+  live columns = [
+    data_table.column("name", "Wrestler", sortable: false),
+    data_table.column("stars", "Day by day", sortable: false),
+    data_table.column("wins", "Won–lost", sortable: false, numeric: true),
+  ]
+  live rows = Rikishi.all.map(rikishi => standing_of(wins, rikishi)).sorted_by(row => -row.wins)
+  live table = data_table.table(@rows, row => row.name, @columns, is_paged: false)
+
+  <section class="standings">
+    <data_table.Table table={@table} label="Standings" cards={false}>
+      view cell(row, field) {
+        match field {
+          "name" => <span class="name colors-{row.rikishi.name}" class.you={row.rikishi == player}>
+            {row.name}
+          </span>
+          "stars" => <Stars stars={schedule.stars_of(wins, row.rikishi)}/>
+          else => "{row.wins}–{row.losses}"
+        }
+      }
+    </data_table.Table>
+    for i, win in schedule.playoff(wins) key i {
+      <p class="playoff">"Playoff: {subject(win.winner)} beat {subject(win.loser)}."</p>
+    }
+  </section>
+}
+
+fn standing_of(wins: [Win], rikishi: Rikishi) -> Standing {
+  stars = schedule.stars_of(wins, rikishi)
+  score = schedule.score_of(wins, rikishi)
+  name = if rikishi == player { "{name_of(rikishi)} (you)" } else { name_of(rikishi) }
+  Standing { rikishi, name, stars: spelled(stars), wins: score, losses: stars.size - score }
+}
+
+fn spelled(stars: [Bool]) -> Text {
+  if stars.is_empty() {
+    "no bouts yet"
+  } else {
+    stars.map(won => if won { "won" } else { "lost" }).join(", ")
+  }
+}
+
+view Stars(stars: List<Bool>) {
+  <span class="stars" role="img" aria-label={spelled(stars)}>
+    for day in 0..schedule.days {
+      <span
+        class={match stars.get(day) {
+          some(true) => "won"
+          some(false) => "lost"
+          none => "to-come"
+        }}
+      ></span>
+    }
+  </span>
+}
