@@ -21,6 +21,18 @@
 .app > aside { display: grid; align-content: start; gap: 1rem; padding: 0 1rem 1rem; overflow-y: auto }
 h1 { margin: 0 auto 0 0; color: var(--gold); font-size: 1.5rem }
 
+/* Its height is fixed, so that the ring doesn't move under the pointer as a bout begins. */
+.deck {
+  display: flex;
+  align-items: center;
+  gap: 0.75rem;
+  height: 8rem;
+  padding: 0.6rem 1.25rem;
+  border-top: 1px solid var(--border);
+}
+
+.deck :is(.primary, .sink) { min-width: 9rem; min-height: 3.25rem; font-size: 1.1rem }
+
 .paper { display: grid; gap: 0.5rem; padding: 1rem; border-radius: 4px; background: var(--paper); color: var(--ink) }
 .paper :is(p, h2, h3) { margin: 0 }
 .paper h2 { font: 700 1.6rem / 1.1 var(--font-heading) }

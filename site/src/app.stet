@@ -2,6 +2,7 @@
 import ./controls
 import ./ringside
 import ./season
+import ./views/ceremony { Ceremony, Honors }
 import ./views/deck { Deck }
 import ./views/report { Report }
 import ./views/scouting { Scouting }
@@ -15,6 +16,8 @@ view Page() {
       if ringside.contest is some(contest) {
         <Stage contest={contest}/>
         <Deck contest={contest}/>
+      } else if season.champion is some(champion) {
+        <Ceremony champion={champion}/>
       }
     </main>
     <aside>
@@ -24,6 +27,8 @@ view Page() {
         } else {
           <Scouting card={contest.card}/>
         }
+      } else if season.champion is some(champion) {
+        <Honors champion={champion}/>
       }
       <Standings wins={season.current.wins}/>
     </aside>

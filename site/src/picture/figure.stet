@@ -20,6 +20,16 @@ pub data Part { side: Side, nearness: F64, flesh: List<Flesh> = [], details: Lis
 pub fn parts_of(east: Wrestler, west: Wrestler) -> List<Part> {
   (east_torso, west_torso) = (pose.torso_of(east), pose.torso_of(west))
   parts = body(:east, east, east_torso, west_torso) + body(:west, west, west_torso, east_torso)
+  back_to_front(parts)
+}
+
+// One man by himself, with nobody in reach.
+pub fn parts_alone(man: Wrestler) -> List<Part> {
+  torso = pose.torso_of(man)
+  back_to_front(body(:east, man, torso, Torso { ..torso, belly: Point { y: 1000.0 } }))
+}
+
+fn back_to_front(parts: [Part]) -> List<Part> {
   parts.sorted_by(part => part.nearness.ordered_bits())
 }
 

@@ -1,6 +1,7 @@
 // Draws the two wrestlers.
 import ../rules/roster { Rikishi }
-import ../rules/wrestler { Wrestler }
+import ../rules/vector { Vector, whole }
+import ../rules/wrestler { Intent, Wrestler }
 import ./figure { Part }
 import ./space { Point }
 
@@ -10,6 +11,21 @@ pub view Wrestlers(east: Wrestler, west: Wrestler, rival: Rikishi) {
   for i, part in figure.parts_of(east, west) key i {
     <BodyPart part={part} owner={if part.side == :east { roster.player } else { rival }}/>
   }
+}
+
+pub view Champion(who: Rikishi) {
+  live man = standing(who)
+
+  <Shadow man={@man}/>
+  for i, part in figure.parts_alone(@man) key i { <BodyPart part={part} owner={who}/> }
+}
+
+// He has come up out of his crouch in the middle of the ring, and faces the camera.
+fn standing(who: Rikishi) -> Wrestler {
+  front = Vector { y: whole }
+  var man = Wrestler(roster.build_of(who), Vector {}, front)
+  for _ in 0..30 { man = man.next(Intent {}, front, Vector {}) }
+  man
 }
 
 view Shadow(man: Wrestler) {
