@@ -47,3 +47,18 @@ h1 { margin: 0 auto 0 0; color: var(--gold); font-size: 1.5rem }
 .colors-kitsunebi { --belt: #ee7620; --skin: #f7d3b0 }
 .colors-kaminari { --belt: #7d45b5; --skin: #c98d62 }
 .colors-shirotaka { --belt: #f6f1e2; --skin: #e4b085 }
+
+/* On a phone the ring comes first and fills the width, and the page scrolls on to the rest. */
+@media (max-width: 56rem) {
+  .app { grid-template: none / minmax(0, 1fr); align-content: start; height: auto; min-height: 100dvh }
+  .app > header { padding-inline: 0.75rem 0.25rem }
+  .app > main { grid-template-rows: min(96vw, 100dvh - 9rem) auto }
+  .app > aside { padding: 0.25rem 0.75rem 1.5rem }
+  h1 { font-size: 1.1rem }
+}
+
+@media (max-width: 36rem) {
+  .deck { flex-wrap: wrap; align-content: space-between; justify-content: end; height: 10.5rem; padding-inline: 0.75rem }
+  .deck > :first-child { flex: 1 0 100% }
+  .deck :is(.primary, .sink) { flex: 1 }
+}

@@ -1,4 +1,4 @@
-import test_tabs { css, role, wait }
+import test_tabs { css, open_blank_tab, role, wait }
 import ./playing { charge, gauge, open_page, point_to, start_bout, waits_for }
 
 with test_tabs
@@ -57,4 +57,25 @@ test "leaving the window pauses the bout and lets go of the keys" {
   tab.click("Resume")
   expect tab.attribute("Sink", "aria-pressed") == "false"
   expect waits_for(tab, "You lose")
+}
+
+test "on a phone the page fits, one finger leans and another sinks" {
+  tab = open_blank_tab()
+  tab.add_touch_screen()
+  tab.resize(360, 740)
+  tab.set_frame_rate(10)
+  tab.visit("/")
+  expect not tab.overflows_horizontally(css("html"))
+  tab.tap("Fight")
+  tab.finger_down(role(:img, "The ring"), 300.0, -64.0)
+  expect tab.attribute("Sink", "aria-pressed") == "false"
+  tab.finger_down("Sink", 20.0, 20.0, finger: 2)
+  expect tab.attribute("Sink", "aria-pressed") == "true"
+  expect tab.texts(css(".tether text")) == ["All in"]
+
+  tab.finger_up()
+  expect tab.attribute("Sink", "aria-pressed") == "true"
+  expect tab.texts(css(".tether text")) == ["Stand"]
+  expect waits_for(tab, "Continue")
+  expect not tab.overflows_horizontally(css("html"))
 }

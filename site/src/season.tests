@@ -20,7 +20,7 @@ test "a win goes in the standings with the rest of the day, and outlasts a reloa
   win_first_bout(tab)
   tab.reload()
   expect heading(tab) == ["Day 2 of 7", "Inoshishi"]
-  expect standings(tab)[0] == "Aozora (you) 1–0" and standings(tab)[4] == "Mochiyama 0–1"
+  expect standings(tab)[0] == "You 1–0" and standings(tab)[4] == "Mochiyama 0–1"
   expect tab.count(css(".stars .won")) == 4 and tab.count(css(".stars .lost")) == 4
   expect tab.attribute(css("tr:has(.you) .stars"), "aria-label") == "won"
 }
@@ -35,6 +35,9 @@ test "a rival who has watched the player charge steps aside when he charges agai
   charge(tab)
   expect waits_for(tab, "You lose")
   let_go(tab)
+  expect tab.is_visible(
+    "You had mostly charged at the start of the bouts he studied, so he charged."
+  )
   move_on(tab)
 
   expect heading(tab) == ["Day 3 of 7", "Yanagi"]
@@ -66,7 +69,7 @@ test "one bout that's fought in two tabs at once counts once" {
     expect waits_for(tab, "Mochiyama beat you")
   }
 
-  expect standings(one).has("Aozora (you) 0–1") and standings(other) == standings(one)
+  expect standings(one).has("You 0–1") and standings(other) == standings(one)
 }
 
 test "a save that can't be read starts a new tournament" {

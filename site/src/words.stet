@@ -47,7 +47,7 @@ pub table sketch_of(rikishi: Rikishi) -> Str {
   :aozora    => "A newcomer, with everything to prove."
   :mochiyama => "Soft, cheerful and slow to react. He never gives way, so lean on him all you like."
   :inoshishi => "You won't outpush him. But once he's moving, he's the last to know that you've gone."
-  :yanagi    => "Light enough to walk backward, and he knows it. Lean too hard, and he won't be there."
+  :yanagi    => "Light enough to shove around, and he knows it. Lean too hard, and he won't be there."
   :iwakabe   => "The heaviest man here. He never gives way, and he's short of breath."
   :kitsunebi => "Quick and sly. He remembers only your last bout, and has an answer to it."
   :kaminari  => "He drives in long bursts, and gives way just when you've stopped expecting it."

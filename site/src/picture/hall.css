@@ -27,4 +27,5 @@
 .trim { fill: none; stroke: #f0c96a; stroke-width: 2.4 }
 .skin { fill: #f2cda5 }
 .hat, .lacquer { fill: var(--ink) }
+.lacquer { stroke: #f0c96a }
 .fan { transition: translate 0.25s, rotate 0.25s }

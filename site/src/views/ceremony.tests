@@ -31,12 +31,12 @@ test "a player who wins every bout takes the cup, and can enter again" {
   expect tab.is_visible("You take the cup")
   expect tab.is_visible("You won 7 and lost 0. That's zensho, a perfect record.")
   expect standings(tab) == [
-    "Aozora (you) 7–0", "Shirotaka 6–1", "Kaminari 5–2", "Kitsunebi 4–3",
+    "You 7–0", "Shirotaka 6–1", "Kaminari 5–2", "Kitsunebi 4–3",
     "Iwakabe 3–4", "Yanagi 2–5", "Inoshishi 1–6", "Mochiyama 0–7",
   ]
 
   tab.click("Enter again")
-  expect tab.is_visible("Day 1 of 7") and standings(tab)[0] == "Aozora (you) 0–0"
+  expect tab.is_visible("Day 1 of 7") and standings(tab)[0] == "You 0–0"
 }
 
 test "a player who shares the lead fights a playoff, which doesn't change his score" {

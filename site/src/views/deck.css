@@ -3,3 +3,8 @@
 .choices { display: grid; gap: 0.35rem }
 .sink { touch-action: none; user-select: none }
 .sink[aria-pressed="true"] { background: var(--gold); color: var(--ink) }
+
+@media (max-width: 36rem) {
+  .hint { font-size: 0.85rem; line-height: 1.6 }
+  .choices { display: flex; flex: 1; flex-direction: row-reverse; align-items: center }
+}

@@ -5,8 +5,8 @@
 .name::before { content: ""; display: inline-block; width: 0.8rem; height: 0.45rem; margin-right: 0.45rem; border-radius: 2px; background: var(--belt); vertical-align: 0.08em }
 .you { font-weight: 700 }
 
-.stars { display: flex; gap: 0.25rem }
-.stars span { width: 0.8rem; height: 0.8rem; border-radius: 50% }
+.stars { display: flex; gap: 0.2rem }
+.stars span { flex: none; width: 0.8rem; height: 0.8rem; border-radius: 50% }
 .won { background: var(--paper) }
 .lost { border: 1.5px solid #8d8378; background: black }
 .to-come { background: #8d8378; scale: 0.25 }

@@ -3,16 +3,16 @@ import fields
 import extra/data_table
 import ../rules/roster { Rikishi, player }
 import ../rules/schedule { Win }
-import ../words { name_of, subject }
+import ../words { capitalized, subject }
 
 data Standing { rikishi: Rikishi, name: Text, stars: Text, wins: Int, losses: Int }
 Standing is fields.Fields
 
 pub view Standings(wins: List<Win>) {
   live columns = [
-    data_table.column("name", "Wrestler", sortable: false),
-    data_table.column("stars", "Day by day", sortable: false),
-    data_table.column("wins", "Won–lost", sortable: false, numeric: true),
+    data_table.column("name", "Wrestler", sortable: false, width: 122),
+    data_table.column("stars", "Day by day", sortable: false, width: 136),
+    data_table.column("wins", "Won–lost", sortable: false, width: 76, numeric: true),
   ]
   live rows = Rikishi.all.map(rikishi => standing_of(wins, rikishi)).sorted_by(row => -row.wins)
   live table = data_table.table(@rows, row => row.name, @columns, is_paged: false)
@@ -38,7 +38,7 @@ pub view Standings(wins: List<Win>) {
 fn standing_of(wins: [Win], rikishi: Rikishi) -> Standing {
   stars = schedule.stars_of(wins, rikishi)
   score = schedule.score_of(wins, rikishi)
-  name = if rikishi == player { "{name_of(rikishi)} (you)" } else { name_of(rikishi) }
+  name = capitalized(subject(rikishi))
   Standing { rikishi, name, stars: spelled(stars), wins: score, losses: stars.size - score }
 }
 

@@ -25,3 +25,7 @@ input::-webkit-slider-runnable-track { height: 100%; background: none }
 input::-moz-range-track { background: none }
 input::-webkit-slider-thumb { appearance: none; width: 4px; height: 4.6rem; margin: 0; border: 0; border-radius: 2px; background: var(--gold) }
 input::-moz-range-thumb { width: 4px; height: 4.6rem; border: 0; border-radius: 2px; background: var(--gold) }
+
+@media (max-width: 36rem) {
+  .chart { height: 4rem }
+}

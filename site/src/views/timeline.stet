@@ -18,7 +18,9 @@ pub view Timeline(film: Film, rival: Rikishi) {
       <b>"Balance"</b>
       <span class="key colors-aozora">"You"</span>
       <span class="key colors-{rival.name}">"Him"</span>
-      <span class="wide-only">"Green stands firm, gray has to step, red is toppling."</span>
+      <span class="wide-only">
+        "In the green he stands firm. In the red, he can't stop by himself."
+      </span>
       <span class="clock">"{seconds_at(replay.playhead)} s"</span>
     </div>
     <div class="chart">
