@@ -39,6 +39,7 @@ pub fn win_first_bout(tab: BrowserTab) {
   start_bout(tab)
   charge(tab)
   expect waits_for(tab, "You win")
+  wait(100ms)
   let_go(tab)
 }
 

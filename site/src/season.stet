@@ -19,7 +19,11 @@ fn caught_up(take basho: Basho) -> Basho {
 
 // `before` is the tournament as it stood when the bout began. If another tab has moved it on since,
 // the film isn't that of the next bout, and doesn't count.
-pub fn record(film: Film, before: Basho) {
+pub action record(film: Film, before: Basho) {
+  queue if running
+
+  // The rest of the day's bouts take a moment to fight, so this lets the verdict be shown first.
+  await sleep(50ms)
   if @current != before { return }
   var after = before
   after.record(film)

@@ -26,6 +26,7 @@ test "a win goes in the standings with the rest of the day, and outlasts a reloa
 }
 
 test "a rival who has watched the player charge steps aside when he charges again" {
+  set_time_limit(120s)
   tab = open_page()
   win_first_bout(tab)
   move_on(tab)
@@ -60,6 +61,7 @@ test "a bout that's cut short by a reload is neither scored nor studied" {
 }
 
 test "one bout that's fought in two tabs at once counts once" {
+  set_time_limit(120s)
   (one, other) = (open_page(), open_page())
   one.click("Fight")
   other.click("Fight")

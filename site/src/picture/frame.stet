@@ -3,10 +3,11 @@ import ../rules/ring { cm }
 import ../rules/vector { Vector }
 import ./space { floor_squash, height_squash }
 
-pub const left = -320.0
-pub const top = -310.0
-pub const width = 640.0
-pub const height = 530.0
+const left = -320.0
+const top = -310.0
+const width = 640.0
+const height = 530.0
+pub const view_box: Text = "{left} {top} {width} {height}"
 
 // The pointer moves at the height of a wrestler's belly, so pointing at a man means leaning on him.
 pub const pointer_height = 78.0

@@ -11,11 +11,7 @@ const cushion_count = 14
 
 pub view Ceremony(champion: Rikishi) {
   <div class="ceremony">
-    <svg
-      viewBox="{frame.left} {frame.top} {frame.width} {frame.height}"
-      role="img"
-      aria-label="{name_of(champion)} with the cup"
-    >
+    <svg viewBox={frame.view_box} role="img" aria-label="{name_of(champion)} with the cup">
       <Hall/>
       <g transform="translate(-170 20)"><Referee winner={:west}/></g>
       <g transform="translate(-20 50) scale(1.35)"><Champion who={champion}/></g>

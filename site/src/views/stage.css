@@ -1,6 +1,7 @@
 .stage { position: relative; min-height: 0; overflow: hidden; background: #2b2030; user-select: none }
 svg { position: absolute; inset: 0; width: 100%; height: 100%; touch-action: none; cursor: crosshair }
 
+.backdrop { will-change: transform }
 .camera { transition: scale 0.5s ease-out, translate 0.5s ease-out }
 
 .call { position: absolute; inset: auto 0 4%; display: grid; place-items: center; pointer-events: none }
@@ -25,4 +26,5 @@ svg { position: absolute; inset: 0; width: 100%; height: 100%; touch-action: non
 }
 
 @keyframes arrive { from { opacity: 0; scale: 1.3 } }
-@media (prefers-reduced-motion: reduce) { .call p, .camera { animation: none; transition: none } }
+@media (prefers-reduced-motion: reduce) { .call p, .backdrop { will-change: transform }
+.camera { animation: none; transition: none } }

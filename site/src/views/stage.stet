@@ -20,8 +20,12 @@ pub view Stage(contest: Contest) {
   }
 
   <div class="stage">
+    // The hall has a layer of its own, so that the crowd isn't painted again for every frame.
+    <svg class="backdrop" viewBox={frame.view_box} aria-hidden="true">
+      <Camera bout={@shown}><Hall/></Camera>
+    </svg>
     <svg
-      viewBox="{frame.left} {frame.top} {frame.width} {frame.height}"
+      viewBox={frame.view_box}
       role="img"
       aria-label="The ring"
       on.pointerdown={controls.press(event)}
@@ -40,16 +44,7 @@ view Scene(contest: Contest, bout: Bout) {
   live is_replay = ringside.phase == :reviewing
   live winner: Side? = if bout.verdict() is some(:won(side)) { side } else { none }
 
-  // A replay closes in on the two men, and follows them.
-  live zoom = if @is_replay { replay_zoom } else { 1.0 }
-  live focus = if @is_replay {
-    Point.on_floor(bout.east.position.plus(bout.west.position)) * (0.5 * replay_zoom)
-  } else {
-    Point {}
-  }
-
-  <g class="camera" style.scale={@zoom} style.translate="{-@focus.x}px {-@focus.screen_y()}px">
-    <Hall/>
+  <Camera bout={bout}>
     <Referee winner={@winner}/>
     for side in Side.all {
       <Fault man={bout.man(side)}/>
@@ -64,6 +59,18 @@ view Scene(contest: Contest, bout: Bout) {
     } else {
       <Tether bout={bout} lean={controls.intent_at(bout.east.position).lean}/>
     }
+  </Camera>
+}
+
+// A replay closes in on the two men, and follows them.
+view Camera(bout: Bout, children: view()) {
+  live is_close = ringside.phase == :reviewing
+  live middle = Point.on_floor(bout.east.position.plus(bout.west.position)) / 2.0
+  live zoom = if @is_close { replay_zoom } else { 1.0 }
+  live shift = if @is_close { @middle * -replay_zoom } else { Point {} }
+
+  <g class="camera" style.scale={@zoom} style.translate="{@shift.x}px {@shift.screen_y()}px">
+    children()
   </g>
 }
 
