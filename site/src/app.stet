@@ -2,16 +2,15 @@
 import ./controls
 import ./ringside
 import ./season
-import ./views/ceremony { Ceremony, Honors }
+import ./views/ceremony { Ceremony }
 import ./views/deck { Deck }
-import ./views/report { Report }
-import ./views/scouting { Scouting }
+import ./views/masthead { Masthead }
+import ./views/sidebar { Sidebar }
 import ./views/stage { Stage }
-import ./views/standings { Standings }
 
 view Page() {
   <div class="app dark" on.keydown={press_key(event)} on.keyup={controls.release(event.key)}>
-    <header><h1>"At the Edge of the Ring"</h1></header>
+    <header><Masthead/></header>
     <main>
       if ringside.contest is some(contest) {
         <Stage contest={contest}/>
@@ -20,18 +19,7 @@ view Page() {
         <Ceremony champion={champion}/>
       }
     </main>
-    <aside>
-      if ringside.contest is some(contest) {
-        if contest.finish is some(finish) {
-          <Report contest={contest} finish={finish}/>
-        } else {
-          <Scouting card={contest.card}/>
-        }
-      } else if season.champion is some(champion) {
-        <Honors champion={champion}/>
-      }
-      <Standings wins={season.current.wins}/>
-    </aside>
+    <aside><Sidebar/></aside>
   </div>
 }
 

@@ -1,15 +1,23 @@
 // A card has all that's settled about a bout before it starts.
 import ./rules/basho { Basho }
+import ./rules/drills { Drill }
 import ./rules/film { Film }
 import ./rules/rival { Plan }
 import ./rules/roster { Rikishi, build_of, player }
 
-pub data Card { opponent: Rikishi, plan: Plan, basho: Basho }
+// A tournament bout keeps the tournament as it stood beforehand.
+pub type Occasion = tournament(Basho) | practice(Drill)
+
+pub data Card { opponent: Rikishi, plan: Plan, occasion: Occasion }
 
 // This is none once the tournament is over.
 pub fn Card.next_in(basho: Basho) -> Card? {
   opponent = (try basho.next_pairing()).west
-  Card { opponent, plan: basho.plan(opponent, player), basho }
+  Card { opponent, plan: basho.plan(opponent, player), occasion: :tournament(basho) }
+}
+
+pub fn Card.for_drill(drill: Drill) -> Card {
+  Card { opponent: drill.partner, plan: drill.plan(), occasion: :practice(drill) }
 }
 
 pub fn Card.new_film(self) -> Film { Film(build_of(player), build_of(@opponent)) }

@@ -3,6 +3,7 @@ import ./card { Card }
 import ./controls
 import ./pace { Metronome }
 import ./replay
+import ./rules/drills { Drill }
 import ./rules/film { Film }
 import ./rules/finish { Finish }
 import ./rules/rival { Rival }
@@ -23,11 +24,18 @@ fn Contest.new(card: Card) -> Contest {
 pub var phase = Phase.waiting
 var begun: Contest? = none
 
-live upcoming: Contest? = Card.next_in(season.current).map(card => Contest(card))
+// While a drill is chosen, the tournament waits.
+pub var drill: Drill? = none
+
+live upcoming: Contest? = match @drill {
+  some(drill) => Contest(Card.for_drill(drill))
+  none => Card.next_in(season.current).map(card => Contest(card))
+}
 
 // The bout that has begun, or else the next one. It's none once there's nothing left to fight.
 pub live contest: Contest? = if @begun is none { @upcoming } else { @begun }
 pub live is_under_way = @phase is :crouching | :fighting
+pub live is_at_stake = @drill is none and (@is_under_way or @phase == :paused)
 
 pub fn begin() {
   if @phase != :waiting or @upcoming is none { return }
@@ -35,10 +43,17 @@ pub fn begin() {
   @phase = :crouching
 }
 
-// A bout that's left before its verdict is forgotten.
-pub fn leave() {
+// Clears the ring for a drill, or with none for the tournament.
+pub fn clear_for(next: Drill?) {
+  @drill = next
   @begun = none
   @phase = :waiting
+}
+
+// A drill is repeated until it's won, and the last one leads to the tournament.
+pub fn move_on() {
+  has_won = @begun is some(bout) and bout.film.verdict() is some(:won(:east))
+  clear_for(if has_won and @drill is some(drill) { drill.following() } else { @drill })
 }
 
 pub fn pause() {
@@ -85,7 +100,7 @@ fn play(ticks: Int) {
   }
 
   if @begun is some(Contest { card, film, finish: some(_), .. }) and @phase == :fighting {
-    season.record(film, card.basho)
+    if card.occasion is :tournament(basho) { season.record(film, basho) }
     @phase = :decided
   }
 }

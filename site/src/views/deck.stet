@@ -12,7 +12,7 @@ pub view Deck(contest: Contest) {
       :reviewing => {
         <Timeline film={contest.film} rival={contest.card.opponent}/>
         <div class="choices">
-          <button class="primary" autofocus on.click={ringside.leave()}>"Continue"</button>
+          <button class="primary" autofocus on.click={ringside.move_on()}>"Continue"</button>
           <button class="ghost" on.click={replay.start()}>
             <Icon name={icons.rotate_ccw}/>"Replay"
           </button>

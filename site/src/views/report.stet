@@ -31,7 +31,8 @@ pub view Report(contest: Contest, finish: Finish) {
         "{capitalized(@loser)} stayed in balance, but ran out of ring."
       }
     </p>
-    if contest.card.basho.reading(@rival, player).opening is some(expected) {
+    if contest.card.occasion is :tournament(basho)
+        and basho.reading(@rival, player).opening is some(expected) {
       <p>
         "You had mostly {words.past_tense(expected)} at the start of the bouts he studied, "
         "so he {words.past_tense(contest.card.plan.opening)}."

@@ -1,35 +1,43 @@
 // Before a bout: who the rival is, what he has been doing, and what he has seen of the player.
-import ../card { Card }
+import ../ringside
+import ../rules/basho { Basho }
 import ../rules/habits { Reading }
-import ../rules/roster { build_of, player }
+import ../rules/roster { Rikishi, build_of, player }
 import ../rules/schedule
 import ../words
 
-pub view Scouting(card: Card) {
-  live rival = card.opponent
-  live openings = card.basho.habits_of(@rival).map(it => words.past_tense(it.opening))
+pub view Scouting(rival: Rikishi, basho: Basho) {
+  live openings = basho.habits_of(rival).map(it => words.past_tense(it.opening))
 
-  <section class="paper colors-{@rival.name}" aria-label="Next bout">
+  <section class="paper colors-{rival.name}" aria-label="Next bout">
     <p class="eyebrow">
-      if schedule.day_after(card.basho.wins) is some(day) {
+      if schedule.day_after(basho.wins) is some(day) {
         "Day {day} of {schedule.days}"
       } else {
         "Playoff"
       }
     </p>
     <hgroup>
-      <h2><span class="swatch"></span>{words.name_of(@rival)}</h2>
-      <p>"{words.title_of(@rival)} · {build_of(@rival).mass} kg to your {build_of(player).mass}"</p>
+      <h2><span class="swatch"></span>{words.name_of(rival)}</h2>
+      <p>"{words.title_of(rival)} · {build_of(rival).mass} kg to your {build_of(player).mass}"</p>
     </hgroup>
-    <p>{words.sketch_of(@rival)}</p>
+    <p>{words.sketch_of(rival)}</p>
     <dl>
       if not @openings.is_empty() {
         <dt>"His last starts"</dt>
         <dd>"{words.capitalized(@openings[max(@openings.size - 3, 0)..].join(", "))}."</dd>
       }
       <dt>"What he has on you"</dt>
-      <dd>{notes_in(card.basho.reading(@rival, player))}</dd>
+      <dd>{notes_in(basho.reading(rival, player))}</dd>
     </dl>
+    if basho.sightings.is_empty() and ringside.phase == :waiting {
+      <p>
+        "New to the ring? "
+        <button class="link" on.click={ringside.clear_for(:drive)}>
+          "Try three short drills first."
+        </button>
+      </p>
+    }
   </section>
 }
 

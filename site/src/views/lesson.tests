@@ -1,0 +1,37 @@
+import test_tabs { css, wait }
+import ../playing { move_on, open_page, start_bout, waits_for, win_first_bout }
+
+with test_tabs
+
+test "winning a drill leads to the next, losing repeats it, and neither is scored or studied" {
+  set_time_limit(120s)
+  tab = open_page()
+  tab.click("Try three short drills first.")
+  expect tab.texts(css("h2")) == ["Drive him out"]
+  win_first_bout(tab)
+  move_on(tab)
+  expect tab.texts(css("h2")) == ["Give way"]
+  start_bout(tab)
+  expect waits_for(tab, "You lose")
+  move_on(tab)
+  expect tab.texts(css("h2")) == ["Give way"]
+
+  tab.click("Tournament")
+  expect tab.is_visible("Nothing yet, but every rival will be watching this bout.")
+  expect tab.stored(:local, "basho") is none
+}
+
+test "a drill can be left halfway, but practice is no way out of a tournament bout" {
+  tab = open_page()
+  tab.click("Practice")
+  start_bout(tab)
+  wait(1s)
+  tab.click("3. Keep your feet")
+  wait(10s)
+  expect tab.texts(css("h2")) == ["Keep your feet"] and tab.is_visible("Fight")
+
+  tab.click("Tournament")
+  start_bout(tab)
+  tab.click("Pause")
+  expect tab.is_disabled("Practice")
+}
