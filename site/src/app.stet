@@ -1,4 +1,5 @@
 // A sumo tournament, in which the player shifts a wrestler's weight with the pointer.
+import ./commands
 import ./controls
 import ./ringside
 import ./season
@@ -24,7 +25,7 @@ view Page() {
 }
 
 fn press_key(event: KeyEvent) {
-  if not controls.is_control(event.key) { return }
+  if not controls.is_control(event.key) { return commands.press(event) }
 
   // A key that's still down when a bout ends mustn't press the button that comes up next.
   if ringside.is_under_way or event.key == " " and event.repeat { event.prevent_default() }

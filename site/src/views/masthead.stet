@@ -1,5 +1,10 @@
 // The bar along the top of the page.
+import icons { Icon }
+import widgets/dialog
+import ../commands
 import ../ringside
+import ../season
+import ./help { Help }
 
 pub view Masthead() {
   <h1>"At the Edge of the Ring"</h1>
@@ -10,4 +15,17 @@ pub view Masthead() {
   } else {
     <button on.click={ringside.clear_for(none)}>"Tournament"</button>
   }
+  <button class="ghost" aria-label="How to play" on.click={commands.perform(:help)}>
+    <Icon name={icons.circle_question_mark}/><span class="wide-only">"How to play"</span>
+  </button>
+  <button
+    class="ghost"
+    aria-label="New tournament"
+    disabled={season.current.sightings.is_empty()}
+    on.click={commands.offer_new_tournament()}
+  >
+    <Icon name={icons.refresh_cw}/><span class="wide-only">"New tournament"</span>
+  </button>
+  if commands.shows_help { <Help/> }
+  <dialog.ConfirmDialog/>
 }

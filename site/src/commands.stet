@@ -1,0 +1,52 @@
+// What the bar's buttons and the keyboard shortcuts do.
+import widgets/dialog
+import widgets/shortcuts { Command }
+import ./replay
+import ./ringside
+import ./season
+
+pub type Action = pause | replay | help
+
+pub const all: List<Command<Action>> = [
+  Command { id: :pause, label: "Pause or resume", keys: "p" },
+  Command { id: :replay, label: "Watch the replay again", keys: "r" },
+  Command { id: :help, label: "How to play", keys: "?" },
+]
+
+pub var shows_help = false
+var listener = shortcuts.Listener()
+
+pub fn press(event: KeyEvent) {
+  if event.repeat { return }
+  if @listener.press(event, all) is some(action) { perform(action) }
+}
+
+pub fn perform(action: Action) {
+  match action {
+    :pause => if ringside.phase == :paused { ringside.resume() } else { ringside.pause() }
+    :replay => if ringside.phase == :reviewing { replay.start() }
+    :help => {
+      ringside.pause()
+      @shows_help = true
+    }
+  }
+}
+
+pub fn close_help() { @shows_help = false }
+
+pub action offer_new_tournament() {
+  skip if running
+
+  ringside.pause()
+  is_sure = await dialog.confirm(
+    "Start a new tournament?",
+    detail: "The results of this one will be erased.",
+    accept: "Start over",
+    is_destructive: true,
+  )
+
+  if is_sure {
+    season.start_over()
+    ringside.clear_for(none)
+  }
+}

@@ -1,0 +1,48 @@
+import test_tabs { css, role, wait }
+import ./playing { charge, open_page, start_bout, waits_for, win_first_bout }
+
+with test_tabs
+
+test "P pauses and resumes, and the help pauses too" {
+  tab = open_page()
+  start_bout(tab)
+  tab.press("p")
+  expect tab.is_visible("Paused")
+  tab.press("p")
+  expect tab.is_visible("Ready…")
+  tab.click("How to play")
+  wait(10s)
+  tab.click("Got it")
+  expect tab.is_visible("Paused")
+}
+
+test "a new tournament has to be confirmed" {
+  tab = open_page()
+  expect tab.is_disabled("New tournament")
+  win_first_bout(tab)
+  tab.click("New tournament")
+  tab.press("escape")
+  expect tab.is_visible("You beat Mochiyama") and tab.count(css(".stars .won")) == 4
+  tab.click("New tournament")
+  tab.click("Start over")
+  wait(3s)
+  expect tab.is_visible("Day 1 of 7") and tab.is_visible("Fight")
+  expect tab.count(css(".stars .won")) == 0
+}
+
+test "Space starts a bout, but holding it past the end doesn't skip the replay" {
+  tab = open_page()
+  tab.press("space")
+  charge(tab)
+  expect waits_for(tab, "Continue")
+  tab.key_repeat("space")
+  tab.key_up("space")
+  expect tab.is_visible("Continue")
+  tab.press("space")
+  expect tab.is_visible("Day 2 of 7")
+}
+
+test "clicking and typing at random breaks nothing" {
+  set_time_limit(120s)
+  open_page().run_random_steps(40)
+}
