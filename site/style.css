@@ -59,6 +59,9 @@ h1 { margin: 0 auto 0 0; color: var(--gold); font-size: 1.5rem }
 
 @media (max-width: 36rem) {
   .deck { flex-wrap: wrap; align-content: space-between; justify-content: end; height: 10.5rem; padding-inline: 0.75rem }
+  .app > header { gap: 0 }
+  .app > header button { padding-inline: 0.5rem }
+  h1 { font-size: 1rem; line-height: 1.1 }
   .deck > :first-child { flex: 1 0 100% }
   .deck :is(.primary, .sink) { flex: 1 }
 }

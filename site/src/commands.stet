@@ -4,12 +4,14 @@ import widgets/shortcuts { Command }
 import ./replay
 import ./ringside
 import ./season
+import ./sound
 
-pub type Action = pause | replay | help
+pub type Action = pause | replay | mute | help
 
 pub const all: List<Command<Action>> = [
   Command { id: :pause, label: "Pause or resume", keys: "p" },
   Command { id: :replay, label: "Watch the replay again", keys: "r" },
+  Command { id: :mute, label: "Turn the sound off or on", keys: "m" },
   Command { id: :help, label: "How to play", keys: "?" },
 ]
 
@@ -25,6 +27,7 @@ pub fn perform(action: Action) {
   match action {
     :pause => if ringside.phase == :paused { ringside.resume() } else { ringside.pause() }
     :replay => if ringside.phase == :reviewing { replay.start() }
+    :mute => sound.toggle()
     :help => {
       ringside.pause()
       @shows_help = true

@@ -42,6 +42,15 @@ test "Space starts a bout, but holding it past the end doesn't skip the replay" 
   expect tab.is_visible("Day 2 of 7")
 }
 
+test "muting is remembered, and M undoes it" {
+  tab = open_page()
+  tab.click("Mute")
+  tab.reload()
+  expect tab.is_visible("Unmute")
+  tab.press("m")
+  expect tab.is_visible("Mute")
+}
+
 test "clicking and typing at random breaks nothing" {
   set_time_limit(120s)
   open_page().run_random_steps(40)

@@ -4,6 +4,7 @@ import widgets/dialog
 import ../commands
 import ../ringside
 import ../season
+import ../sound
 import ./help { Help }
 
 pub view Masthead() {
@@ -25,6 +26,13 @@ pub view Masthead() {
     on.click={commands.offer_new_tournament()}
   >
     <Icon name={icons.refresh_cw}/><span class="wide-only">"New tournament"</span>
+  </button>
+  <button
+    class="ghost icon"
+    aria-label={if sound.is_muted { "Unmute" } else { "Mute" }}
+    on.click={commands.perform(:mute)}
+  >
+    <Icon name={if sound.is_muted { icons.volume_x } else { icons.volume_2 }}/>
   </button>
   if commands.shows_help { <Help/> }
   <dialog.ConfirmDialog/>
