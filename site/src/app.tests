@@ -1,5 +1,5 @@
 import test_tabs { css, open_blank_tab, role, wait }
-import ./playing { charge, gauge, open_page, point_to, start_bout, waits_for }
+import ./playing { charge, gauge, move_on, open_page, point_to, start_bout, waits_for }
 
 with test_tabs
 
@@ -78,4 +78,19 @@ test "on a phone the page fits, one finger leans and another sinks" {
   expect tab.texts(css(".tether text")) == ["Stand"]
   expect waits_for(tab, "Continue")
   expect not tab.overflows_horizontally(css("html"))
+}
+
+test "Sink isn't left down if it goes away under the finger" {
+  tab = open_blank_tab()
+  tab.add_touch_screen()
+  tab.set_frame_rate(10)
+  tab.visit("/")
+  tab.tap("Fight")
+  tab.finger_down("Sink", 20.0, 20.0)
+  expect waits_for(tab, "You lose")
+  tab.finger_up()
+  move_on(tab)
+  wait(1s)
+  tab.tap("Fight")
+  expect tab.attribute("Sink", "aria-pressed") == "false"
 }

@@ -72,6 +72,13 @@ task pause_on_blur {
   }
 }
 
+// The Sink button goes away when a bout stops, and so never hears that it was let go.
+task release_sink {
+  run while not @is_under_way
+
+  controls.set_pressing(false)
+}
+
 task crouch {
   run while @phase == :crouching
 
