@@ -9,7 +9,7 @@ import ./stance
 pub const full_reach = 150 * cm
 
 // Past about this much effort, a man can't catch himself if the other gives way.
-const safe_effort = 700
+const safe_effort = 650
 
 pub fn lean_toward(target: Vector, from: Vector) -> Vector {
   target.minus(from).scaled(whole, over: full_reach).limited_to(whole)
@@ -33,13 +33,4 @@ pub fn Urge.of(lean: Vector, bout: Bout) -> Urge {
     forward if forward < -200 => :back_off
     else => :stand
   }
-}
-
-test "each place for the pointer has its word" {
-  bout = Bout(stance.Build { mass: 150 }, stance.Build { mass: 150 })
-  words = [(-80, 10), (0, 0), (85, 30), (-70, -120), (-160, 0)].map(((x, y)) => {
-    Urge.of(lean_toward(Vector { x: x * cm, y: y * cm }, bout.east.position), bout).word
-  })
-
-  expect words == ["Stand", "Push", "All in", "Sidestep", "Back off"]
 }

@@ -28,7 +28,7 @@ pub table build_of(rikishi: Rikishi) -> Build {
   :iwakabe   => Build { mass: 196, quickness: 96, stamina: 70 }
   :kitsunebi => Build { mass: 142, quickness: 110, stamina: 110 }
   :kaminari  => Build { mass: 168, stamina: 90 }
-  :shirotaka => Build { mass: 174, quickness: 110, stamina: 120 }
+  :shirotaka => Build { mass: 166, quickness: 105, stamina: 105 }
 }
 
 // `memory` is how many of an opponent's bouts he studies, and `habit` is how he fights when those
@@ -56,9 +56,9 @@ pub table style_of(rikishi: Rikishi) -> Style {
   :inoshishi            => style(1, :charge, 750, drive: 260, pause: 50, patience: none, reaction: 55)
   :yanagi               => style(2, :meet, 600, drive: 50, pause: 140, patience: 70, reaction: 36)
   :iwakabe              => style(3, :meet, 520, drive: 110, pause: 150, patience: none, reaction: 44)
-  :kitsunebi            => style(1, :sidestep, 600, drive: 80, pause: 100, patience: 80, reaction: 22)
+  :kitsunebi            => style(1, :sidestep, 600, drive: 80, pause: 100, patience: 80, reaction: 30)
   :kaminari             => style(3, :charge, 620, drive: 130, pause: 80, patience: 170, reaction: 28)
-  :shirotaka            => style(6, :meet, 680, drive: 120, pause: 80, patience: 100, reaction: 16)
+  :shirotaka            => style(6, :meet, 680, drive: 120, pause: 80, patience: 100, reaction: 22)
 }
 
 // A charge flattens a careful start, a sidestep drops a charge, and care exposes a sidestep. A man
