@@ -17,7 +17,7 @@
 }
 
 .app > header { grid-column: 1 / -1; display: flex; align-items: center; gap: 0.25rem; padding: 0.5rem 1.25rem }
-.app > main { display: grid; grid-template-rows: minmax(0, 1fr) auto; min-width: 0 }
+.app > main { display: grid; grid-template: minmax(0, 1fr) auto / minmax(0, 1fr) }
 .app > aside { display: grid; align-content: start; gap: 1rem; padding: 0 1rem 1rem; overflow-y: auto }
 h1 { margin: 0 auto 0 0; color: var(--gold); font-size: 1.5rem }
 
@@ -64,4 +64,12 @@ h1 { margin: 0 auto 0 0; color: var(--gold); font-size: 1.5rem }
   h1 { font-size: 1rem; line-height: 1.1 }
   .deck > :first-child { flex: 1 0 100% }
   .deck :is(.primary, .sink) { flex: 1 }
+}
+
+/* On a phone that's held sideways, the ring needs all the height that it can get. */
+@media (max-height: 30rem) and (min-width: 36rem) {
+  .app { min-height: 0 }
+  .app > header { padding-block: 0 }
+  .app > main { grid-template-rows: calc(100dvh - 7.5rem) auto }
+  .deck { height: 5.25rem; padding-block: 0.25rem; font-size: 0.8rem }
 }

@@ -78,6 +78,8 @@ test "on a phone the page fits, one finger leans and another sinks" {
   expect tab.texts(css(".tether text")) == ["Stand"]
   expect waits_for(tab, "Continue")
   expect not tab.overflows_horizontally(css("html"))
+  tab.resize(800, 380)
+  expect not tab.overflows_horizontally(css("html"))
 }
 
 test "Sink isn't left down if it goes away under the finger" {

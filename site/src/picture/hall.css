@@ -10,7 +10,6 @@
 
 .mound-side { fill: #8f5f37; stroke: var(--ink); stroke-width: 2; stroke-linejoin: round }
 .mound-top { fill: #c1915a; stroke: #dcb67e; stroke-width: 3 }
-.step { fill: #c9ad68; stroke: #5d3c20; stroke-width: 1.5 }
 .brushed-sand { fill: none; stroke: #cfa36b; stroke-width: 27 }
 .start-lines { stroke: #fffaf0; stroke-width: 6 }
 .straw-shadow { fill: none; stroke: #7a5228; stroke-width: 14 }

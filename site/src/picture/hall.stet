@@ -61,7 +61,6 @@ view Mound() {
   ])
 
   <path class="mound-side" d="{@sides} Z"/>
-  <rect class="step" x="-42" y={@top * floor_squash + 20.0} width="84" height="13" rx="6"/>
   <g transform="scale(1 {floor_squash})">
     <rect class="mound-top" x={-@top} y={-@top} width={@top * 2.0} height={@top * 2.0} rx="8"/>
   </g>

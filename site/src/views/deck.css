@@ -8,3 +8,7 @@
   .hint { font-size: 0.85rem; line-height: 1.6 }
   .choices { display: flex; flex: 1; flex-direction: row-reverse; align-items: center }
 }
+
+@media (max-height: 30rem) {
+  .choices { display: flex; flex-direction: row-reverse; align-items: center }
+}

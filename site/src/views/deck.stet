@@ -39,7 +39,7 @@ view Hint() {
   <ul class="hint">
     <li><b>"Point at him"</b>" to push, and through him to go all in."</li>
     <li><b>"Point to one side"</b>" to let him fall past you."</li>
-    <li><b>"Hold Space"</b>" or Sink for more grip, while your breath lasts."</li>
+    <li><b>"Hold Space"</b>" or Sink to grip, while breath lasts."</li>
   </ul>
 }
 

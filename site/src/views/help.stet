@@ -30,6 +30,7 @@ pub view Help() {
       "Rivals study completed bouts. At the start, a charge beats holding back, a sidestep beats a "
       "charge, and holding back is safe against a sidestep. Don't be predictable."
     </p>
+    <h3>"Keys"</h3>
     <shortcuts.Sheet commands={commands.all}/>
     <footer><button class="primary" on.click={commands.close_help()}>"Got it"</button></footer>
   </dialog.Dialog>

@@ -13,7 +13,7 @@ pub view Lesson(drill: Drill) {
 }
 
 pub view DrillChoices(chosen: Drill) {
-  <div class="stack" role="group" aria-label="Drills" style.gap="0.4rem">
+  <div class="drills" role="group" aria-label="Drills">
     for drill in Drill.all {
       <button aria-pressed={drill == chosen} on.click={ringside.clear_for(drill)}>
         "{Int(drill) + 1}. {drill.title}"

@@ -21,8 +21,7 @@ svg { position: absolute; inset: 0; width: 100%; height: 100%; touch-action: non
   border-radius: 1em;
   background: rgb(27 20 34 / 0.8);
   color: var(--gold);
-  letter-spacing: 0.15em;
-  text-transform: uppercase;
+  font-size: 0.95rem;
 }
 
 @keyframes arrive { from { opacity: 0; scale: 1.3 } }

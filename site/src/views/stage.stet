@@ -76,7 +76,7 @@ view Camera(bout: Bout, children: view()) {
 
 view Call(contest: Contest) {
   match ringside.phase {
-    :waiting => {}
+    :waiting => <small>"Put him out of the ring, or down on the clay"</small>
     :crouching => <p>"Ready…"</p>
     :fighting => if contest.film.now().tick() < 50 { <p>"Hakkeyoi!"</p> }
     :paused => <p>"Paused"</p>

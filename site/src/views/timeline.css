@@ -1,11 +1,11 @@
-.timeline { flex: 1; display: grid; gap: 0.25rem; min-width: 0 }
+.timeline { flex: 1; display: grid; grid-template-columns: minmax(0, 1fr); gap: 0.25rem; min-width: 0 }
 .legend { display: flex; gap: 0.8rem; color: var(--muted-foreground); font-size: 0.85rem; white-space: nowrap }
 .legend b { color: var(--foreground) }
 .legend .wide-only { overflow: hidden; text-overflow: ellipsis }
 .key::before { content: ""; display: inline-block; width: 0.9rem; margin-right: 0.3rem; border-top: 3px solid var(--belt); vertical-align: middle }
 .clock { margin-left: auto; font-variant-numeric: tabular-nums }
 
-.chart { position: relative; height: 4.6rem; border-radius: 4px; background: rgb(255 255 255 / 0.06) }
+.chart { --chart-height: 4.6rem; position: relative; height: var(--chart-height); border-radius: 4px; background: rgb(255 255 255 / 0.06) }
 svg, input { position: absolute; inset: 0; width: 100%; height: 100% }
 .safe { fill: #5fd0a8; opacity: 0.22 }
 .doomed { fill: #ff6a52; opacity: 0.22 }
@@ -23,9 +23,9 @@ polyline {
 input { appearance: none; margin: 0; padding: 0; border: 0; background: none; cursor: ew-resize }
 input::-webkit-slider-runnable-track { height: 100%; background: none }
 input::-moz-range-track { background: none }
-input::-webkit-slider-thumb { appearance: none; width: 4px; height: 4.6rem; margin: 0; border: 0; border-radius: 2px; background: var(--gold) }
-input::-moz-range-thumb { width: 4px; height: 4.6rem; border: 0; border-radius: 2px; background: var(--gold) }
+input::-webkit-slider-thumb { appearance: none; width: 4px; height: var(--chart-height); margin: 0; border: 0; border-radius: 2px; background: var(--gold) }
+input::-moz-range-thumb { width: 4px; height: var(--chart-height); border: 0; border-radius: 2px; background: var(--gold) }
 
-@media (max-width: 36rem) {
-  .chart { height: 4rem }
+@media (max-width: 36rem), (max-height: 30rem) {
+  .chart { --chart-height: 3.2rem }
 }
