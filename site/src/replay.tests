@@ -1,5 +1,5 @@
 import test_tabs { BrowserTab, css, wait }
-import ./playing { open_page, start_bout, waits_for }
+import ./playing { gauge, open_page, start_bout, waits_for }
 import ./rules/bout { Side }
 import ./rules/film { Film }
 import ./rules/finish { Finish }
@@ -60,6 +60,18 @@ test "the slider stops the replay where it's put, and Replay starts it again" {
   tab.click("Replay")
   expect tab.value("Replay position") == "{lost_at - 45}"
   expect waits_for(tab, "Balance lost")
+}
+
+test "the replay draws the weight and reads the gauges of the tick that's chosen" {
+  (played, _) = idle_bout()
+  (east, west) = (played.frames[200].east, played.frames[200].west)
+  tab = lose_first_bout()
+  tab.type("Replay position", "200")
+  expect tab.attribute(css(".balance .weight"), "transform")
+    == "translate({(F64(east.position.x) / 10_000.0).to_fixed(1)} 0.0)"
+  expect gauge(tab, "Your lean") == east.lean().length() / 7800
+  expect gauge(tab, "His lean") == west.lean().length() / 7800
+  expect gauge(tab, "Your lean") != gauge(tab, "His lean")
 }
 
 test "the chart draws each man's own sway, and shades from the moment on" {

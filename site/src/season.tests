@@ -51,6 +51,20 @@ test "a rival who has watched the player charge steps aside when he charges agai
   )
 }
 
+test "a tie on the same tick is fought again" {
+  tab = open_page()
+  tab.store(:local, "basho", `{"wins": [{"winner": "aozora", "loser": "mochiyama"}]}`)
+  tab.reload()
+
+  // A search found that this run for the edge ends on the very tick that Inoshishi lands.
+  tab.click("Fight")
+  for key in ["shift", "left", "up"] { tab.key_down(key) }
+  expect waits_for(tab, "Continue")
+  expect heading(tab) == ["Torinaoshi · 1.94 s", "A tie"]
+  tab.click("Continue")
+  expect heading(tab) == ["Day 2 of 7", "Inoshishi"] and standings(tab).has("You 1–0")
+}
+
 test "a bout that's cut short by a reload is neither scored nor studied" {
   tab = open_page()
   start_bout(tab)

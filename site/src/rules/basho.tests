@@ -1,3 +1,6 @@
+import ./finish { Finish }
+import ./vector { Vector }
+import ./wrestler { Intent }
 import ./scripted { charge, play }
 
 test "a win is scored, and the rest of the day is fought" {
@@ -33,4 +36,23 @@ test "a tournament reaches a champion, and reads back as it was saved" {
 
   expect schedule.champion(basho.wins) is not none
   expect json.decode<Basho>(json.encode(basho)) == basho
+}
+
+test "however wildly the player moves, a bout ends and can be scored" (
+  moves: List<(i8, i8, Bool)>,
+  west: Rikishi,
+) {
+  var basho = Basho()
+  var film = Film(build_of(player), build_of(west))
+  var opponent = rival.Rival(basho.plan(west, player))
+  while film.verdict() is none {
+    (x, y, is_sinking) = moves.get(film.frames.size / 20) else (0, 0, false)
+    film.advance(
+      Intent { lean: Vector { x, y }.times(12), is_sinking },
+      opponent.decide(film, :west),
+    )
+  }
+
+  basho.record(film)
+  expect basho.sightings.size == 2 and Finish.of(film) is not none
 }
