@@ -85,7 +85,7 @@ pub fn Finish.of(film: Film) -> Finish? {
   moment = balance_lost_at(film, beaten)
 
   // What beat him may have begun a little before he lost his balance.
-  ending = film.frames[max((moment else film.frames.size) - 100, 0)..]
+  ending = film.frames[max((moment else film.frames.size) - 160, 0)..]
   Finish { beaten, technique: technique_against(ending, beaten), moment }
 }
 
@@ -98,13 +98,19 @@ fn first_off_balance(film: Film) -> Side {
 fn technique_against(ending: [Bout], side: Side) -> Technique {
   last = ending.last() else panic("a film has at least one frame")
   (loser, winner) = (last.man(side), last.man(side.other()))
-  was_dodged = ending.any(bout => Glimpse.of(bout.man(side.other())).is_giving_way())
+  was_dodged = ending.any(bout => is_being_dodged(bout, side))
   was_pushed = ending[max(ending.size - 70, 0)..].any(is_in_contact)
   if loser.has_stepped_out() { return way_out(was_dodged, was_pushed) }
   if loser.lean_limit() < tipping_lean * 9 / 10 { return :koshikudake }
 
   fell_away = was_pushed and Glimpse.of(loser).lean_toward(winner.position) < 0
   way_down(was_dodged, ending.any(is_in_contact), fell_away)
+}
+
+// A sidestep only counts against a man who was leaning toward it.
+fn is_being_dodged(bout: Bout, side: Side) -> Bool {
+  (man, other) = (Glimpse.of(bout.man(side)), Glimpse.of(bout.man(side.other())))
+  other.is_giving_way() and man.lean_toward(other.position) > base_radius
 }
 
 fn is_in_contact(bout: Bout) -> Bool { contact.overlap(bout.east, bout.west) > 0 }

@@ -1,3 +1,5 @@
+import ./rival
+import ./roster { build_of, style_of }
 import ./scripted { Script, average, charge, play }
 
 fn finish_of(east: Script, west: Script) -> Finish {
@@ -31,6 +33,20 @@ test "a charge that meets nobody isn't off balance from its first step" {
 
 test "a man who walks out by himself is told so" {
   expect finish_of(:back_away, :stand) is Finish { beaten: :east, technique: :fumidashi, .. }
+}
+
+test "a sidestep gets the credit for a man who was leaning on it, and for no other" {
+  expect finish_of(:push(700, true), :sidestep(1000, 150)).technique == :hatakikomi
+  expect finish_of(:back_away, :sidestep(0, 150)).technique == :fumidashi
+}
+
+test "a rival who's let through at speed runs on over the edge" {
+  film = rival.fight(
+    Film(build_of(:iwakabe), build_of(:kaminari)),
+    style_of(:iwakabe).habit,
+    style_of(:kaminari).habit,
+  )
+  expect Finish.of(film)?.technique == :isamiashi and not is_in_contact(film.now())
 }
 
 test "a man who stands until his legs give out is told so" {
