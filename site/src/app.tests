@@ -13,6 +13,9 @@ test "a player who does nothing is pushed out" {
   tab = open_page()
   start_bout(tab)
   expect waits_for(tab, "You lose")
+
+  // The referee's fan swings to the winner's side, which is the right.
+  expect (tab.attribute(css(".fan"), "style") else "").contains("rotate: 80deg")
 }
 
 test "pointing through the first rival and sinking drives him out" {
@@ -95,4 +98,18 @@ test "Sink isn't left down if it goes away under the finger" {
   wait(1s)
   tab.tap("Fight")
   expect tab.attribute("Sink", "aria-pressed") == "false"
+}
+
+test "the mouse button sinks for as long as it's down, and the arrows lean the way they point" {
+  tab = open_page()
+  tab.click("Fight")
+  point_to(tab, 0.0, 0.0)
+  tab.pointer_down()
+  expect tab.attribute("Sink", "aria-pressed") == "true"
+  tab.pointer_up()
+  expect tab.attribute("Sink", "aria-pressed") == "false"
+
+  // He's at -85 cm, and an arrow leans him 93 cm. The camera shortens that to 53.4 units.
+  tab.key_down("up")
+  expect tab.attribute(css(".tether g"), "transform") == "translate(-85.0 -117.3)"
 }

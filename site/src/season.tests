@@ -1,3 +1,4 @@
+import json
 import test_tabs { BrowserTab, becomes_true, css, wait }
 import ./playing {
   charge, let_go, move_on, open_page, standings, start_bout, waits_for, win_first_bout,
@@ -86,6 +87,28 @@ test "one bout that's fought in two tabs at once counts once" {
   }
 
   expect standings(one).has("You 0–1") and standings(other) == standings(one)
+}
+
+test "a bout that another tab has already settled doesn't overwrite its result" {
+  tab = open_page()
+  start_bout(tab)
+  tab.store(:local, "basho", `{"wins": [{"winner": "aozora", "loser": "mochiyama"}]}`)
+  expect waits_for(tab, "Continue")
+  expect tab.is_visible("Mochiyama beat you") and standings(tab).has("You 1–0")
+}
+
+test "the notes before a bout keep the rival's starts apart from the player's" {
+  tab = open_page()
+  sightings = [("aozora", "sidestep"), ("mochiyama", "meet"), ("mochiyama", "charge")].map(
+    ((who, opening)) => {
+      json.fill(`{"rikishi": ?, "habits": {"opening": ?}}`, who, opening)
+    }
+  )
+
+  tab.store(:local, "basho", "\{\"sightings\": [{sightings.join(",")}]}")
+  tab.reload()
+  expect tab.texts(css("dd"))
+    == ["Held back, charged.", "From your last bout: you sidestepped at the start, you give way."]
 }
 
 test "a save that can't be read starts a new tournament" {

@@ -1,6 +1,7 @@
 // The bar along the top of the page.
 import icons { Icon }
 import widgets/dialog
+import widgets/tooltips
 import ../commands
 import ../ringside
 import ../season
@@ -29,6 +30,8 @@ pub view Masthead() {
   </button>
   <button
     class="ghost icon"
+    data-tip="Sound"
+    data-tip-keys="M"
     aria-label={if sound.is_muted { "Unmute" } else { "Mute" }}
     on.click={commands.perform(:mute)}
   >
@@ -36,4 +39,5 @@ pub view Masthead() {
   </button>
   if commands.shows_help { <Help/> }
   <dialog.ConfirmDialog/>
+  <tooltips.Tooltips/>
 }
