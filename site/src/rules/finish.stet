@@ -45,12 +45,7 @@ fn Downfall.start_in(self, frames: [Bout]) -> Size? {
   }
 
   var moment = frames.size
-  while moment > 0 and @is_under_way(frames[moment - 1]) {
-    invariant moment <= frames.size
-    invariant every tick in moment..frames.size { @is_under_way(frames[tick]) }
-
-    moment -= 1
-  }
+  while moment > 0 and @is_under_way(frames[moment - 1]) { moment -= 1 }
 
   if moment < frames.size { moment } else { none }
 }

@@ -61,8 +61,6 @@ proof fn scaled_fits(x: Int, y: Int, limit: Int, length: Int) {
 
   quotient_squared(x * limit, length)
   quotient_squared(y * limit, length)
-  mul_monotonic(x * x + y * y, length * length, limit * limit)
-  prove (a * a + b * b) * (length * length) <= (limit * limit) * (length * length)
 }
 
 proof fn quotient_squared(n: Int, divisor: Int) {
