@@ -25,6 +25,7 @@ test "pointing through the first rival and sinking drives him out" {
   tab.key_down("space")
   expect tab.texts(css(".tether text")) == ["All in"]
   expect waits_for(tab, "You win")
+  expect (tab.attribute(css(".fan"), "style") else "").contains("rotate: -80deg")
 }
 
 test "the word at the pointer says what it will do" {

@@ -52,6 +52,7 @@ pub fn Vector.limited_to(self, limit: Int) -> Vector {
   @scaled(limit, over: length)
 }
 
+// Division rounds toward zero, so scaling a vector down to a limit never overshoots it.
 proof fn scaled_fits(x: Int, y: Int, limit: Int, length: Int) {
   require limit >= 0, length > 0, x * x + y * y <= length * length
 
