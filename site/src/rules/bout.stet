@@ -62,12 +62,17 @@ pub fn Bout.verdict(self) -> Verdict? {
 
 fn has_lost(man: Wrestler) -> Bool { man.has_stepped_out() or man.has_touched_down() }
 
+// What holds from any tick of a bout to the next, whatever the two men do.
+pub spec fn follows(before: Bout, after: Bout) -> Bool {
+  wrestler.follows(before.east, after.east) and wrestler.follows(before.west, after.west)
+}
+
 // Plays one tick. A bout stops on the tick when someone is beaten, so the first to go loses, even
 // if the other was about to follow him.
 pub fn Bout.advance(edit self, east: Intent, west: Intent) {
   spec was_over = is_beaten(old @east) or is_beaten(old @west)
   claim if was_over { identical(self, old self) }
-  claim if not was_over { @tick() == old @tick() + 1 }
+  claim if not was_over { @tick() == old @tick() + 1 and follows(old self, self) }
 
   // Between them, the two men gain no momentum but what their feet push for.
   claim if not was_over {
@@ -77,10 +82,20 @@ pub fn Bout.advance(edit self, east: Intent, west: Intent) {
         == old @east.momentum.y + old @west.momentum.y + (@east.push.y + @west.push.y) * step_ms
   }
 
+  // While they're apart, each man gains only what his own feet push for.
+  claim if not was_over and contact.are_apart(old @east, old @west) {
+    is_self_propelled(old @east, @east) and is_self_propelled(old @west, @west)
+  }
+
   if @verdict() is not none { return }
 
   // Both men move from where both were, so neither gains by going first.
   force = contact.force(@east, @west)
   (@east, @west) =
     (@east.next(east, @west.position, force.reversed()), @west.next(west, @east.position, force))
+}
+
+spec fn is_self_propelled(before: Wrestler, after: Wrestler) -> Bool {
+  after.momentum.x == before.momentum.x + after.push.x * step_ms
+    and after.momentum.y == before.momentum.y + after.push.y * step_ms
 }

@@ -11,16 +11,30 @@ pub fn belly_radius(build: Build) -> Int { 30 * cm + build.mass * 4 * mm / 10 }
 
 // His arms add to his reach, unless he has twisted away.
 fn reach(man: Wrestler) -> Int {
+  claim result < 55 * cm
+
   belly_radius(man.stance.build) + blend(11 * cm, 0, man.stance.twist.abs())
 }
 
 // How far the two are pressed into each other. It's negative while they're apart.
 pub fn overlap(one: Wrestler, other: Wrestler) -> Int {
-  reach(one) + reach(other) - other.position.minus(one.position).length()
+  claim if are_apart(one, other) { result < 0 }
+
+  distance = other.position.minus(one.position).length()
+  prove if are_apart(one, other) { distance >= 110 * cm }
+  reach(one) + reach(other) - distance
+}
+
+// Even the two largest men can't touch from this far.
+pub spec fn are_apart(one: Wrestler, other: Wrestler) -> Bool {
+  (x, y) = (other.position.x - one.position.x, other.position.y - one.position.y)
+  x * x + y * y > (110 * cm) * (110 * cm)
 }
 
 // The force of `one` on `other`.
 pub fn force(one: Wrestler, other: Wrestler) -> Vector {
+  claim if are_apart(one, other) { result == Vector {} }
+
   squeeze = overlap(one, other) / mm
   if squeeze <= 0 { return Vector {} }
 

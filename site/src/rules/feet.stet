@@ -27,6 +27,8 @@ pub fn Feet.place(self, foot: Hand) -> Vector {
 }
 
 pub fn Feet.is_planted(self, foot: Hand) -> Bool {
+  claim result == (@footing == :planted or @footing is :stepping(lifted, _) and lifted != foot)
+
   match @footing {
     :planted => true
     :stepping(lifted, _) => lifted != foot
@@ -53,6 +55,12 @@ pub fn Feet.shuffle(edit self, goal: Feet, stride: Size) {
   }
 
   claim (@footing == :swept) == (old @footing == :swept)
+
+  // A lifted foot comes down, and does so before the other goes up.
+  claim if old @footing is :stepping(foot, ticks_left) {
+    @footing == :planted
+      or @footing is :stepping(lifted, fewer) and lifted == foot and 0 < fewer < ticks_left
+  }
 
   (left_gap, right_gap) = (goal.left.minus(@left), goal.right.minus(@right))
   match @footing {

@@ -8,6 +8,9 @@ pub type Film { pub readonly frames: List<Bout> }
   claim @frames.size >= 1
   // Nobody was beaten before the last frame, so its verdict goes against whoever was first.
   claim every tick in 0..@frames.size - 1 { @frames[tick].verdict() is none }
+  // No tick is left out, and each one keeps the rules of movement.
+  claim every tick, frame in @frames { frame.east.ticks == tick and frame.west.ticks == tick }
+  claim every tick in 1..@frames.size { bout.follows(@frames[tick - 1], @frames[tick]) }
 
 pub fn Film.new(east: Build, west: Build) -> Film { Film { frames: [Bout(east, west)] } }
 

@@ -45,6 +45,8 @@ pub type Wrestler {
 }
   // Nobody can push harder than his planted feet allow.
   claim @push.is_within(@stance.grip())
+  // He has a foot on the ground unless he's falling, so he can't hover over the edge.
+  claim (@stance.feet.footing == :swept) == (@ticks_falling > 0)
   // Nobody stays up past `last_tick`.
   claim @ticks_falling >= @ticks - spent_tick
 
@@ -79,11 +81,33 @@ pub fn Wrestler.poise(self) -> Poise {
   if @lean().is_within(heavy_lean) { :leaning } else { :depending }
 }
 
+// What holds from any tick to the next, whatever he and the other man do.
+pub spec fn follows(before: Wrestler, after: Wrestler) -> Bool {
+  after.ticks == before.ticks + 1
+    and after.stance.build == before.stance.build
+    and moves_by_momentum(before, after)
+    and keeps_planted_feet_still(before, after)
+}
+
+spec fn moves_by_momentum(before: Wrestler, after: Wrestler) -> Bool {
+  mass = before.stance.build.mass
+  after.position.x == before.position.x + after.momentum.x * step_ms / mass
+    and after.position.y == before.position.y + after.momentum.y * step_ms / mass
+}
+
+// Unless he falls, a foot is only ever moved after it has been lifted.
+spec fn keeps_planted_feet_still(before: Wrestler, after: Wrestler) -> Bool {
+  (was, now) = (before.stance.feet, after.stance.feet)
+  after.ticks_falling > 0
+    or (was.footing is :stepping(:left, _) or now.left == was.left)
+      and (was.footing is :stepping(:right, _) or now.right == was.right)
+}
+
 // The wrestler one tick later. `contact` is the force of the other man's body on his.
 pub fn Wrestler.next(self, intent: Intent, other: Vector, contact: Vector) -> Wrestler {
   // Nothing moves him but his own feet and the other man.
   claim result.momentum == @momentum.plus(result.push.plus(contact).times(step_ms))
-  claim result.ticks == @ticks + 1
+  claim follows(self, result)
 
   lean = intent.lean.limited_to(whole)
   pressure_goal = @position.minus(@lean_for(@wanted_push(lean)))
