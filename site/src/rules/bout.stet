@@ -30,10 +30,10 @@ pub fn Bout.man(self, side: Side) -> Wrestler {
 
 pub fn Bout.tick(self) -> Size { @east.ticks }
 
-// The rule as the rule book has it, for the claims to be held to.
+// The rule as the rule book has it, with its own numbers, for the claims to be held to.
 spec fn is_beaten(man: Wrestler) -> Bool {
   feet = man.stance.feet
-  man.ticks_falling >= wrestler.ticks_to_fall
+  man.ticks_falling >= 44
     or any foot: Hand { feet.is_planted(foot) and is_outside(feet.place(foot)) }
 }
 
@@ -50,7 +50,7 @@ pub fn Bout.verdict(self) -> Verdict? {
   }
 
   // No bout goes on for ever.
-  claim if @tick() >= wrestler.last_tick { result is not none }
+  claim if @tick() >= 4044 { result is not none }
 
   match (has_lost(@east), has_lost(@west)) {
     (false, false) => none

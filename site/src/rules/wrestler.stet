@@ -22,7 +22,6 @@ pub const ticks_to_fall = 44
 // nothing.
 const weary_tick = 2000
 const spent_tick = 4000
-pub const last_tick = spent_tick + ticks_to_fall
 
 // It takes about this many ticks to come to rely on the other man, or to stop relying on him.
 const ticks_to_trust = 90
@@ -47,7 +46,7 @@ pub type Wrestler {
   claim @push.is_within(@stance.grip())
   // He has a foot on the ground unless he's falling, so he can't hover over the edge.
   claim (@stance.feet.footing == :swept) == (@ticks_falling > 0)
-  // Nobody stays up past `last_tick`.
+  // Nobody stays up past `spent_tick`.
   claim @ticks_falling >= @ticks - spent_tick
 
 // He starts in a crouch, and expects to be met.
@@ -87,6 +86,7 @@ pub spec fn follows(before: Wrestler, after: Wrestler) -> Bool {
     and after.stance.build == before.stance.build
     and moves_by_momentum(before, after)
     and keeps_planted_feet_still(before, after)
+    and falls_for_good(before, after)
 }
 
 spec fn moves_by_momentum(before: Wrestler, after: Wrestler) -> Bool {
@@ -103,11 +103,31 @@ spec fn keeps_planted_feet_still(before: Wrestler, after: Wrestler) -> Bool {
       and (was.footing is :stepping(:right, _) or now.right == was.right)
 }
 
+// A fall starts at its first tick, and is never slowed, hurried or undone.
+spec fn falls_for_good(before: Wrestler, after: Wrestler) -> Bool {
+  after.ticks_falling == before.ticks_falling + 1
+    or before.ticks_falling == 0 and after.ticks_falling == 0
+}
+
+// Whether his weight is at least this far from the point between his feet.
+spec fn leans_by(man: Wrestler, distance: Int) -> Bool {
+  feet = man.stance.feet
+  x = man.position.x - (feet.left.x + feet.right.x) / 2
+  y = man.position.y - (feet.left.y + feet.right.y) / 2
+  x * x + y * y >= distance * distance
+}
+
 // The wrestler one tick later. `contact` is the force of the other man's body on his.
 pub fn Wrestler.next(self, intent: Intent, other: Vector, contact: Vector) -> Wrestler {
   // Nothing moves him but his own feet and the other man.
   claim result.momentum == @momentum.plus(result.push.plus(contact).times(step_ms))
   claim follows(self, result)
+
+  // He always falls from a lean of 78 cm. Until his legs tire, nothing else brings him down.
+  claim if leans_by(self, 78 * cm) { result.ticks_falling > 0 }
+  claim if @ticks <= 2000 and @ticks_falling == 0 and not leans_by(self, 78 * cm) {
+    result.ticks_falling == 0
+  }
 
   lean = intent.lean.limited_to(whole)
   pressure_goal = @position.minus(@lean_for(@wanted_push(lean)))
@@ -137,7 +157,11 @@ pub fn Wrestler.lean_limit(self) -> Int {
   tipping_lean * (spent_tick - @ticks).clamp(0, spent_tick - weary_tick) / (spent_tick - weary_tick)
 }
 
-fn Wrestler.is_toppling(self) -> Bool { @is_falling() or @lean().length() >= @lean_limit() }
+fn Wrestler.is_toppling(self) -> Bool {
+  lean = @lean().length()
+  prove leans_by(self, 78 * cm) == (lean >= 78 * cm)
+  @is_falling() or lean >= @lean_limit()
+}
 
 // By himself, he only dares a push that his feet can keep up with. All the rest he borrows from the
 // other man, and he goes on borrowing for a moment after that man has gone.

@@ -52,3 +52,26 @@ test "a hard push needs something to lean on, and a gentle one doesn't" {
   expect falls_without_post(whole)
   expect not falls_without_post(550)
 }
+
+// Shoves him until he starts to fall.
+fn toppled() -> Wrestler {
+  var man = settled_at(0)
+  while not man.is_falling() { man = man.next(Intent {}, far_east, Vector { x: 3000 }) }
+  man
+}
+
+test "a fall takes 44 ticks, even if he's knocked back over his feet" {
+  var man = toppled()
+  for _ in 1..44 {
+    expect man.is_falling() and not man.has_touched_down() and man.push == Vector {}
+    man = man.next(Intent { lean: east.reversed() }, far_east, Vector { x: -60_000 })
+  }
+
+  expect man.has_touched_down()
+}
+
+test "the lean that his legs can bear shrinks from tick 2,000, and is gone by tick 4,000" {
+  limits =
+    [0, 2000, 2001, 3000, 4000].map(ticks => Wrestler { ..standing_at(0), ticks }.lean_limit())
+  expect limits == [780_000, 780_000, 779_610, 390_000, 0]
+}
