@@ -1,6 +1,6 @@
 // How a wrestler stands, and how much force that lets him take from the ground. Forces are in
 // newtons. Most numbers here come in pairs: one for standing tall, and one for sinking all the way.
-import ./feet { Feet }
+import ./feet { Feet, Hand }
 import ./ring { cm, mm }
 import ./vector { Share, Vector, approach, blend, whole }
 
@@ -52,6 +52,7 @@ pub fn Stance.strength(self) -> Int {
 // The most that his planted feet allow him to push with.
 pub fn Stance.grip(self) -> Int {
   claim 0 <= result <= @build.weight()
+  claim result <= @strength() and result * 10 <= @build.mass * 98
   claim (result == 0) == (@feet.planted_count() == 0)
   claim (result == @strength()) == (@feet.planted_count() == 2)
 
@@ -60,6 +61,14 @@ pub fn Stance.grip(self) -> Int {
     1 => @strength() * 85 / 100
     else => 0
   }
+}
+
+// Lifting either foot costs him grip, even if he's braced on the straw.
+pub proof fn one_foot_grips_less(both: Stance, one: Stance, lifted: Hand, ticks_left: Int) {
+  require both.feet.footing == :planted
+  require one
+    == Stance { ..both, feet: Feet { ..both.feet, footing: :stepping(lifted, ticks_left) } }
+  claim 0 < one.grip() < both.grip()
 }
 
 pub fn Stance.sink_or_rise(edit self, is_sinking: Bool) {

@@ -43,7 +43,8 @@ pub type Wrestler {
   pub readonly ticks_falling: Size = 0,
 }
   // Nobody can push harder than his planted feet allow.
-  claim @push.is_within(@stance.grip())
+  claim @push.x * @push.x + @push.y * @push.y <= @stance.grip() * @stance.grip()
+  claim if @stance.feet.footing == :swept { @push == Vector {} }
   // He has a foot on the ground unless he's falling, so he can't hover over the edge.
   claim (@stance.feet.footing == :swept) == (@ticks_falling > 0)
   // Nobody stays up past `spent_tick`.
@@ -158,7 +159,11 @@ pub fn Wrestler.lean_limit(self) -> Int {
 }
 
 fn Wrestler.is_toppling(self) -> Bool {
+  claim if @ticks <= 2000 { result == (@ticks_falling > 0 or leans_by(self, 78 * cm)) }
+  claim if leans_by(self, 78 * cm) { result }
+
   lean = @lean().length()
+  prove if @ticks <= 2000 { @lean_limit() == 78 * cm }
   prove leans_by(self, 78 * cm) == (lean >= 78 * cm)
   @is_falling() or lean >= @lean_limit()
 }
