@@ -42,6 +42,18 @@ pub fn Basho.record(edit self, film: Film) {
   // Nothing is scored or studied until a bout is over.
   claim if film.verdict() is none or due is none { identical(self, old self) }
 
+  // All that's remembered of it is each man's habits, under his own name, and how long it lasted.
+  claim if due is some(Pairing { east, west })
+      and Habits.seen_in(film, :east) is some(of_east)
+      and Habits.seen_in(film, :west) is some(of_west) {
+    @sightings
+        == old @sightings + [
+          Sighting { rikishi: east, habits: of_east },
+          Sighting { rikishi: west, habits: of_west },
+        ]
+      and @latest_ticks == film.frames.size - 1
+  }
+
   // A tie scores nothing, and the same two men are up next.
   claim if film.verdict() is some(:tied) { @wins == old @wins and @next_pairing() == due }
   claim if due is some(Pairing { east, west }) and film.verdict() is some(:won(side)) {

@@ -5,6 +5,31 @@ import ./wrestler { Wrestler }
 
 pub data Glimpse { position: Vector, velocity: Vector, lean: Vector, twist: Int, is_falling: Bool }
 
+// Two men look alike if they match in place, speed, lean and twist, and in whether they're falling.
+// This is the list of what a rival may know, so it's written out apart from Glimpse.
+pub spec fn look_alike(one: Wrestler, another: Wrestler) -> Bool {
+  one.position == another.position
+    and speed_of(one) == speed_of(another)
+    and footing_of(one) == footing_of(another)
+    and one.stance.twist == another.stance.twist
+    and (one.ticks_falling > 0) == (another.ticks_falling > 0)
+}
+
+spec fn speed_of(man: Wrestler) -> (Int, Int) {
+  (man.momentum.x / man.stance.build.mass, man.momentum.y / man.stance.build.mass)
+}
+
+// The point between his feet, from which his lean is measured.
+spec fn footing_of(man: Wrestler) -> (Int, Int) {
+  feet = man.stance.feet
+  ((feet.left.x + feet.right.x) / 2, (feet.left.y + feet.right.y) / 2)
+}
+
+// A glimpse holds nothing else, such as his breath.
+pub proof fn shows_only_movement(one: Wrestler, another: Wrestler) {
+  claim look_alike(one, another) == (Glimpse.of(one) == Glimpse.of(another))
+}
+
 pub fn Glimpse.of(man: Wrestler) -> Glimpse {
   Glimpse {
     position: man.position,

@@ -18,7 +18,17 @@ pub fn Habits.seen_in(film: Film, side: Side) -> Habits? {
   claim (result is none) == (film.verdict() is none)
 
   if film.verdict() is none { return none }
-  seen = film.frames.map(frame => Glimpse.of(frame.man(side)))
+  habits_in(glimpses_in(film, side))
+}
+
+fn glimpses_in(film: Film, side: Side) -> List<Glimpse> {
+  claim result.size == film.frames.size
+  claim every tick, frame in film.frames { result[tick] == Glimpse.of(frame.man(side)) }
+
+  film.frames.map(frame => Glimpse.of(frame.man(side)))
+}
+
+fn habits_in(seen: [Glimpse]) -> Habits {
   split = min(opening_ticks, seen.size)
   (early, late) = (seen[..split], seen[split..])
   Habits {
@@ -26,6 +36,19 @@ pub fn Habits.seen_in(film: Film, side: Side) -> Habits? {
     leaned_hard: late.count(is_leaning_hard) >= noticeable_ticks,
     gave_way: late.any(glimpse => glimpse.is_giving_way()),
   }
+}
+
+// Studying a bout reveals no more of a man than could be seen of him during it.
+pub proof fn studies_only_movement(one: Film, another: Film, side: Side) {
+  require one.verdict() is not none, another.verdict() is not none
+  require one.frames.size == another.frames.size
+  require every tick, frame in one.frames {
+    glimpse.look_alike(frame.man(side), another.frames[tick].man(side))
+  }
+
+  claim Habits.seen_in(one, side) == Habits.seen_in(another, side)
+
+  prove glimpses_in(one, side) == glimpses_in(another, side)
 }
 
 fn is_leaning_hard(glimpse: Glimpse) -> Bool {

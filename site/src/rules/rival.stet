@@ -1,7 +1,7 @@
 // How a rival fights. He works the same two controls as the player, and chooses what to do with
 // them from his plan, the feel of his own body, and a slightly late glimpse of the other man.
 import json { Json }
-import ./bout { Side }
+import ./bout { Bout, Side }
 import ./feet { Hand }
 import ./film { Film }
 import ./glimpse { Glimpse }
@@ -49,10 +49,16 @@ pub fn Rival.decide(edit self, film: Film, side: Side) -> Intent {
 
 // Nothing about the other man matters but how he looked, `reaction` ticks ago.
 pub proof fn sees_only_movement(rival: Rival, one: Film, another: Film, side: Side) {
-  require one.now().man(side) == another.now().man(side)
-  require one.glimpse(side.other(), rival.plan.reaction)
-    == another.glimpse(side.other(), rival.plan.reaction)
+  require earlier(one, 0).man(side) == earlier(another, 0).man(side)
+  require glimpse.look_alike(
+    earlier(one, rival.plan.reaction).man(side.other()),
+    earlier(another, rival.plan.reaction).man(side.other()),
+  )
   claim decision(rival, one, side) == decision(rival, another, side)
+}
+
+spec fn earlier(film: Film, ticks: Size) -> Bout {
+  film.frames[if ticks < film.frames.size { film.frames.size - 1 - ticks } else { 0 }]
 }
 
 fn decision(rival: Rival, film: Film, side: Side) -> (Intent, Rival) {
