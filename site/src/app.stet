@@ -1,13 +1,19 @@
 // A sumo tournament, in which the player shifts a wrestler's weight with the pointer.
 import ./commands
+import ./contest
 import ./controls
 import ./ringside
+import ./rules/film
+import ./rules/rival
 import ./season
 import ./views/ceremony { Ceremony }
 import ./views/deck { Deck }
 import ./views/masthead { Masthead }
 import ./views/sidebar { Sidebar }
 import ./views/stage { Stage }
+
+// No handler can play a bout by rules of its own, or make a rival's moves for him.
+claim never uses film.Film.advance except [contest.Contest.advance, rival.fight]
 
 view Page() {
   <div class="app dark" on.keydown={press_key(event)} on.keyup={controls.release(event.key)}>

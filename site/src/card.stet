@@ -8,7 +8,13 @@ import ./rules/roster { Rikishi, build_of, player }
 // A tournament bout keeps the tournament as it stood beforehand.
 pub type Occasion = tournament(Basho) | practice(Drill)
 
-pub data Card { opponent: Rikishi, plan: Plan, occasion: Occasion }
+pub type Card {
+  pub readonly opponent: Rikishi,
+  pub readonly plan: Plan,
+  pub readonly occasion: Occasion,
+}
+  // In a tournament, his plan comes from its completed bouts and from nothing else.
+  claim if @occasion is :tournament(basho) { @plan == basho.plan(@opponent, player) }
 
 // This is none once the tournament is over.
 pub fn Card.next_in(basho: Basho) -> Card? {

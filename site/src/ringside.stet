@@ -1,25 +1,16 @@
 // The bout that's on the clay, from the crouch to the replay.
 import ./card { Card }
+import ./contest { Contest }
 import ./controls
 import ./pace { Metronome }
 import ./replay
 import ./rules/drills { Drill }
-import ./rules/film { Film }
-import ./rules/finish { Finish }
-import ./rules/rival { Rival }
 import ./season
 
 const crouch_time = 1600ms
 const verdict_time = 1500ms
 
 pub type Phase = waiting | crouching | fighting | paused | decided | reviewing
-
-// A bout that has begun. It keeps its own card, since the tournament moves on as soon as it ends.
-pub data Contest { card: Card, film: Film, rival: Rival, finish: Finish? = none }
-
-fn Contest.new(card: Card) -> Contest {
-  Contest { card, film: card.new_film(), rival: Rival(card.plan) }
-}
 
 pub var phase = Phase.waiting
 var begun: Contest? = none
@@ -99,15 +90,12 @@ task fight {
 fn play(ticks: Int) {
   if edit @begun is some(bout) {
     for _ in 0..ticks {
-      answer = bout.rival.decide(bout.film, :west)
-      bout.film.advance(controls.intent_at(bout.film.now().east.position), answer)
+      bout.advance(controls.intent_at(bout.film.now().east.position))
     }
-
-    bout.finish = Finish.of(bout.film)
   }
 
-  if @begun is some(Contest { card, film, finish: some(_), .. }) and @phase == :fighting {
-    if card.occasion is :tournament(basho) { season.record(film, basho) }
+  if @begun is some(bout) and bout.finish is not none and @phase == :fighting {
+    if bout.card.occasion is :tournament(basho) { season.record(bout.film, basho) }
     @phase = :decided
   }
 }

@@ -61,7 +61,8 @@ spec fn earlier(film: Film, ticks: Size) -> Bout {
   film.frames[if ticks < film.frames.size { film.frames.size - 1 - ticks } else { 0 }]
 }
 
-fn decision(rival: Rival, film: Film, side: Side) -> (Intent, Rival) {
+// `decide` without the edit, for claims to call.
+pub fn decision(rival: Rival, film: Film, side: Side) -> (Intent, Rival) {
   var after = rival
   intent = after.decide(film, side)
   (intent, after)

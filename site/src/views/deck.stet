@@ -2,7 +2,8 @@
 import icons { Icon }
 import ../controls
 import ../replay
-import ../ringside { Contest }
+import ../contest { Contest }
+import ../ringside
 import ./timeline { Timeline }
 
 pub view Deck(contest: Contest) {

@@ -1,7 +1,8 @@
 // What happened in the bout that has just ended.
 import ../pace { seconds_at }
 import ../replay
-import ../ringside { Contest }
+import ../contest { Contest }
+import ../ringside
 import ../rules/finish { Finish }
 import ../rules/roster { player }
 import ../words { capitalized, name_of, subject }

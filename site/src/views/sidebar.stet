@@ -1,5 +1,6 @@
 // The column beside the ring, which says what's next or what has just happened.
-import ../ringside { Contest }
+import ../contest { Contest }
+import ../ringside
 import ../season
 import ./ceremony { Honors }
 import ./lesson { DrillChoices, Lesson }

@@ -6,7 +6,8 @@ import ../picture/markers { Balance, Fault, Sway, Tether }
 import ../picture/space { Point }
 import ../picture/wrestlers { Wrestlers }
 import ../replay
-import ../ringside { Contest }
+import ../contest { Contest }
+import ../ringside
 import ../rules/bout { Bout, Side }
 import ./meters { Meters }
 
