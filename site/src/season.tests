@@ -62,6 +62,7 @@ test "a tie on the same tick is fought again" {
   for key in ["shift", "left", "up"] { tab.key_down(key) }
   expect waits_for(tab, "Continue")
   expect heading(tab) == ["Torinaoshi · 1.94 s", "A tie"]
+  expect tab.texts(css(".moment")) == ["You went off balance at 0.18 s, and never got it back."]
   tab.click("Continue")
   expect heading(tab) == ["Day 2 of 7", "Inoshishi"] and standings(tab).has("You 1–0")
 }

@@ -51,6 +51,8 @@ fn Downfall.start_in(self, frames: [Bout]) -> Size? {
 }
 
 fn balance_lost_at(film: Film, side: Side) -> Size? {
+  claim is_moment_of(film, side, result)
+
   Downfall.of(film.now(), side).start_in(film.frames)
 }
 
@@ -71,7 +73,51 @@ pub Technique is Json
 // In a tie both men are beaten, and this is about the one who lost his balance first.
 pub data Finish { beaten: Side, technique: Technique, moment: Size? }
 
+// Whether he's off balance on this tick, and on every later one.
+spec fn is_lost_from(film: Film, side: Side, start: Int) -> Bool {
+  downfall = Downfall.of(film.now(), side)
+  0 <= start < film.frames.size
+    and every tick in start..film.frames.size { downfall.is_under_way(film.frames[tick]) }
+}
+
+// Whether `moment` is the first tick from which that's so, or is none because there's no such tick.
+spec fn is_moment_of(film: Film, side: Side, moment: Size?) -> Bool {
+  match moment {
+    some(tick) => is_lost_from(film, side, tick) and not is_lost_from(film, side, tick - 1)
+    none => not is_lost_from(film, side, film.frames.size - 1)
+  }
+}
+
 pub fn Finish.of(film: Film) -> Finish? {
+  claim (result is none) == (film.verdict() is none)
+  claim if result is some(finish) {
+    film.verdict() != some(:won(finish.beaten)) and is_moment_of(film, finish.beaten, finish.moment)
+  }
+
+  // In a tie, the other man didn't lose his balance any sooner.
+  claim if result is some(finish) and film.verdict() is some(:tied) {
+    every tick in 0..film.frames.size {
+      if is_lost_from(film, finish.beaten.other(), tick) {
+        finish.moment is some(moment) and moment <= tick
+      }
+    }
+  }
+
+  // The replay never misses the start of his fall.
+  claim if result is some(finish) {
+    every tick, frame in film.frames {
+      if frame.man(finish.beaten).ticks_falling > 0 {
+        finish.moment is some(moment) and moment <= tick
+      }
+    }
+  }
+
+  // The referee never says that a man who fell stepped out, or the reverse.
+  claim if result is some(finish) {
+    (finish.technique is :oshidashi | :okuridashi | :isamiashi | :fumidashi)
+      == (film.now().man(finish.beaten).ticks_falling == 0)
+  }
+
   beaten = match try film.verdict() {
     :won(winner) => winner.other()
     :tied => first_off_balance(film)

@@ -57,3 +57,20 @@ test "a man who leans hard is in balance for as long as he's held up" {
   bout = play(charge, charge).frames[250]
   expect bout.east.poise() == :depending and sway(bout, :east).is_within(base_radius)
 }
+
+test "a tie replays the man who lost his balance first, on either side" {
+  // The man who swerves goes off balance at tick 49, and the one who charges at tick 66.
+  swerve: Script = :swerve(600, false)
+  expect play(charge, swerve).verdict() is some(:tied)
+  expect finish_of(charge, swerve) is Finish { beaten: :west, moment: some(49), .. }
+  expect finish_of(swerve, charge) is Finish { beaten: :east, moment: some(49), .. }
+  expect balance_lost_at(play(charge, swerve), :east) == 66
+}
+
+test "a tie in which both lost their balance together replays the player" {
+  expect finish_of(:back_away, :back_away) is Finish { beaten: :east, moment: some(_), .. }
+}
+
+test "a man who has his balance back when he steps out has no moment" {
+  expect finish_of(:stand, :sidestep(1000, 150)) is Finish { beaten: :east, moment: none, .. }
+}

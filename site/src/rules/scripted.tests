@@ -12,6 +12,8 @@ pub type Script =
   | stand
   | push(effort: Int, is_sinking: Bool)
   | back_away
+  // He leans forward with this effort, and as hard as he can to his right.
+  | swerve(effort: Int, is_sinking: Bool)
   // He pushes with this effort, and steps to the side at this tick.
   | sidestep(effort: Int, at: Int)
 
@@ -23,6 +25,10 @@ pub fn Script.intent(self, bout: Bout, side: Side) -> Intent {
     :stand => Intent {}
     :push(effort, is_sinking) => Intent { lean: ahead.scaled(effort), is_sinking }
     :back_away => Intent { lean: ahead.scaled(-600) }
+    :swerve(effort, is_sinking) => Intent {
+      lean: ahead.scaled(effort).plus(ahead.turned_right()),
+      is_sinking,
+    }
     :sidestep(effort, at) => {
       if bout.tick() < at {
         return Intent { lean: ahead.scaled(effort), is_sinking: true }
