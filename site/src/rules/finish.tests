@@ -74,3 +74,38 @@ test "a tie in which both lost their balance together replays the player" {
 test "a man who has his balance back when he steps out has no moment" {
   expect finish_of(:stand, :sidestep(1000, 150)) is Finish { beaten: :east, moment: none, .. }
 }
+
+// A bout that ends in each way. A new name won't compile until it has one here.
+fn example_of(technique: Technique) -> Film {
+  match technique {
+    :oshidashi => play(:stand, charge)
+    :okuridashi => play(:push(300, false), :sidestep(1000, 200))
+    :isamiashi => rival.fight(
+      Film(build_of(:iwakabe), build_of(:kaminari)),
+      style_of(:iwakabe).habit,
+      style_of(:kaminari).habit,
+    )
+    :fumidashi => play(:stand, :back_away)
+    :oshitaoshi => play(:push(800, false), :swerve(600, true))
+    :hatakikomi => play(:sidestep(1000, 250), charge)
+    :hikiotoshi => play(charge, :back_away)
+    :tsukite => play(:swerve(1000, true), :back_away)
+    :koshikudake => play(:push(-20, false), :stand)
+  }
+}
+
+test "every name is given to a bout that's won in that way" {
+  technique = each(Technique.all)
+  film = example_of(technique)
+  expect film.verdict() is some(:won(_)) and Finish.of(film)?.technique == technique
+}
+
+test "a man who's said to fall over backward leans away, and one who pitches forward doesn't" {
+  (backward, forward) = (example_of(:oshitaoshi).now(), example_of(:hikiotoshi).now())
+  expect backward.west.lean().dot(backward.east.position.minus(backward.west.position)) < 0
+  expect forward.east.lean().dot(forward.west.position.minus(forward.east.position)) > 0
+}
+
+test "a man who's said to fall with nobody near was never touched" {
+  expect not example_of(:tsukite).frames.any(is_in_contact)
+}
