@@ -81,8 +81,52 @@ pub fn Basho.record(edit self, film: Film) {
 
 // Fights every bout up to the player's next one, by the same rules as his.
 pub fn Basho.play_rivals(edit self) {
-  while @next_pairing() is some(Pairing { east, west }) and east != player {
-    film = Film(build_of(east), build_of(west))
-    @record(rival.fight(film, @plan(east, west), @plan(west, east)))
+  claim terminates
+  claim @next_pairing() is none or @next_pairing() is some(due) and due.east == player
+
+  // No result is changed, and none of the player's bouts is fought for him.
+  claim adds_only_rivals(old @wins, @wins)
+
+  while @next_pairing() is some(pairing) and pairing.east != player {
+    invariant adds_only_rivals(old @wins, @wins)
+    decreases schedule.most_bouts_left(@wins)
+
+    spec before = @wins
+    @settle(pairing)
+    proof schedule.each_win_counts_down(before, @wins[before.size])
   }
+}
+
+spec fn adds_only_rivals(before: [Win], after: [Win]) -> Bool {
+  after.size >= before.size
+    and after[..before.size] == before
+    and every i in before.size..after.size {
+      after[i].winner != player and after[i].loser != player
+    }
+}
+
+// Two rivals fight until one of them wins. Their bouts have no chance in them, so their plans could
+// lead from tie to tie for ever. After `most_ties`, both drop them and fight in their usual way.
+fn Basho.settle(edit self, pairing: Pairing, most_ties: Size = 5) {
+  proved require @next_pairing() == pairing
+  claim @wins == old @wins + [Win { winner: pairing.east, loser: pairing.west }]
+    or @wins == old @wins + [Win { winner: pairing.west, loser: pairing.east }]
+
+  Pairing { east, west } = pairing
+  for _ in 0..most_ties {
+    invariant @wins == old @wins
+
+    film = rival.fight(Film(build_of(east), build_of(west)), @plan(east, west), @plan(west, east))
+    @record(film)
+    if film.verdict() is some(:won(_)) { return }
+  }
+
+  // This bout depends only on who the two are, and a test fights it for every pair.
+  film = usual_bout(east, west)
+  if film.verdict() is some(:tied) { panic("no two rivals tie in their usual way") }
+  @record(film)
+}
+
+fn usual_bout(east: Rikishi, west: Rikishi) -> Film {
+  rival.fight(Film(build_of(east), build_of(west)), style_of(east).habit, style_of(west).habit)
 }

@@ -56,3 +56,48 @@ test "however wildly the player moves, a bout ends and can be scored" (
   basho.record(film)
   expect basho.sightings.size == 2 and Finish.of(film) is not none
 }
+
+test "no two rivals tie when they fight in their usual way" {
+  (east, west) = (each(Rikishi.all[1..]), each(Rikishi.all[1..]))
+  expect east == west or usual_bout(east, west).verdict() is some(:won(_))
+}
+
+const tying_pair = Pairing { east: :yanagi, west: :kitsunebi }
+
+// A search found that these two tie, given this to study and this timing.
+fn before_rivals_tie() -> Basho {
+  var wins = List<Win>()
+  while schedule.next_pairing(wins) is some(due) and due != tying_pair {
+    wins.push(Win { winner: due.east, loser: due.west })
+  }
+
+  habits = Habits { opening: :meet, leaned_hard: true, gave_way: true }
+  sightings = [Sighting { rikishi: :yanagi, habits }, Sighting { rikishi: :kitsunebi, habits }]
+  Basho { wins, sightings, latest_ticks: 2893 }
+}
+
+test "two rivals who tie study that bout, and fight again" {
+  before = before_rivals_tie()
+  var basho = copy before
+  basho.settle(tying_pair)
+  expect basho.wins.size == before.wins.size + 1 and basho.habits_of(:yanagi).size == 3
+
+  // Both charged in the tie. Kitsunebi answers that, but Yanagi remembers two starts that differ.
+  expect basho.habits_of(:kitsunebi).map(it => it.opening) == [:meet, :charge, :sidestep]
+  expect basho.habits_of(:yanagi).map(it => it.opening) == [:meet, :charge, :meet]
+  expect basho.latest_ticks != usual_bout(:yanagi, :kitsunebi).now().tick()
+}
+
+test "two rivals who have tied too often settle it in their usual way" {
+  before = before_rivals_tie()
+  var basho = copy before
+  basho.settle(tying_pair, most_ties: 1)
+  expect basho.wins.size == before.wins.size + 1 and basho.habits_of(:yanagi).size == 3
+  expect basho.latest_ticks == usual_bout(:yanagi, :kitsunebi).now().tick()
+}
+
+test "the rivals catch up from any save, even one that was changed by hand" (saved: Basho) {
+  var played = copy saved
+  played.play_rivals()
+  expect played.next_pairing() is none or played.next_pairing()?.east == player
+}

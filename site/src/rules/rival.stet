@@ -149,9 +149,12 @@ fn away_from_edge(me: Wrestler, lean: Vector) -> Vector {
 // Plays out a bout between two rivals.
 pub fn fight(take film: Film, east: Plan, west: Plan) -> Film {
   claim result.verdict() is not none
+  claim terminates
 
   var played = film, east_rival = Rival(east), west_rival = Rival(west)
   while played.verdict() is none {
+    decreases 4045 - played.frames.size
+
     (east_intent, west_intent) =
       (east_rival.decide(played, :east), west_rival.decide(played, :west))
     played.advance(east_intent, west_intent)

@@ -27,6 +27,11 @@ fn rival_at(seat: Int) -> Rikishi { Rikishi.all[1 + seat.floor_mod(days)] }
 
 // This is none once there's a champion.
 pub fn next_pairing(wins: [Win]) -> Pairing? {
+  claim if result is some(Pairing { east, west }) { east != west and west != player }
+  claim if result is some(Pairing { east, west }) {
+    not is_knocked_out(wins, east) and not is_knocked_out(wins, west)
+  }
+
   if wins.size < regular_bouts { return regular_pairing(wins.size) }
 
   // In a playoff, those who have fought least go next.
@@ -64,4 +69,22 @@ fn contenders(wins: [Win]) -> List<Rikishi> {
   Rikishi.all.filter(rikishi => {
     score_of(wins, rikishi) == best and not playoff(wins).any(win => win.loser == rikishi)
   })
+}
+
+spec fn is_knocked_out(wins: [Win], rikishi: Rikishi) -> Bool {
+  any i in regular_bouts..wins.size { wins[i].loser == rikishi }
+}
+
+// Each bout of a playoff knocks out one more man.
+pub spec fn most_bouts_left(wins: [Win]) -> Int {
+  claim result >= 0
+
+  max(regular_bouts - wins.size, 0)
+    + Rikishi.all.count(rikishi => not is_knocked_out(wins, rikishi))
+}
+
+// Every win brings the end nearer, even in a save that was changed by hand.
+pub proof fn each_win_counts_down(wins: [Win], win: Win) {
+  require not is_knocked_out(wins, win.loser)
+  claim most_bouts_left(wins + [win]) < most_bouts_left(wins)
 }
