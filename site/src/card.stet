@@ -18,12 +18,24 @@ pub type Card {
 
 // This is none once the tournament is over.
 pub fn Card.next_in(basho: Basho) -> Card? {
+  claim (result is none) == (basho.next_pairing() is none)
+  claim if result is some(card) and basho.next_pairing() is some(due) {
+    card.opponent == due.west and card.occasion == :tournament(basho)
+  }
+
   opponent = (try basho.next_pairing()).west
   Card { opponent, plan: basho.plan(opponent, player), occasion: :tournament(basho) }
 }
 
 pub fn Card.for_drill(drill: Drill) -> Card {
+  claim result.occasion == :practice(drill)
+
   Card { opponent: drill.partner, plan: drill.plan(), occasion: :practice(drill) }
 }
 
-pub fn Card.new_film(self) -> Film { Film(build_of(player), build_of(@opponent)) }
+pub fn Card.new_film(self) -> Film {
+  claim result.now().east.stance.build == build_of(player)
+  claim result.now().west.stance.build == build_of(@opponent)
+
+  Film(build_of(player), build_of(@opponent))
+}
