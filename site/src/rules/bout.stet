@@ -82,6 +82,13 @@ pub fn Bout.advance(edit self, east: Intent, west: Intent) {
         == old @east.momentum.y + old @west.momentum.y + (@east.push.y + @west.push.y) * step_ms
   }
 
+  // Each man acts on his own intent, and the two feel the same force in opposite directions.
+  claim if not was_over {
+    spec (one, other) = (old @east, old @west)
+    @east == one.next(east, other.position, contact.force(one, other).reversed())
+      and @west == other.next(west, one.position, contact.force(one, other))
+  }
+
   // While they're apart, each man gains only what his own feet push for.
   claim if not was_over and contact.are_apart(old @east, old @west) {
     is_self_propelled(old @east, @east) and is_self_propelled(old @west, @west)

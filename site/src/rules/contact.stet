@@ -53,3 +53,21 @@ pub fn force(one: Wrestler, other: Wrestler) -> Vector {
   drag = across.scaled(closing.along(across) * 3 / 2).limited_to(hold)
   shove.plus(drag)
 }
+
+// The force comes only of how the two bodies meet, and not of the clock or of what a man wishes.
+pub proof fn depends_only_on_bodies(
+  one: Wrestler,
+  other: Wrestler,
+  like_one: Wrestler,
+  like_other: Wrestler,
+) {
+  require are_same_body(one, like_one), are_same_body(other, like_other)
+  claim force(one, other) == force(like_one, like_other)
+}
+
+spec fn are_same_body(one: Wrestler, another: Wrestler) -> Bool {
+  one.position == another.position
+    and one.momentum == another.momentum
+    and one.stance.build.mass == another.stance.build.mass
+    and one.stance.twist == another.stance.twist
+}

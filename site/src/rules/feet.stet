@@ -56,7 +56,14 @@ pub fn Feet.shuffle(edit self, goal: Feet, stride: Size) {
 
   claim (@footing == :swept) == (old @footing == :swept)
 
-  // A lifted foot comes down, and does so before the other goes up.
+  // A lifted foot moves by no more than a stride.
+  claim every foot: Hand {
+    spec (x, y) = (@place(foot).x - old @place(foot).x, @place(foot).y - old @place(foot).y)
+    x * x + y * y <= stride * stride
+  }
+
+  // A lifted foot comes down within 17 ticks, and does so before the other goes up.
+  claim if old @footing == :planted and @footing is :stepping(_, ticks_left) { ticks_left <= 17 }
   claim if old @footing is :stepping(foot, ticks_left) {
     @footing == :planted
       or @footing is :stepping(lifted, fewer) and lifted == foot and 0 < fewer < ticks_left

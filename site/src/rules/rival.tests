@@ -1,3 +1,4 @@
+import ./roster
 import ./scripted { Script, against_rival, average, charge }
 
 const steady = Plan { opening: :meet, effort: 600, drive_ticks: 60, pause_ticks: 100, reaction: 30 }
@@ -42,4 +43,21 @@ test "a rival can't answer a sidestep before he has had time to see it" {
 
 test "two rivals fight to a verdict" {
   expect fight(Film(average, average), reckless, steady).verdict() == some(:won(:east))
+}
+
+test "in a long bout between rivals, each decides for himself, and neither side has an advantage" {
+  (light, heavy) = (roster.build_of(:kitsunebi), roster.build_of(:shirotaka))
+  (sly, patient) = (roster.style_of(:kitsunebi).habit, roster.style_of(:shirotaka).habit)
+  var by_hand = Film(light, heavy), east = Rival(sly), west = Rival(patient)
+  while by_hand.verdict() is none {
+    (one, other) = (east.decide(by_hand, :east), west.decide(by_hand, :west))
+    by_hand.advance(one, other)
+  }
+
+  expect by_hand.now().tick() > 2500
+  expect fight(Film(light, heavy), sly, patient) == by_hand
+  swapped = fight(Film(heavy, light), patient, sly).now()
+  expect swapped.tick() == by_hand.now().tick()
+  expect swapped.east.position == by_hand.now().west.position.reversed()
+  expect swapped.west.position == by_hand.now().east.position.reversed()
 }
