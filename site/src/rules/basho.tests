@@ -101,3 +101,28 @@ test "the rivals catch up from any save, even one that was changed by hand" (sav
   played.play_rivals()
   expect played.next_pairing() is none or played.next_pairing()?.east == player
 }
+
+test "each rival studies as many bouts as he can remember, and those are the latest" {
+  openings: List<rival.Opening> = [:meet, :meet, :meet, :meet, :meet, :charge, :sidestep, :sidestep]
+  basho = Basho {
+    sightings: openings.map(opening => Sighting { rikishi: player, habits: Habits { opening } }),
+  }
+
+  readings = Rikishi.all[1..].map(rikishi => basho.reading(rikishi, player))
+  expect readings.map(it => it.bouts) == [1, 1, 2, 3, 1, 3, 6]
+  expect readings[..6].all(it => it.opening is some(:sidestep)) and readings[6].opening is none
+}
+
+test "two rivals each plan against what they've seen of the other" {
+  sightings = [
+    Sighting { rikishi: :shirotaka, habits: Habits { opening: :charge } },
+    Sighting { rikishi: :inoshishi, habits: Habits { opening: :sidestep } },
+  ]
+
+  var basho = Basho { wins: [Win { winner: player, loser: :mochiyama }], sightings }
+  basho.play_rivals()
+
+  // Shirotaka waits for the sidestep. Inoshishi can only answer a charge with another.
+  expect basho.habits_of(:shirotaka).map(it => it.opening) == [:charge, :meet]
+  expect basho.habits_of(:inoshishi).map(it => it.opening) == [:sidestep, :charge]
+}

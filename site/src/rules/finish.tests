@@ -109,3 +109,12 @@ test "a man who's said to fall over backward leans away, and one who pitches for
 test "a man who's said to fall with nobody near was never touched" {
   expect not example_of(:tsukite).frames.any(is_in_contact)
 }
+
+test "a man who runs out is off balance only once no step could stop him" {
+  film = example_of(:isamiashi)
+  moment = Finish.of(film)?.moment else panic("he lost his balance")
+  expect not sway(film.frames[moment], :east).is_within(tipping_lean)
+
+  // A man who was being driven out would already have been off balance.
+  expect sway(film.frames[moment - 1], :east).length() > 3 * base_radius
+}

@@ -41,3 +41,22 @@ test "the champion has the most wins, and all who share them but him lose in the
     expect playoff_losses == (if score == best and rikishi != winner { 1 } else { 0 })
   }
 }
+
+test "in a playoff, nobody fights again while another man waits for his first bout" {
+  // The player loses every bout, and each rival beats the three who come after him round the table.
+  var wins = List<Win>()
+  while next_pairing(wins) is some(Pairing { east, west }) {
+    is_east_win = east != player and (Int(west) - Int(east)).floor_mod(7) <= 3
+    wins.push(
+      if is_east_win {
+        Win { winner: east, loser: west }
+      } else {
+        Win { winner: west, loser: east }
+      }
+    )
+  }
+
+  expect playoff(wins).size == 6
+  expect Rikishi.all[1..].all(rikishi => playoff(wins)[..4].any(win => win.involves(rikishi)))
+  expect Rikishi.all.all(rikishi => playoff(wins)[..3].count(win => win.involves(rikishi)) <= 1)
+}
