@@ -1,9 +1,11 @@
+import json
 import test_tabs { BrowserTab, css, wait }
 import ./playing { gauge, open_page, start_bout, waits_for }
 import ./rules/bout { Side }
 import ./rules/film { Film }
 import ./rules/finish { Finish }
 import ./rules/roster { build_of, style_of }
+import ./rules/schedule { Win }
 import ./rules/scripted
 
 with test_tabs
@@ -82,4 +84,39 @@ test "the chart draws each man's own sway, and shades from the moment on" {
     points = tab.attribute(css("polyline.colors-{name}"), "points") else ""
     expect points.contains(" 200,{finish.sway(played.frames[200], side).length() / 10_000} ")
   }
+}
+
+test "a tie replays the rival if he lost his balance first" {
+  // A search found that a charge ties with Kaminari on day 6, given this to study and this timing.
+  wins = List.filled(20, Win { winner: :yanagi, loser: :iwakabe })
+  sighting = `{"rikishi": "aozora", "habits": {"opening": "sidestep", "leaned_hard": true}}`
+  tab = open_page()
+  tab.store(
+    :local,
+    "basho",
+    "\{\"wins\": {json.encode(wins)}, \"sightings\": [{sighting}], \"latest_ticks\": 47}",
+  )
+  tab.reload()
+  tab.click("Fight")
+  for key in ["shift", "right"] { tab.key_down(key) }
+  expect waits_for(tab, "Balance lost")
+  expect tab.texts(css("h2")) == ["A tie"] and tab.value("Replay position") == "140"
+  expect tab.texts(css(".moment"))
+    == ["Kaminari went off balance at 1.68 s, and never got it back."]
+
+  // The marks are on him, and he starts 85 cm to the right.
+  tab.type("Replay position", "0")
+  expect tab.attribute(css(".balance .weight"), "transform") == "translate(85.0 0.0)"
+  expect (tab.attribute(css(".sway circle"), "transform") else "").starts_with("translate(8")
+}
+
+test "a man who walks out in balance is shown his last steps" {
+  tab = open_page()
+  tab.click("Fight")
+  for key in ["space", "left"] { tab.key_down(key) }
+  expect waits_for(tab, "Replay")
+  expect tab.texts(css(".moment")) == ["You stayed in balance, but ran out of ring."]
+  expect tab.attribute("Replay position", "max") == "270" and tab.value("Replay position") == "225"
+  wait(5s)
+  expect tab.value("Replay position") == "270" and tab.count(css(".fault")) == 1
 }

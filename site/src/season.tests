@@ -60,11 +60,16 @@ test "a tie on the same tick is fought again" {
   // A search found that this run for the edge ends on the very tick that Inoshishi lands.
   tab.click("Fight")
   for key in ["shift", "left", "up"] { tab.key_down(key) }
+  expect becomes_true(10s, () => tab.texts(css(".call")) == ["A tie"])
   expect waits_for(tab, "Continue")
   expect heading(tab) == ["Torinaoshi · 1.94 s", "A tie"]
   expect tab.texts(css(".moment")) == ["You went off balance at 0.18 s, and never got it back."]
   tab.click("Continue")
   expect heading(tab) == ["Day 2 of 7", "Inoshishi"] and standings(tab).has("You 1–0")
+
+  // He has studied the tie, and the save has it.
+  tab.reload()
+  expect tab.texts(css("dd"))[1].starts_with("From your last bout: ")
 }
 
 test "a bout that's cut short by a reload is neither scored nor studied" {
