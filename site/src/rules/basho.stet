@@ -88,7 +88,6 @@ pub fn Basho.play_rivals(edit self) {
   claim adds_only_rivals(old @wins, @wins)
 
   while @next_pairing() is some(pairing) and pairing.east != player {
-    invariant adds_only_rivals(old @wins, @wins)
     decreases schedule.most_bouts_left(@wins)
 
     spec before = @wins
@@ -114,8 +113,6 @@ fn Basho.settle(edit self, pairing: Pairing, most_ties: Size = 5) {
 
   Pairing { east, west } = pairing
   for _ in 0..most_ties {
-    invariant @wins == old @wins
-
     film = rival.fight(Film(build_of(east), build_of(west)), @plan(east, west), @plan(west, east))
     @record(film)
     if film.verdict() is some(:won(_)) { return }

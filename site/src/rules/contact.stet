@@ -20,9 +20,7 @@ fn reach(man: Wrestler) -> Int {
 pub fn overlap(one: Wrestler, other: Wrestler) -> Int {
   claim if are_apart(one, other) { result < 0 }
 
-  distance = other.position.minus(one.position).length()
-  prove if are_apart(one, other) { distance >= 110 * cm }
-  reach(one) + reach(other) - distance
+  reach(one) + reach(other) - other.position.minus(one.position).length()
 }
 
 // Even the two largest men can't touch from this far.

@@ -162,10 +162,7 @@ fn Wrestler.is_toppling(self) -> Bool {
   claim if @ticks <= 2000 { result == (@ticks_falling > 0 or leans_by(self, 78 * cm)) }
   claim if leans_by(self, 78 * cm) { result }
 
-  lean = @lean().length()
-  prove if @ticks <= 2000 { @lean_limit() == 78 * cm }
-  prove leans_by(self, 78 * cm) == (lean >= 78 * cm)
-  @is_falling() or lean >= @lean_limit()
+  @is_falling() or @lean().length() >= @lean_limit()
 }
 
 // By himself, he only dares a push that his feet can keep up with. All the rest he borrows from the
