@@ -47,6 +47,15 @@ pub fn Feet.are_braced(self) -> Bool {
   @is_planted(:left) and ring.is_on_straw(@left) or @is_planted(:right) and ring.is_on_straw(@right)
 }
 
+// A lifted foot comes down within 17 ticks, and does so before the other goes up.
+pub spec fn comes_down_in_time(before: Footing, after: Footing) -> Bool {
+  match (before, after) {
+    (:stepping(foot, ticks), :stepping(same, fewer)) => same == foot and 0 < fewer < ticks
+    (_, :stepping(_, ticks)) => ticks <= 17
+    else => true
+  }
+}
+
 // One tick of shuffling toward `goal`, in which a lifted foot moves by up to `stride`.
 pub fn Feet.shuffle(edit self, goal: Feet, stride: Size) {
   // A foot never moves while it's planted.
@@ -62,12 +71,7 @@ pub fn Feet.shuffle(edit self, goal: Feet, stride: Size) {
     x * x + y * y <= stride * stride
   }
 
-  // A lifted foot comes down within 17 ticks, and does so before the other goes up.
-  claim if old @footing == :planted and @footing is :stepping(_, ticks_left) { ticks_left <= 17 }
-  claim if old @footing is :stepping(foot, ticks_left) {
-    @footing == :planted
-      or @footing is :stepping(lifted, fewer) and lifted == foot and 0 < fewer < ticks_left
-  }
+  claim comes_down_in_time(old @footing, @footing)
 
   (left_gap, right_gap) = (goal.left.minus(@left), goal.right.minus(@right))
   match @footing {

@@ -87,6 +87,7 @@ pub spec fn follows(before: Wrestler, after: Wrestler) -> Bool {
     and after.stance.build == before.stance.build
     and moves_by_momentum(before, after)
     and keeps_planted_feet_still(before, after)
+    and feet.comes_down_in_time(before.stance.feet.footing, after.stance.feet.footing)
     and falls_for_good(before, after)
 }
 
