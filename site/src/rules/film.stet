@@ -21,10 +21,19 @@ pub fn Film.advance(edit self, east: Intent, west: Intent) {
   claim @frames.size == old @frames.size + (if old @verdict() is none { 1 } else { 0 })
   claim every tick, frame in old @frames { @frames[tick] == frame }
 
+  // Each man does as he meant to, with nothing added on the way.
+  claim if old @verdict() is none { @now() == advanced(old @now(), east, west) }
+
   if @verdict() is not none { return }
   var next = @now()
   next.advance(east, west)
   @frames.push(next)
+}
+
+fn advanced(bout: Bout, east: Intent, west: Intent) -> Bout {
+  var after = bout
+  after.advance(east, west)
+  after
 }
 
 // How the man on `side` looked `delay` ticks ago, or at the start if that was more recent.
