@@ -21,39 +21,62 @@ It's written in Stet, whose pages are experimental. It has only been tried in Ch
 
 ## The rules that it keeps
 
-The rules are in site/src/rules, in whole numbers, with no vars or views. The proofs are about calls
-that return, so that the arithmetic never overflows is only tested.
+The rules are in site/src/rules, card.stet and contest.stet, in whole numbers, with no vars or views.
+The proofs are about calls that return, so that the arithmetic never overflows is only tested.
 
 **The first to step out or touch down loses, and a tie on the same tick is fought again.**
 - Proved: a bout stops on the first tick when someone has a planted foot outside the ring, or has
-  finished falling. He loses, and if both are beaten on that tick it's a tie. A tie scores nothing,
-  and the same two men are up next. A win is credited to the right man. Every bout has a verdict by
-  its 4,044th tick, which is about 49 seconds.
-- Only tested: when a man starts to fall, and that neither side of the ring has an advantage.
+  been falling for 44 ticks. He loses, and if both are beaten on that tick it's a tie. Every bout has
+  a verdict by its 4,044th tick, which is about 49 seconds.
+- Proved, for every tick of a bout: unless he's falling, a man has a foot on the ground, a planted
+  foot doesn't move, and a lifted one comes down within 17 ticks. A fall is never undone or slowed.
+  He always falls from a lean of 78 cm, and for the first 24 seconds from nothing less.
+- Proved: a tie scores nothing, and the same two men are up next. A win is credited to the right man.
+- Proved: fighting the rivals' bouts comes to an end, from any save. It changes no earlier result,
+  and fights none of the player's bouts. It relies on two rivals never tying in their usual way,
+  which is tested for every pair, and checked at run time if it comes to that.
+- Only tested: how fast legs tire after 24 seconds, that neither side of the ring has an advantage,
+  and that the page saves a tournament bout once and never saves a drill.
 
 **Nobody can push harder than his planted feet allow.**
 - Proved: the force that a wrestler takes from the ground is never more than his grip. That grip is
-  never more than his weight, is less on one foot than on two, and is nothing on none. Between them,
-  the two men gain no momentum but what their feet push for. A planted foot doesn't move in a shuffle.
-- Only tested: how much grip sinking, breath and the straw give, and that a hard push falls to a
-  sidestep where a careful one doesn't.
+  never more than his weight, is less on one foot than on two, and is nothing while he falls.
+- Proved, for every tick: a man moves just as far as his momentum takes him. That changes only by his
+  own push and the other man's body, and between them they gain none but what their feet push for.
+  The force between them depends only on their places, momentum, mass and twist, and is nothing from
+  more than 1.1 m apart.
+- Only tested: how much grip sinking, breath and the straw give, how large the force between them is,
+  and that a hard push falls to a sidestep where a careful one doesn't.
 - The force of a collision can be more than that grip for a moment, since it spends speed that the
   feet built up earlier.
 
 **Rivals choose tactics from completed bouts and visible movement.**
-- Proved: a rival's move depends only on his plan and earlier choices, his own body, and a glimpse
-  of the other man. A glimpse has that man's position, speed, lean and twist, and whether he's
-  falling. A bout that isn't over changes nothing in the tournament, from which plans are made.
-- Only tested: that the glimpse is as late as his reactions, which habits he notices, and how he
-  answers them.
+- Proved: a rival's move depends only on his plan and earlier choices, his own body, and how the other
+  man looked as long ago as his reactions take. That look is the man's position, speed, lean and
+  twist, and whether he's falling, so it has nothing of his breath or his keys.
+- Proved: in the player's bouts, the rival makes just that move. Whatever the player is pressing on a
+  tick, the rival comes out of that tick the same.
+- Proved: a plan against the player is made from the tournament alone, and a bout that isn't over
+  changes nothing in that. A completed one adds its result, its length and each man's habits, and
+  those habits depend only on how he looked.
+- Checked by the compiler: only `Contest.advance` and `rival.fight` add to a film, and the rules
+  can't use the modules that have vars. The proofs wouldn't notice a rule that read a var, so don't
+  put one in the rules, and give a new module that has vars its own line in package.stet.
+- Only tested: which habits he notices, how many bouts he remembers, and how he answers them, that
+  two rivals use their own plans and moves against each other, and that the page passes on the
+  player's controls and the current tournament.
 
 **Each result replays the moment when balance was lost.**
-- Proved: the tick that's picked starts the loser's last unbroken run of being off balance.
-- Only tested: what counts as off balance, and the referee's name for the finish. Not every one of
-  those names has a test.
+- Proved: every bout that's over has a finish, which is about the loser, or in a tie about the man who
+  lost his balance no later than the other. Its moment starts his last unbroken run of being off
+  balance, and is never later than the start of his fall. It has none only if he ended in balance.
+- Proved: the referee never says that a man who fell stepped out, or the reverse.
+- Only tested: what counts as off balance short of falling, which name a finish gets beyond that, and
+  that the page plays from the moment. Each of the nine names has a test.
 
-The schedule, the playoff, saving, the controls and all that's drawn are only tested. No test
-listens to the sound.
+It's also proved that nobody is paired with himself, or fights on in a playoff that he has lost. The
+rest of the schedule, saving, the controls and all that's drawn are only tested. No test listens to
+the sound.
 
 ## What the brief left open
 
@@ -62,14 +85,18 @@ listens to the sound.
 - Legs start to give out after 24 seconds, so that a stalemate ends.
 - Eight wrestlers each meet once, and the rivals fight each other by the same rules. Those who share
   the most wins go to a knockout playoff.
+- Rivals' bouts have no chance in them, so two who tie five times in a row drop their plans, and fight
+  in their usual way. A search of today's rivals found no way to tie more than four times.
+- If two tied men lost their balance on the same tick, or neither did, the replay is of the player. A
+  man who steps out in balance is shown his last steps.
 - The tournament is saved in the browser after each bout. A tied bout is studied like any other. A
   drill isn't, and a bout that's cut short by a reload starts again.
 
 ## The code
 
 site/src/rules has the physics, the judging, the rivals and the tournament. site/src/picture turns
-a wrestler into shapes, site/src/views has the page's panels, and the files beside app.stet have its
-state.
+a wrestler into shapes, and site/src/views has the page's panels. card.stet and contest.stet set up
+and play the player's bouts, and the other files beside app.stet have the page's state.
 
 It uses Stet's look, data table, dialogs, shortcuts, tooltips and icons. It leaves these:
 - extra/zoomable, since the replay's camera moves by itself, and the pointer is needed for leaning.
