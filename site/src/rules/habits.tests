@@ -23,6 +23,11 @@ test "leaning hard and giving way are noticed after the opening" {
   expect east_habits(:push(400, false), :stand) == Habits { opening: :meet }
 }
 
+test "a man who charges straight past a sidestep isn't remembered as giving way" {
+  expect east_habits(:go_straight(1000, true), :sidestep(1000, 200))
+    == Habits { opening: :charge, leaned_hard: true }
+}
+
 const charged = Habits { opening: :charge, leaned_hard: true }
 const dodged = Habits { opening: :sidestep }
 

@@ -11,6 +11,8 @@ pub const average = Build { mass: 150 }
 pub type Script =
   | stand
   | push(effort: Int, is_sinking: Bool)
+  // He leans the way that he first faced, wherever the other man goes, as with one arrow key held.
+  | go_straight(effort: Int, is_sinking: Bool)
   | back_away
   // He leans forward with this effort, and as hard as he can to his right.
   | swerve(effort: Int, is_sinking: Bool)
@@ -24,6 +26,10 @@ pub fn Script.intent(self, bout: Bout, side: Side) -> Intent {
   match self {
     :stand => Intent {}
     :push(effort, is_sinking) => Intent { lean: ahead.scaled(effort), is_sinking }
+    :go_straight(effort, is_sinking) => Intent {
+      lean: Vector { x: if side == :east { effort } else { -effort } },
+      is_sinking,
+    }
     :back_away => Intent { lean: ahead.scaled(-600) }
     :swerve(effort, is_sinking) => Intent {
       lean: ahead.scaled(effort).plus(ahead.turned_right()),
