@@ -1,4 +1,6 @@
+import ./roster { Rikishi, build_of, style_of }
 import ./scripted { average, charge, play }
+import ./vector { Share }
 
 fn east_habits(east: scripted.Script, west: scripted.Script) -> Habits? {
   Habits.seen_in(play(east, west), :east)
@@ -26,6 +28,34 @@ test "leaning hard and giving way are noticed after the opening" {
 test "a man who charges straight past a sidestep isn't remembered as giving way" {
   expect east_habits(:go_straight(1000, true), :sidestep(1000, 200))
     == Habits { opening: :charge, leaned_hard: true }
+}
+
+test "a man who never changes his lean is never seen to sidestep, whatever the rival does" (
+  effort: Share,
+  is_sinking: Bool,
+  rival: Rikishi,
+  reading: Reading,
+  whim: u16,
+) {
+  plan = style_of(rival).plan(reading, whim)
+  film = scripted.against_rival(:go_straight(effort, is_sinking), plan, build: build_of(rival))
+  expect Habits.seen_in(film, :east)
+    is some(Habits { opening: :charge | :meet, gave_way: false, .. })
+}
+
+test "a man who steps aside from a push is always seen to give way" (
+  effort: Share,
+  other_effort: Share,
+  is_sinking: Bool,
+  delay: u8,
+) {
+  at = opening_ticks + Int(delay)
+  film = play(:sidestep(effort, at), :push(other_effort, is_sinking))
+
+  // It takes a few ticks to show, and he may be beaten first.
+  if film.frames.get(at + 12) is some(bout) and not bout.east.is_falling() {
+    expect Habits.seen_in(film, :east)?.gave_way == true
+  }
 }
 
 const charged = Habits { opening: :charge, leaned_hard: true }
