@@ -58,7 +58,7 @@ The proofs are about calls that return, so that the arithmetic never overflows i
   tick, the rival comes out of that tick the same.
 - Proved: a plan against the player is made from the tournament alone, and a bout that isn't over
   changes nothing in that. A completed one adds its result, its length and each man's habits, and
-  those habits depend only on how he looked.
+  those habits depend only on how the two men looked.
 - Checked by the compiler: only `Contest.advance` and `rival.fight` add to a film, and the rules
   can't use the modules that have vars. The proofs wouldn't notice a rule that read a var, so don't
   put one in the rules, and give a new module that has vars its own line in package.stet.
@@ -86,7 +86,7 @@ the sound.
 - Eight wrestlers each meet once, and the rivals fight each other by the same rules. Those who share
   the most wins go to a knockout playoff.
 - Rivals' bouts have no chance in them, so two who tie five times in a row drop their plans, and fight
-  in their usual way. A search of today's rivals found no way to tie more than four times.
+  in their usual way.
 - If two tied men lost their balance on the same tick, or neither did, the replay is of the player. A
   man who steps out in balance is shown his last steps.
 - The tournament is saved in the browser after each bout. A tied bout is studied like any other. A

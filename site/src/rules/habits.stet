@@ -9,6 +9,12 @@ import ./wrestler { heavy_lean }
 // Leaning heavily for this many ticks after the opening counts as a habit, and not as an accident.
 const noticeable_ticks = 50
 
+// Two men who are going by each other this fast, in millimeters a second, have already parted.
+const passing_speed = 200
+
+// It takes a man this many ticks to turn his chest far enough for it to show.
+const turning_ticks = 8
+
 // What one man was seen to do in one bout.
 pub data Habits { opening: Opening, leaned_hard: Bool = false, gave_way: Bool = false }
 pub Habits is Json
@@ -18,7 +24,7 @@ pub fn Habits.seen_in(film: Film, side: Side) -> Habits? {
   claim (result is none) == (film.verdict() is none)
 
   if film.verdict() is none { return none }
-  habits_in(glimpses_in(film, side))
+  habits_in(glimpses_in(film, side), glimpses_in(film, side.other()))
 }
 
 fn glimpses_in(film: Film, side: Side) -> List<Glimpse> {
@@ -28,27 +34,44 @@ fn glimpses_in(film: Film, side: Side) -> List<Glimpse> {
   film.frames.map(frame => Glimpse.of(frame.man(side)))
 }
 
-fn habits_in(seen: [Glimpse]) -> Habits {
+fn habits_in(seen: [Glimpse], other: [Glimpse]) -> Habits {
+  proved require other.size == seen.size
+
   split = min(opening_ticks, seen.size)
   (early, late) = (seen[..split], seen[split..])
   Habits {
     opening: opening_in(early),
     leaned_hard: late.count(is_leaning_hard) >= noticeable_ticks,
-    gave_way: late.any(glimpse => glimpse.is_giving_way()),
+    gave_way: any tick in split..seen.size { is_stepping_aside(seen, other, tick) },
   }
 }
 
-// Studying a bout reveals no more of a man than could be seen of him during it.
+// Studying a bout reveals no more of either man than could be seen of him during it.
 pub proof fn studies_only_movement(one: Film, another: Film, side: Side) {
   require one.verdict() is not none, another.verdict() is not none
   require one.frames.size == another.frames.size
   require every tick, frame in one.frames {
-    glimpse.look_alike(frame.man(side), another.frames[tick].man(side))
+    glimpse.look_alike(frame.east, another.frames[tick].east)
+      and glimpse.look_alike(frame.west, another.frames[tick].west)
   }
 
   claim Habits.seen_in(one, side) == Habits.seen_in(another, side)
 
   prove glimpses_in(one, side) == glimpses_in(another, side)
+  prove glimpses_in(one, side.other()) == glimpses_in(another, side.other())
+}
+
+// A man's chest also turns as he runs past a sidestep, but then the two were passing before it did.
+fn is_stepping_aside(seen: [Glimpse], other: [Glimpse], tick: Int) -> Bool {
+  proved require turning_ticks <= tick < seen.size, other.size == seen.size
+
+  before = tick - turning_ticks
+  seen[tick].is_giving_way() and not are_passing(seen[before], other[before])
+}
+
+fn are_passing(one: Glimpse, other: Glimpse) -> Bool {
+  across = other.position.minus(one.position).direction().turned_right()
+  one.velocity.minus(other.velocity).along(across).abs() >= passing_speed
 }
 
 fn is_leaning_hard(glimpse: Glimpse) -> Bool {

@@ -30,6 +30,10 @@ test "a man who charges straight past a sidestep isn't remembered as giving way"
     == Habits { opening: :charge, leaned_hard: true }
 }
 
+test "a sidestep at the instant of a collision is noticed" {
+  expect east_habits(:sidestep(140, 67), :push(998, false))?.gave_way == true
+}
+
 test "a man who never changes his lean is never seen to sidestep, whatever the rival does" (
   effort: Share,
   is_sinking: Bool,
