@@ -40,6 +40,12 @@ test "a sidestep gets the credit for a man who was leaning on it, and for no oth
   expect finish_of(:back_away, :sidestep(0, 150)).technique == :fumidashi
 }
 
+test "a man who's driven out backward was pushed out, even if the other twists aside at the end" {
+  film = play(:push(300, false), :sidestep(1000, 200))
+  expect film.frames[200..].all(bout => bout.east.velocity().x < 0)
+  expect Finish.of(film) is some(Finish { beaten: :east, technique: :oshidashi, .. })
+}
+
 test "a rival who's let through at speed runs on over the edge" {
   film = rival.fight(
     Film(build_of(:iwakabe), build_of(:kaminari)),
@@ -79,7 +85,7 @@ test "a man who has his balance back when he steps out has no moment" {
 fn example_of(technique: Technique) -> Film {
   match technique {
     :oshidashi => play(:stand, charge)
-    :okuridashi => play(:push(300, false), :sidestep(1000, 200))
+    :okuridashi => play(:push(700, false), :sidestep(200, 100))
     :isamiashi => rival.fight(
       Film(build_of(:iwakabe), build_of(:kaminari)),
       style_of(:iwakabe).habit,
