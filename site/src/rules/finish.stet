@@ -88,6 +88,15 @@ spec fn is_moment_of(film: Film, side: Side, moment: Size?) -> Bool {
   }
 }
 
+// Whether the other man turned aside in this frame, and this one ended up further toward where he'd
+// been standing.
+spec fn was_let_through(frame: Bout, side: Side, end: Vector) -> Bool {
+  (man, other) = (frame.man(side).position, frame.man(side.other()))
+  other.stance.twist.abs() > 500
+    and (end.x - man.x) * (other.position.x - man.x) + (end.y - man.y) * (other.position.y - man.y)
+      > 0
+}
+
 pub fn Finish.of(film: Film) -> Finish? {
   claim (result is none) == (film.verdict() is none)
   claim if result is some(finish) {
@@ -116,6 +125,12 @@ pub fn Finish.of(film: Film) -> Finish? {
   claim if result is some(finish) {
     (finish.technique is :oshidashi | :okuridashi | :isamiashi | :fumidashi)
       == (film.now().man(finish.beaten).ticks_falling == 0)
+  }
+
+  // A sidestep never gets the credit for a man who only went backward from it.
+  claim if result is some(finish) and finish.technique is :okuridashi | :isamiashi | :hatakikomi {
+    spec end = film.now().man(finish.beaten).position
+    any frame in film.frames { was_let_through(frame, finish.beaten, end) }
   }
 
   beaten = match try film.verdict() {
