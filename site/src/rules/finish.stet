@@ -154,7 +154,7 @@ fn first_off_balance(film: Film) -> Side {
 fn technique_against(ending: [Bout], side: Side) -> Technique {
   last = ending.last() else panic("a film has at least one frame")
   (loser, winner) = (last.man(side), last.man(side.other()))
-  was_dodged = ending.any(bout => is_being_dodged(bout, side))
+  was_dodged = ending.any(bout => is_being_dodged(bout, side, loser.position))
   was_pushed = ending[max(ending.size - 70, 0)..].any(is_in_contact)
   if loser.has_stepped_out() { return way_out(was_dodged, was_pushed) }
   if loser.lean_limit() < tipping_lean * 9 / 10 { return :koshikudake }
@@ -163,10 +163,12 @@ fn technique_against(ending: [Bout], side: Side) -> Technique {
   way_down(was_dodged, ending.any(is_in_contact), fell_away)
 }
 
-// A sidestep only counts against a man who was leaning toward it.
-fn is_being_dodged(bout: Bout, side: Side) -> Bool {
+// A sidestep only counts against a man who was leaning toward it, and whose `end` lay that way.
+fn is_being_dodged(bout: Bout, side: Side, end: Vector) -> Bool {
   (man, other) = (Glimpse.of(bout.man(side)), Glimpse.of(bout.man(side.other())))
-  other.is_giving_way() and man.lean_toward(other.position) > base_radius
+  other.is_giving_way()
+    and man.lean_toward(other.position) > base_radius
+    and end.minus(man.position).dot(other.position.minus(man.position)) > 0
 }
 
 fn is_in_contact(bout: Bout) -> Bool { contact.overlap(bout.east, bout.west) > 0 }
