@@ -1,3 +1,4 @@
+import ./ring
 import ./rival
 import ./roster { build_of, style_of }
 import ./scripted { Script, average, charge, play }
@@ -79,6 +80,12 @@ test "a tie in which both lost their balance together replays the player" {
 
 test "a man who has his balance back when he steps out has no moment" {
   expect finish_of(:stand, :sidestep(1000, 150)) is Finish { beaten: :east, moment: none, .. }
+}
+
+test "a man who runs out barely beyond the reach of a step has a moment" {
+  film = play(:go_straight(782, false), :sidestep(600, 130))
+  expect tipping_lean < sway(film.now(), :east).length() < tipping_lean + 2 * ring.mm
+  expect Finish.of(film) is some(Finish { beaten: :east, moment: some(_), .. })
 }
 
 // A bout that ends in each way. A new name won't compile until it has one here.
