@@ -4,6 +4,7 @@ import ./bout { Bout, Side }
 import ./contact
 import ./film { Film }
 import ./glimpse { Glimpse }
+import ./ring { cm }
 import ./vector { Vector }
 import ./wrestler { base_radius, tipping_lean }
 
@@ -119,6 +120,11 @@ pub fn Finish.of(film: Film) -> Finish? {
         finish.moment is some(moment) and moment <= tick
       }
     }
+  }
+
+  // Nobody is said to have stayed in balance unless his soles could hold him at the end.
+  claim if result is some(finish) and finish.moment is none {
+    sway(film.now(), finish.beaten).is_within(22 * cm)
   }
 
   // The referee never says that a man who fell stepped out, or the reverse.
