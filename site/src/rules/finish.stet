@@ -29,11 +29,11 @@ fn Downfall.of(last: Bout, side: Side) -> Downfall {
   final_sway = sway(last, side)
   is_running = not is_in_contact(last) and not final_sway.is_within(tipping_lean)
   limit = if last.man(side).is_falling() or is_running { tipping_lean } else { base_radius }
-  Downfall { side, way: final_sway.direction(), limit }
+  Downfall { side, way: final_sway, limit }
 }
 
 fn Downfall.is_under_way(self, bout: Bout) -> Bool {
-  bout.man(@side).is_falling() or sway(bout, @side).along(@way) > @limit
+  bout.man(@side).is_falling() or sway(bout, @side).reaches_past(@limit, @way)
 }
 
 // The tick on which he lost his balance for good. It's none if he still had it at the end.
@@ -45,6 +45,10 @@ fn Downfall.start_in(self, frames: [Bout]) -> Size? {
       and every tick in moment..frames.size { @is_under_way(frames[tick]) }
   }
 
+  claim if result is none and not frames.is_empty() {
+    not sway(frames[frames.size - 1], @side).reaches_past(@limit, @way)
+  }
+
   var moment = frames.size
   while moment > 0 and @is_under_way(frames[moment - 1]) { moment -= 1 }
 
@@ -53,6 +57,7 @@ fn Downfall.start_in(self, frames: [Bout]) -> Size? {
 
 fn balance_lost_at(film: Film, side: Side) -> Size? {
   claim is_moment_of(film, side, result)
+  claim if result is none { sway(film.now(), side).is_within(base_radius) }
 
   Downfall.of(film.now(), side).start_in(film.frames)
 }

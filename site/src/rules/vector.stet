@@ -39,6 +39,14 @@ pub fn Vector.direction(self) -> Vector {
 // How much of this vector points along `direction`.
 pub fn Vector.along(self, direction: Vector) -> Int { @dot(direction) / whole }
 
+// Whether this goes further than `limit` in the direction of `way`. Unlike `along`, it never rounds
+// away a vector's own length.
+pub fn Vector.reaches_past(self, limit: Int, way: Vector) -> Bool {
+  claim if self == way and limit >= 0 { result or @is_within(limit) }
+
+  @dot(way) > limit * way.length()
+}
+
 pub fn Vector.limited_to(self, limit: Int) -> Vector {
   require limit >= 0
   claim result.is_within(limit)
