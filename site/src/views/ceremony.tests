@@ -50,3 +50,13 @@ test "a player who shares the lead fights a playoff, which doesn't change his sc
   expect tab.is_visible("You won 6 and lost 1. That's kachi-koshi, a winning record.")
   expect tab.count(css("svg .colors-shirotaka")) > 0 and tab.count(css("svg .colors-aozora")) == 0
 }
+
+test "pressing Space twice after the last bout doesn't erase the tournament" {
+  tab = page_after_seven_days(:yanagi)
+  start_bout(tab)
+  expect waits_for(tab, "Continue")
+  tab.press("space")
+  tab.press("space")
+  tab.reload()
+  expect tab.is_visible("Shirotaka takes the cup") and standings(tab).has("You 6–1")
+}
