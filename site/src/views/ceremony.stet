@@ -1,4 +1,5 @@
 // The end of the tournament, when the champion stands by the cup and the crowd throws its cushions.
+import ../commands
 import ../picture/frame
 import ../picture/hall { Hall, Referee }
 import ../picture/wrestlers { Champion }
@@ -33,7 +34,9 @@ pub view Ceremony(champion: Rikishi) {
   </div>
   <div class="deck">
     <p>"In a new tournament, nobody remembers this one."</p>
-    <button class="primary" autofocus on.click={season.start_over()}>"Enter again"</button>
+    <button class="primary" autofocus on.click={commands.offer_new_tournament()}>
+      "Enter again"
+    </button>
   </div>
 }
 

@@ -36,6 +36,7 @@ test "a player who wins every bout takes the cup, and can enter again" {
   ]
 
   tab.click("Enter again")
+  tab.click("Start over")
   expect tab.is_visible("Day 1 of 7") and standings(tab)[0] == "You 0–0"
 }
 
@@ -56,6 +57,9 @@ test "pressing Space twice after the last bout doesn't erase the tournament" {
   start_bout(tab)
   expect waits_for(tab, "Continue")
   tab.press("space")
+  tab.press("space")
+
+  // A third press only declines the question.
   tab.press("space")
   tab.reload()
   expect tab.is_visible("Shirotaka takes the cup") and standings(tab).has("You 6–1")
