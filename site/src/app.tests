@@ -114,3 +114,11 @@ test "the mouse button sinks for as long as it's down, and the arrows lean the w
   tab.key_down("up")
   expect tab.attribute(css(".tether g"), "transform") == "translate(-85.0 -117.3)"
 }
+
+test "Shift goes all in even if it went down before the bout began" {
+  tab = open_page()
+  tab.key_down("shift")
+  tab.click("Fight")
+  tab.key_down("right")
+  expect tab.texts(css(".tether text")) == ["All in"]
+}
