@@ -1,4 +1,4 @@
-import test_tabs { css, open_blank_tab, role, wait }
+import test_tabs { BrowserTab, css, open_blank_tab, role, wait }
 import ./playing { charge, gauge, move_on, open_page, point_to, start_bout, waits_for }
 
 with test_tabs
@@ -121,4 +121,49 @@ test "Shift goes all in even if it went down before the bout began" {
   tab.click("Fight")
   tab.key_down("right")
   expect tab.texts(css(".tether text")) == ["All in"]
+}
+
+type Press = before_start | before_pause | during_pause | after_pause
+type Control = space | arrow | mouse
+
+test "a control counts for just as long as it's down, whenever it was pressed" {
+  set_time_limit(120s)
+  (pressed, control) = (each(Press.all), each(Control.all))
+  tab = open_page()
+  for moment in Press.all {
+    if moment == pressed { set_down(tab, control, true) }
+    match moment {
+      :before_start => tab.press_in("Fight", "enter")
+      :before_pause | :during_pause => tab.press("p")
+      :after_pause => {}
+    }
+  }
+
+  expect tab.is_visible("Ready…") and is_obeyed(tab, control)
+  tab.press("p")
+  set_down(tab, control, false)
+  tab.press("p")
+  expect tab.is_visible("Ready…") and not is_obeyed(tab, control)
+}
+
+fn set_down(tab: BrowserTab, control: Control, is_down: Bool) {
+  match (control, is_down) {
+    (:space, true) => tab.key_down("space")
+    (:space, false) => tab.key_up("space")
+    (:arrow, true) => tab.key_down("right")
+    (:arrow, false) => tab.key_up("right")
+    (:mouse, true) => {
+      point_to(tab, 0.0, 0.0)
+      tab.pointer_down()
+    }
+    (:mouse, false) => tab.pointer_up()
+  }
+}
+
+fn is_obeyed(tab: BrowserTab, control: Control) -> Bool {
+  if control == :arrow {
+    tab.texts(css(".tether text")) == ["Push"]
+  } else {
+    tab.attribute("Sink", "aria-pressed") == "true"
+  }
 }
