@@ -35,9 +35,10 @@ view Page() {
 }
 
 fn press_key(event: KeyEvent) {
-  if not controls.is_control(event.key) { return commands.press(event) }
+  // A Mac never reports a key that's let go while Command is down.
+  if event.meta or not controls.is_control(event.key) { return commands.press(event) }
 
   // A key that's still down when a bout ends mustn't press the button that comes up next.
   if ringside.is_under_way or event.key == " " and event.repeat { event.prevent_default() }
-  if ringside.is_under_way { controls.hold(event.key) }
+  controls.hold(event.key)
 }

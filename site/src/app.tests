@@ -167,3 +167,12 @@ fn is_obeyed(tab: BrowserTab, control: Control) -> Bool {
     tab.attribute("Sink", "aria-pressed") == "true"
   }
 }
+
+test "an arrow that's pressed with Command isn't held, since a Mac wouldn't report its release" {
+  tab = open_page()
+  for key in ["meta", "down"] { tab.key_down(key) }
+  expect tab.texts(css(".tether text")) == ["Stand"]
+  for key in ["meta", "down"] { tab.key_up(key) }
+  tab.key_down("down")
+  expect tab.texts(css(".tether text")) == ["Sidestep"]
+}

@@ -11,9 +11,10 @@ var pointer: Vector? = none
 var held_keys = Set<Text>()
 
 // The mouse's button and the Sink button each stand in for the space bar.
-var is_pressing = false
+var is_mouse_down = false
+var is_button_down = false
 
-pub live is_sinking = @held_keys.has(" ") or @is_pressing
+pub live is_sinking = @held_keys.has(" ") or @is_mouse_down or @is_button_down
 
 // The arrow keys steer while any are held, and otherwise the pointer does.
 pub fn intent_at(position: Vector) -> Intent {
@@ -43,18 +44,20 @@ pub fn hold(key: Str) {
 
 pub fn release(key: Str) { _ = @held_keys.swap_remove(key) }
 
-pub fn set_pressing(is_down: Bool) { @is_pressing = is_down }
+pub fn set_button(is_down: Bool) { @is_button_down = is_down }
+
+pub fn release_mouse() { @is_mouse_down = false }
 
 pub fn follow(event: PointerEvent) { @pointer = frame.place_under(event) }
 
 // A finger or a pen has to touch the screen to point, so only a mouse sinks by pressing.
 pub fn press(event: PointerEvent) {
   follow(event)
-  if is_mouse(event) and event.button == 0 { @is_pressing = true }
+  if is_mouse(event) and event.button == 0 { @is_mouse_down = true }
 }
 
 pub fn lift(event: PointerEvent) {
-  if is_mouse(event) { @is_pressing = false } else { @pointer = none }
+  if is_mouse(event) { release_mouse() } else { @pointer = none }
 }
 
 fn is_mouse(event: PointerEvent) -> Bool { not event.touch and not event.pen }
@@ -64,6 +67,7 @@ task let_go_on_blur {
   loop {
     await Window.wait_for(["blur"])
     @held_keys = Set<Text>()
-    @is_pressing = false
+    @is_mouse_down = false
+    @is_button_down = false
   }
 }

@@ -67,7 +67,14 @@ task pause_on_blur {
 task release_sink {
   run while not @is_under_way
 
-  controls.set_pressing(false)
+  controls.set_button(false)
+}
+
+// So does the ring, when the tournament is over.
+task release_mouse {
+  run while @contest is none
+
+  controls.release_mouse()
 }
 
 task crouch {

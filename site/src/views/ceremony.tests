@@ -1,6 +1,6 @@
 import json
 import test_tabs { BrowserTab, css }
-import ../playing { move_on, open_page, standings, start_bout, waits_for }
+import ../playing { move_on, open_page, point_to, standings, start_bout, waits_for }
 import ../rules/schedule { Pairing, Win }
 
 with test_tabs
@@ -63,4 +63,16 @@ test "pressing Space twice after the last bout doesn't erase the tournament" {
   tab.press("space")
   tab.reload()
   expect tab.is_visible("Shirotaka takes the cup") and standings(tab).has("You 6–1")
+}
+
+test "the mouse button isn't left down if the ring goes away under it" {
+  tab = page_after_seven_days(:yanagi)
+  start_bout(tab)
+  point_to(tab, -85.0, 0.0)
+  tab.pointer_down()
+  expect waits_for(tab, "Continue")
+  tab.press_in("Continue", "enter")
+  tab.pointer_up()
+  for button in ["Enter again", "Start over", "Fight"] { tab.click(button) }
+  expect tab.attribute("Sink", "aria-pressed") == "false"
 }

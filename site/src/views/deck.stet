@@ -49,10 +49,10 @@ view SinkButton() {
   <button
     class="sink"
     aria-pressed={controls.is_sinking}
-    on.pointerdown={controls.set_pressing(true)}
+    on.pointerdown={controls.set_button(true)}
     on.pointermove={}
-    on.pointerup={controls.set_pressing(false)}
-    on.pointercancel={controls.set_pressing(false)}
+    on.pointerup={controls.set_button(false)}
+    on.pointercancel={controls.set_button(false)}
     on.contextmenu={event.prevent_default()}
   >
     <Icon name={icons.chevrons_down}/>"Sink"
