@@ -16,6 +16,14 @@ test "P pauses and resumes, and the help pauses too" {
   expect tab.is_visible("Paused")
 }
 
+test "P pauses while the player is going all in with Shift" {
+  tab = open_page()
+  start_bout(tab)
+  charge(tab)
+  tab.press("p")
+  expect tab.is_visible("Paused")
+}
+
 test "a new tournament has to be confirmed" {
   tab = open_page()
   expect tab.is_disabled("New tournament")
