@@ -24,6 +24,29 @@ test "P pauses while the player is going all in with Shift" {
   expect tab.is_visible("Paused")
 }
 
+test "every shortcut works while any control is held" {
+  set_time_limit(120s)
+  (held, action) = (each("shift", "space", "right"), each(Action.all))
+  tab = open_page()
+  start_bout(tab)
+  tab.key_down(held)
+  if action == :replay {
+    expect waits_for(tab, "Continue")
+    tab.type("Replay position", "0")
+  }
+
+  sign = match action {
+    :pause => "Paused"
+    :replay => "Balance lost"
+    :mute => "Unmute"
+    :help => "Got it"
+  }
+
+  expect not tab.is_visible(sign)
+  tab.press(all.first_where(command => command.id == action)?.keys else panic("it has no key"))
+  expect waits_for(tab, sign)
+}
+
 test "a new tournament has to be confirmed" {
   tab = open_page()
   expect tab.is_disabled("New tournament")
