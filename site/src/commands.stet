@@ -20,7 +20,9 @@ var listener = shortcuts.Listener()
 
 pub fn press(event: KeyEvent) {
   if event.repeat { return }
-  if @listener.press(event, all) is some(action) { perform(action) }
+
+  // Shift may be down for going all in.
+  if @listener.press(KeyEvent { ..event, shift: false }, all) is some(action) { perform(action) }
 }
 
 pub fn perform(action: Action) {

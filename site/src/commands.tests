@@ -28,8 +28,7 @@ test "every shortcut works while any control is held" {
   set_time_limit(120s)
   (held, action) = (each("shift", "space", "right"), each(Action.all))
   tab = open_page()
-  start_bout(tab)
-  tab.key_down(held)
+  tab.click("Fight")
   if action == :replay {
     expect waits_for(tab, "Continue")
     tab.type("Replay position", "0")
@@ -42,6 +41,7 @@ test "every shortcut works while any control is held" {
     :help => "Got it"
   }
 
+  tab.key_down(held)
   expect not tab.is_visible(sign)
   tab.press(all.first_where(command => command.id == action)?.keys else panic("it has no key"))
   expect waits_for(tab, sign)
