@@ -25,5 +25,4 @@ svg { position: absolute; inset: 0; width: 100%; height: 100%; touch-action: non
 }
 
 @keyframes arrive { from { opacity: 0; scale: 1.3 } }
-@media (prefers-reduced-motion: reduce) { .call p, .backdrop { will-change: transform }
-.camera { animation: none; transition: none } }
+@media (prefers-reduced-motion: reduce) { .call p, .camera { animation: none; transition: none } }
