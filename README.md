@@ -59,9 +59,8 @@ The proofs are about calls that return, so that the arithmetic never overflows i
 - Proved: a plan against the player is made from the tournament alone, and a bout that isn't over
   changes nothing in that. A completed one adds its result, its length and each man's habits, and
   those habits depend only on how the two men looked.
-- Checked by the compiler: only `Contest.advance` and `rival.fight` add to a film, and the rules
-  can't use the modules that have vars. The proofs wouldn't notice a rule that read a var, so don't
-  put one in the rules, and give a new module that has vars its own line in package.stet.
+- Checked by the compiler: only `Contest.advance` and `rival.fight` add to a film, and nothing
+  that plans, plays, judges or studies a bout can read a var, such as a held key.
 - Only tested: which habits he notices, how many bouts he remembers, and how he answers them, that
   two rivals use their own plans and moves against each other, and that the page passes on the
   player's controls and the current tournament.
