@@ -10,6 +10,21 @@ It's written in Stet, whose pages are experimental. It has only been tried in Ch
     stet prove          # proves the claims
     stet test           # runs the tests, of which the page's need Chromium
 
+## Questions for the owner
+
+- Should a bout that's cut short by a reload count as a loss? It starts again, so a player who's
+  about to lose can escape by reloading.
+- Should the page say when a bout doesn't count? If another tab has moved the tournament on since it
+  began, it's reported and replayed as usual, but the standings keep the other tab's result.
+- Should a collision be held to a man's grip too? Only his feet are. The force between two bodies has
+  been seen at three times the player's weight, and above both men's grip for nearly half a second.
+- Should a man who steadies himself as he goes out be shown the shove that beat him? About one in ten
+  who are pushed out is told that he stayed in balance, and is shown his last steps.
+- Should the rivals' bouts with each other have replays? Only the player's do.
+- Are nine names for a finish enough? Each bout gets the nearest, so a man who slides off his rival
+  may be told that the rival "gave ground" when he hardly moved, and any fall after 26 seconds is put
+  down to tired legs.
+
 ## How to play
 
 - **Point** to lean, and your feet shuffle to keep up. Point at your rival to push, through him to go
@@ -68,14 +83,16 @@ The proofs are about calls that return, so that the arithmetic never overflows i
 **Each result replays the moment when balance was lost.**
 - Proved: every bout that's over has a finish, which is about the loser, or in a tie about the man who
   lost his balance no later than the other. Its moment starts his last unbroken run of being off
-  balance, and is never later than the start of his fall. It has none only if he ended in balance.
-- Proved: the referee never says that a man who fell stepped out, or the reverse.
-- Only tested: what counts as off balance short of falling, which name a finish gets beyond that, and
-  that the page plays from the moment. Each of the nine names has a test.
+  balance, and is never later than the start of his fall. It has none only if he ended in balance,
+  able to stop by pressing within 22 cm of the middle of his stance.
+- Proved: the referee never says that a man who fell stepped out, or the reverse. He credits a
+  sidestep only if the winner turned aside, and the loser then went toward where he had stood.
+- Only tested: how a man's sway is measured, how much is too much before the last tick, which name a
+  finish gets beyond that, and that the page plays from the moment. Each of the nine names has a test.
 
-It's also proved that nobody is paired with himself, or fights on in a playoff that he has lost. The
-rest of the schedule, saving, the controls and all that's drawn are only tested. No test listens to
-the sound.
+It's also proved that nobody is paired with himself, or fights on in a playoff that he has lost, and
+that the page never starts a tournament over without a yes. The rest of the schedule, saving, the
+controls and all that's drawn are only tested. No test listens to the sound or sees a CSS animation.
 
 ## What the brief left open
 
@@ -88,6 +105,7 @@ the sound.
   in their usual way.
 - If two tied men lost their balance on the same tick, or neither did, the replay is of the player. A
   man who steps out in balance is shown his last steps.
+- A man is remembered as giving way only if he turned aside before the two were passing each other.
 - The tournament is saved in the browser after each bout. A tied bout is studied like any other. A
   drill isn't, and a bout that's cut short by a reload starts again.
 
