@@ -91,7 +91,7 @@ The proofs are about calls that return, so that the arithmetic never overflows i
   finish gets beyond that, and that the page plays from the moment. Each of the nine names has a test.
 
 It's also proved that nobody is paired with himself, or fights on in a playoff that he has lost, and
-that the page never starts a tournament over without a yes. The rest of the schedule, saving, the
+that no button starts the tournament over without a yes. The rest of the schedule, saving, the
 controls and all that's drawn are only tested. No test listens to the sound or sees a CSS animation.
 
 ## What the brief left open
@@ -107,7 +107,8 @@ controls and all that's drawn are only tested. No test listens to the sound or s
   man who steps out in balance is shown his last steps.
 - A man is remembered as giving way only if he turned aside before the two were passing each other.
 - The tournament is saved in the browser after each bout. A tied bout is studied like any other. A
-  drill isn't, and a bout that's cut short by a reload starts again.
+  drill isn't, and a bout that's cut short by a reload starts again. If the save can't be read, a
+  new tournament begins.
 
 ## The code
 
