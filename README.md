@@ -10,21 +10,6 @@ It's written in Stet, whose pages are experimental. It has only been tried in Ch
     stet prove          # proves the claims
     stet test           # runs the tests, of which the page's need Chromium
 
-## Questions for the owner
-
-- Should a bout that's cut short by a reload count as a loss? It starts again, so a player who's
-  about to lose can escape by reloading.
-- Should the page say when a bout doesn't count? If another tab has moved the tournament on since it
-  began, it's reported and replayed as usual, but the standings keep the other tab's result.
-- Should a collision be held to a man's grip too? Only his feet are. The force between two bodies has
-  been seen at three times the player's weight, and above both men's grip for nearly half a second.
-- Should a man who steadies himself as he goes out be shown the shove that beat him? About one in ten
-  who are pushed out is told that he stayed in balance, and is shown his last steps.
-- Should the rivals' bouts with each other have replays? Only the player's do.
-- Are nine names for a finish enough? Each bout gets the nearest, so a man who slides off his rival
-  may be told that the rival "gave ground" when he hardly moved, and any fall after 26 seconds is put
-  down to tired legs.
-
 ## How to play
 
 - **Point** to lean, and your feet shuffle to keep up. Point at your rival to push, through him to go
@@ -62,8 +47,8 @@ The proofs are about calls that return, so that the arithmetic never overflows i
   more than 1.1 m apart.
 - Only tested: how much grip sinking, breath and the straw give, how large the force between them is,
   and that a hard push falls to a sidestep where a careful one doesn't.
-- The force of a collision can be more than that grip for a moment, since it spends speed that the
-  feet built up earlier.
+- Grip limits what a man takes from the ground. A collision may exceed it, since it spends speed that
+  the feet built up earlier.
 
 **Rivals choose tactics from completed bouts and visible movement.**
 - Proved: a rival's move depends only on his plan and earlier choices, his own body, and how the other
@@ -98,17 +83,18 @@ controls and all that's drawn are only tested. No test listens to the sound or s
 
 - A foot may pass over the edge in the air, and is out once it's planted there. A fall can't be
   undone, but takes half a second, in which the other man may step out first.
-- Legs start to give out after 24 seconds, so that a stalemate ends.
+- Legs start to give out after 24 seconds, so that a stalemate ends. Any fall that ends a bout after
+  about 26 seconds is put down to tired legs.
 - Eight wrestlers each meet once, and the rivals fight each other by the same rules. Those who share
-  the most wins go to a knockout playoff.
+  the most wins go to a knockout playoff. The rivals' bouts with each other have no replay.
 - Rivals' bouts have no chance in them, so two who tie five times in a row drop their plans, and fight
   in their usual way.
 - If two tied men lost their balance on the same tick, or neither did, the replay is of the player. A
   man who steps out in balance is shown his last steps.
 - A man is remembered as giving way only if he turned aside before the two were passing each other.
 - The tournament is saved in the browser after each bout. A tied bout is studied like any other. A
-  drill isn't, and a bout that's cut short by a reload starts again. If the save can't be read, a
-  new tournament begins.
+  drill isn't. If the save can't be read, a new tournament begins.
+- A bout that's cut short by a reload starts again, since an accident shouldn't cost a bout.
 
 ## The code
 
