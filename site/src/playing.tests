@@ -43,6 +43,17 @@ pub fn win_first_bout(tab: BrowserTab) {
   let_go(tab)
 }
 
+// Fights the next bout with these keys held from before it starts until it ends.
+pub fn fight_holding(tab: BrowserTab, keys: List<Text>) {
+  for key in keys { tab.key_down(key) }
+  tab.click("Fight")
+  expect waits_for(tab, "Continue")
+  for key in keys { tab.key_up(key) }
+}
+
+// Each line of the result.
+pub fn report(tab: BrowserTab) -> List<Text> { tab.texts(css("[aria-label=Result] :is(h2, p)")) }
+
 pub fn move_on(tab: BrowserTab) {
   expect waits_for(tab, "Continue")
   tab.click("Continue")
