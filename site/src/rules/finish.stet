@@ -94,6 +94,25 @@ spec fn is_moment_of(film: Film, side: Side, moment: Size?) -> Bool {
   }
 }
 
+// Whether he stepped out, and the two touched in the last 70 ticks.
+spec fn was_pushed_out(film: Film, side: Side) -> Bool {
+  film.now().man(side).ticks_falling == 0
+    and any tick in max(film.frames.size - 70, 0)..film.frames.size {
+      contact.overlap(film.frames[tick].east, film.frames[tick].west) > 0
+    }
+}
+
+// Whether on this tick he swayed further than his soles could hold, toward where he went out.
+spec fn sways_to_edge(film: Film, side: Side, tick: Int) -> Bool {
+  0 <= tick < film.frames.size
+    and sway(film.frames[tick], side).reaches_past(22 * cm, film.now().man(side).position)
+}
+
+// The player's clock gives each tick 12 ms.
+spec fn is_within_ms(earlier: Int, later: Int, ms: Int) -> Bool {
+  0 <= (later - earlier) * 12 <= ms
+}
+
 // Whether the other man turned aside in this frame, and this one ended up further toward where he'd
 // been standing.
 spec fn was_let_through(frame: Bout, side: Side, end: Vector) -> Bool {
@@ -130,6 +149,16 @@ pub fn Finish.of(film: Film) -> Finish? {
   // Nobody is said to have stayed in balance unless his soles could hold him at the end.
   claim if result is some(finish) and finish.moment is none {
     sway(film.now(), finish.beaten).is_within(22 * cm)
+  }
+
+  // Nor is a man who was pushed out within a second of being off balance toward the edge.
+  claim if result is some(finish) and was_pushed_out(film, finish.beaten) {
+    every tick in 0..film.frames.size {
+      if is_within_ms(tick, film.frames.size - 1, 1000)
+          and sways_to_edge(film, finish.beaten, tick) {
+        finish.moment is not none
+      }
+    }
   }
 
   // The referee never says that a man who fell stepped out, or the reverse.
