@@ -66,10 +66,13 @@ The proofs are about calls that return, so that the arithmetic never overflows i
   player's controls and the current tournament.
 
 **Each result replays the moment when balance was lost.**
-- Proved: every bout that's over has a finish, which is about the loser, or in a tie about the man who
-  lost his balance no later than the other. Its moment starts his last unbroken run of being off
-  balance, and is never later than the start of his fall. It has none only if he ended in balance,
-  able to stop by pressing within 22 cm of the middle of his stance.
+- Proved: every bout that's over has a finish, which is about the loser, or in a tie about a man who
+  lost his balance for good no later than the other. If he ended off balance, its moment starts that
+  last unbroken run, and is never later than the start of his fall.
+- Proved: a man who's pushed out within a second of being off balance toward the edge always has a
+  moment. If he had steadied himself by the end, it starts the last such spell. He has none, or is
+  said to have steadied himself, only if he ended able to stop by pressing within 22 cm of the middle
+  of his stance.
 - Proved: the referee never says that a man who fell stepped out, or the reverse. He credits a
   sidestep only if the winner turned aside, and the loser then went toward where he had stood.
 - Only tested: how a man's sway is measured, how much is too much before the last tick, which name a
@@ -89,8 +92,11 @@ controls and all that's drawn are only tested. No test listens to the sound or s
   the most wins go to a knockout playoff. The rivals' bouts with each other have no replay.
 - Rivals' bouts have no chance in them, so two who tie five times in a row drop their plans, and fight
   in their usual way.
-- If two tied men lost their balance on the same tick, or neither did, the replay is of the player. A
-  man who steps out in balance is shown his last steps.
+- A man is pushed out if the two touched in the last 0.84 s. He's off balance toward the edge while he
+  sways more than 22 cm toward the place where he went out. One who steps out with no moment is shown
+  his last steps.
+- A tie has one replay, and a man who never got his balance back comes before one who did. If the two
+  lost it on the same tick, or neither did, the replay is of the player.
 - A man is remembered as giving way only if he turned aside before the two were passing each other.
 - The tournament is saved in the browser after each bout. A tied bout is studied like any other. A
   drill isn't. If the save can't be read, a new tournament begins.

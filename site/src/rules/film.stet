@@ -36,6 +36,16 @@ fn advanced(bout: Bout, east: Intent, west: Intent) -> Bout {
   after
 }
 
+// A man who's falling on any tick is falling on every later one.
+pub proof fn a_fall_lasts(film: Film, side: Side, later: Int) {
+  require 0 <= later < film.frames.size
+  claim every tick in 0..=later {
+    if film.frames[tick].man(side).is_falling() { film.frames[later].man(side).is_falling() }
+  }
+
+  if later > 0 { a_fall_lasts(film, side, later - 1) }
+}
+
 // How the man on `side` looked `delay` ticks ago, or at the start if that was more recent.
 pub fn Film.glimpse(self, side: Side, delay: Size) -> Glimpse {
   Glimpse.of(@frames[max(@frames.size - 1 - delay, 0)].man(side))

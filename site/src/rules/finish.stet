@@ -2,7 +2,7 @@
 import json { Json }
 import ./bout { Bout, Side }
 import ./contact
-import ./film { Film }
+import ./film { Film, a_fall_lasts }
 import ./glimpse { Glimpse }
 import ./ring { cm }
 import ./vector { Vector }
@@ -10,6 +10,9 @@ import ./wrestler { base_radius, tipping_lean }
 
 // A moving weight takes about this many milliseconds' worth of its speed to stop.
 const stopping_ms = 300
+
+// As many ticks as fit in a second of the player's clock.
+const one_second = 83
 
 // Where a man would have to press on the ground to come to rest, measured from the middle of his
 // stance. It counts his lean, his speed, and how much the other man is holding him up or shoving.
@@ -58,8 +61,30 @@ fn Downfall.start_in(self, frames: [Bout]) -> Size? {
 fn balance_lost_at(film: Film, side: Side) -> Size? {
   claim is_moment_of(film, side, result)
   claim if result is none { sway(film.now(), side).is_within(base_radius) }
+  claim every tick, frame in film.frames {
+    if frame.man(side).ticks_falling > 0 { result is some(moment) and moment <= tick }
+  }
 
   Downfall.of(film.now(), side).start_in(film.frames)
+}
+
+// A spell of being off balance, from which he recovered on the tick `end`.
+data Stagger { start: Size, end: Size }
+
+// A man who's pushed out may steady himself as he goes. This is his last spell of being off balance
+// toward the edge, if any of it was in his last second.
+fn last_stagger(film: Film, side: Side) -> Stagger? {
+  claim (result is not none) == was_shoved_out(film, side)
+  claim if result is some(stagger) { is_last_spell(film, side, stagger.start, stagger.end) }
+
+  man = film.now().man(side)
+  if man.is_falling() or not ends_in_contact(film.frames) { return none }
+
+  proof a_fall_lasts(film, side, film.frames.size - 1)
+  toward_edge = Downfall { side, way: man.position, limit: base_radius }
+  end = (try film.frames.find_last_where(bout => toward_edge.is_under_way(bout))) + 1
+  if film.frames.size - end > one_second { return none }
+  Stagger { start: try toward_edge.start_in(film.frames[..end]), end }
 }
 
 // These are the referee's names for the ways that a bout can end.
@@ -77,7 +102,13 @@ pub type Technique =
 pub Technique is Json
 
 // In a tie both men are beaten, and this is about the one who lost his balance first.
-pub data Finish { beaten: Side, technique: Technique, moment: Size? }
+pub data Finish {
+  beaten: Side,
+  technique: Technique,
+  moment: Size?,
+  // The tick on which he steadied himself after that moment, if he did.
+  recovery: Size? = none,
+}
 
 // Whether he's off balance on this tick, and on every later one.
 spec fn is_lost_from(film: Film, side: Side, start: Int) -> Bool {
@@ -113,6 +144,20 @@ spec fn is_within_ms(earlier: Int, later: Int, ms: Int) -> Bool {
   0 <= (later - earlier) * 12 <= ms
 }
 
+// Whether he was pushed out within a second of being off balance toward the edge.
+spec fn was_shoved_out(film: Film, side: Side) -> Bool {
+  was_pushed_out(film, side) and any tick in 0..film.frames.size {
+    is_within_ms(tick, film.frames.size - 1, 1000) and sways_to_edge(film, side, tick)
+  }
+}
+
+// Whether he swayed toward the edge from just `start` until just `end`, and never again.
+spec fn is_last_spell(film: Film, side: Side, start: Int, end: Int) -> Bool {
+  0 <= start < end <= film.frames.size
+    and not sways_to_edge(film, side, start - 1)
+    and every tick in start..film.frames.size { sways_to_edge(film, side, tick) == (tick < end) }
+}
+
 // Whether the other man turned aside in this frame, and this one ended up further toward where he'd
 // been standing.
 spec fn was_let_through(frame: Bout, side: Side, end: Vector) -> Bool {
@@ -124,17 +169,32 @@ spec fn was_let_through(frame: Bout, side: Side, end: Vector) -> Bool {
 
 pub fn Finish.of(film: Film) -> Finish? {
   claim (result is none) == (film.verdict() is none)
+  claim if result is some(finish) { film.verdict() != some(:won(finish.beaten)) }
+
+  // The moment is when he lost his balance for good. Only if he never did, and was shoved out, is
+  // it the start of the last spell that he recovered from.
   claim if result is some(finish) {
-    film.verdict() != some(:won(finish.beaten)) and is_moment_of(film, finish.beaten, finish.moment)
+    match finish.recovery {
+      none => is_moment_of(film, finish.beaten, finish.moment)
+      some(end) => is_moment_of(film, finish.beaten, none)
+        and was_shoved_out(film, finish.beaten)
+        and finish.moment is some(start)
+        and is_last_spell(film, finish.beaten, start, end)
+    }
   }
 
-  // In a tie, the other man didn't lose his balance any sooner.
+  // In a tie, the other man didn't lose his balance for good any sooner.
   claim if result is some(finish) and film.verdict() is some(:tied) {
     every tick in 0..film.frames.size {
       if is_lost_from(film, finish.beaten.other(), tick) {
-        finish.moment is some(moment) and moment <= tick
+        finish.recovery is none and finish.moment is some(moment) and moment <= tick
       }
     }
+  }
+
+  // A tie has a moment if either man was shoved out.
+  claim if result is some(finish) and film.verdict() is some(:tied) {
+    if was_shoved_out(film, finish.beaten.other()) { finish.moment is not none }
   }
 
   // The replay never misses the start of his fall.
@@ -146,19 +206,20 @@ pub fn Finish.of(film: Film) -> Finish? {
     }
   }
 
-  // Nobody is said to have stayed in balance unless his soles could hold him at the end.
-  claim if result is some(finish) and finish.moment is none {
+  // Nobody is said to have stayed in balance, or to have steadied himself, unless his soles could
+  // hold him at the end.
+  claim if result is some(finish) and (finish.moment is none or finish.recovery is not none) {
     sway(film.now(), finish.beaten).is_within(22 * cm)
   }
 
-  // Nor is a man who was pushed out within a second of being off balance toward the edge.
-  claim if result is some(finish) and was_pushed_out(film, finish.beaten) {
-    every tick in 0..film.frames.size {
-      if is_within_ms(tick, film.frames.size - 1, 1000)
-          and sways_to_edge(film, finish.beaten, tick) {
-        finish.moment is not none
-      }
-    }
+  // A man who's pushed out within a second of being off balance toward the edge has a moment.
+  claim if result is some(finish) and was_shoved_out(film, finish.beaten) {
+    finish.moment is not none
+  }
+
+  // That covers every man who's said to have been pushed or sent out.
+  claim if result is some(finish) {
+    (finish.technique is :oshidashi | :okuridashi) == was_pushed_out(film, finish.beaten)
   }
 
   // The referee never says that a man who fell stepped out, or the reverse.
@@ -182,20 +243,29 @@ pub fn Finish.of(film: Film) -> Finish? {
 
   // What beat him may have begun a little before he lost his balance.
   ending = film.frames[max((moment else film.frames.size) - 160, 0)..]
-  Finish { beaten, technique: technique_against(ending, beaten), moment }
+  technique = technique_against(ending, beaten)
+  if moment is none and last_stagger(film, beaten) is some(stagger) {
+    return Finish { beaten, technique, moment: stagger.start, recovery: stagger.end }
+  }
+
+  Finish { beaten, technique, moment }
 }
 
+// A man who lost his balance for good comes before one who got it back.
 fn first_off_balance(film: Film) -> Side {
-  east = balance_lost_at(film, :east) else film.frames.size
-  west = balance_lost_at(film, :west) else film.frames.size
-  if west < east { :west } else { :east }
+  var east = balance_lost_at(film, :east), west = balance_lost_at(film, :west)
+  if east is none and west is none {
+    (east, west) = (last_stagger(film, :east)?.start, last_stagger(film, :west)?.start)
+  }
+
+  if (west else film.frames.size) < (east else film.frames.size) { :west } else { :east }
 }
 
 fn technique_against(ending: [Bout], side: Side) -> Technique {
   last = ending.last() else panic("a film has at least one frame")
   (loser, winner) = (last.man(side), last.man(side.other()))
   was_dodged = ending.any(bout => is_being_dodged(bout, side, loser.position))
-  was_pushed = ending[max(ending.size - 70, 0)..].any(is_in_contact)
+  was_pushed = ends_in_contact(ending)
   if loser.has_stepped_out() { return way_out(was_dodged, was_pushed) }
   if loser.lean_limit() < tipping_lean * 9 / 10 { return :koshikudake }
 
@@ -212,6 +282,8 @@ fn is_being_dodged(bout: Bout, side: Side, end: Vector) -> Bool {
 }
 
 fn is_in_contact(bout: Bout) -> Bool { contact.overlap(bout.east, bout.west) > 0 }
+
+fn ends_in_contact(frames: [Bout]) -> Bool { frames[max(frames.size - 70, 0)..].any(is_in_contact) }
 
 table way_out(was_dodged: Bool, was_pushed: Bool) -> Technique {
   false | true  => :oshidashi

@@ -1,3 +1,4 @@
+import ../pace
 import ./ring
 import ./rival
 import ./roster { build_of, style_of }
@@ -5,6 +6,10 @@ import ./scripted { Script, average, charge, play }
 
 fn finish_of(east: Script, west: Script) -> Finish {
   Finish.of(play(east, west)) else panic("the bout was played to its end")
+}
+
+test "the rules count a second as the player's clock does" {
+  expect F64(one_second) == (1000.0 / pace.tick_ms).floor()
 }
 
 test "a bout that isn't over has no finish" { expect Finish.of(Film(average, average)) is none }
@@ -78,8 +83,16 @@ test "a tie in which both lost their balance together replays the player" {
   expect finish_of(:back_away, :back_away) is Finish { beaten: :east, moment: some(_), .. }
 }
 
-test "a man who has his balance back when he steps out has no moment" {
-  expect finish_of(:stand, :sidestep(1000, 150)) is Finish { beaten: :east, moment: none, .. }
+test "a man who has his balance back when he's pushed out is shown his last spell without it" {
+  expect finish_of(:stand, :sidestep(1000, 150))
+    == Finish { beaten: :east, technique: :oshidashi, moment: 178, recovery: 211 }
+}
+
+test "a spell counts only if some of it was in his last second" {
+  // These two were last off balance 0.95 s and 1.24 s before they were pushed out.
+  expect finish_of(:push(0, false), :sidestep(1000, 120)).moment == 153
+  expect finish_of(:push(-200, false), :sidestep(800, 170))
+    is Finish { technique: :oshidashi, moment: none, .. }
 }
 
 test "a man who runs out barely beyond the reach of a step has a moment" {

@@ -27,7 +27,11 @@ pub view Report(contest: Contest, finish: Finish) {
       if finish.moment is some(tick) {
         "{capitalized(@loser)} went off balance at "
         <button class="link" on.click={replay.seek(tick)}>"{seconds_at(tick)} s"</button>
-        ", and never got it back."
+        match (finish.recovery, finish.beaten) {
+          (none, _) => ", and never got it back."
+          (some(_), :east) => ", and steadied yourself too late."
+          (some(_), :west) => ", and steadied himself too late."
+        }
       } else {
         "{capitalized(@loser)} stayed in balance, but ran out of ring."
       }

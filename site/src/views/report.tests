@@ -1,5 +1,7 @@
+import json
 import test_tabs { css, wait }
 import ../playing { fight_holding, move_on, open_page, report, waits_for }
+import ../rules/schedule { Win }
 
 with test_tabs
 
@@ -26,6 +28,18 @@ test "a man who steadies himself as he's pushed out is shown when he went off ba
   expect tab.texts(css(".clock")) == ["3.98 s"]
   tab.click("3.42 s")
   expect tab.texts(css(".clock")) == ["3.42 s"] and tab.is_visible("Balance lost")
+}
+
+test "a rival who steadies himself too late is spoken of, and not to" {
+  set_time_limit(120s)
+
+  // A search found this timing for Yanagi, on day 3.
+  wins = List.filled(8, Win { winner: :yanagi, loser: :iwakabe })
+  tab = open_page()
+  tab.store(:local, "basho", json.fill(`{"wins": ?, "latest_ticks": 11}`, wins))
+  tab.reload()
+  fight_holding(tab, ["space", "right"])
+  expect report(tab)[3] == "Yanagi went off balance at 13.28 s, and steadied himself too late."
 }
 
 test "a man who walks out with nobody pushing is told that he stayed in balance" {
