@@ -52,3 +52,27 @@ test "a man who walks out with nobody pushing is told that he stayed in balance"
     "You stayed in balance, but ran out of ring.",
   ]
 }
+
+test "a man who slides off a rival who came forward is told that he overreached" {
+  tab = open_page()
+  fight_holding(tab, ["shift", "right", "up"])
+  expect report(tab) == [
+    "Tsukihiza · 1.87 s",
+    "Mochiyama beat you",
+    "You overreached and fell.",
+    "You went off balance at 0.42 s, and never got it back.",
+  ]
+}
+
+test "a man who backs away from a charge is told that he gave ground" {
+  set_time_limit(120s)
+  tab = open_page()
+  fight_holding(tab, ["left"])
+  move_on(tab)
+  fight_holding(tab, ["left"])
+  expect report(tab)[..3] == [
+    "Hikiotoshi · 1.76 s",
+    "You beat Inoshishi",
+    "You gave ground, and Inoshishi pitched forward.",
+  ]
+}
