@@ -167,6 +167,14 @@ spec fn was_let_through(frame: Bout, side: Side, end: Vector) -> Bool {
       > 0
 }
 
+// Whether the other man went at least 20 cm between these two ticks, along the line from this one
+// to him as it was on the tick `seen`.
+spec fn backs_off(film: Film, side: Side, from: Int, to: Int, seen: Int) -> Bool {
+  (start, end) = (film.frames[from].man(side.other()), film.frames[to].man(side.other()))
+  way = film.frames[seen].man(side.other()).position.minus(film.frames[seen].man(side).position)
+  end.position.minus(start.position).dot(way) >= 20 * cm * way.length()
+}
+
 pub fn Finish.of(film: Film) -> Finish? {
   claim (result is none) == (film.verdict() is none)
   claim if result is some(finish) { film.verdict() != some(:won(finish.beaten)) }
@@ -232,6 +240,14 @@ pub fn Finish.of(film: Film) -> Finish? {
   claim if result is some(finish) and finish.technique is :okuridashi | :isamiashi | :hatakikomi {
     spec end = film.now().man(finish.beaten).position
     any frame in film.frames { was_let_through(frame, finish.beaten, end) }
+  }
+
+  // Nobody is said to have given ground unless he did, in the two seconds before the fall began.
+  claim if result is some(finish) and finish.technique == :hikiotoshi {
+    film.frames.find_where(frame => frame.man(finish.beaten).ticks_falling > 0) is some(fall)
+      and any tick in 0..fall {
+        is_within_ms(tick, fall, 2000) and backs_off(film, finish.beaten, tick, fall, tick)
+      }
   }
 
   beaten = match try film.verdict() {

@@ -144,3 +144,10 @@ test "a man who runs out is off balance only once no step could stop him" {
   // A man who was being driven out would already have been off balance.
   expect sway(film.frames[moment - 1], :east).length() > 3 * base_radius
 }
+
+test "a man who only ever comes forward is never said to have given ground" {
+  loser: Script = :swerve(each(800, 1000), each(false, true))
+  film = play(loser, :go_straight(each(400, 600, 800, 1000), each(false, true)))
+  expect film.frames.all(bout => bout.west.position.x <= 85 * cm)
+  expect Finish.of(film) is not some(Finish { beaten: :east, technique: :hikiotoshi, .. })
+}
