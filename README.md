@@ -75,8 +75,10 @@ The proofs are about calls that return, so that the arithmetic never overflows i
   of his stance.
 - Proved: the referee never says that a man who fell stepped out, or the reverse. He credits a
   sidestep only if the winner turned aside, and the loser then went toward where he had stood.
+- Proved: nobody is said to have given ground unless he moved back at least 20 cm, away from the
+  loser, in the two seconds before the fall began.
 - Only tested: how a man's sway is measured, how much is too much before the last tick, which name a
-  finish gets beyond that, and that the page plays from the moment. Each of the nine names has a test.
+  finish gets beyond that, and that the page plays from the moment. Each of the ten names has a test.
 
 It's also proved that nobody is paired with himself, or fights on in a playoff that he has lost, and
 that no button starts the tournament over without a yes. The rest of the schedule, saving, the
@@ -95,6 +97,10 @@ controls and all that's drawn are only tested. No test listens to the sound or s
 - A man is pushed out if the two touched in the last 0.84 s. He's off balance toward the edge while he
   sways more than 22 cm toward the place where he went out. One who steps out with no moment is shown
   his last steps.
+- Giving ground is measured up to the start of the fall, from any tick in the two seconds before it.
+  The 20 cm must lead away from the loser both as they stood then and as they stood when those seconds
+  began, so a man who runs on past him gave none. With less, the finish is tsukihiza and not
+  hikiotoshi: the loser "overreached and fell".
 - A tie has one replay, and a man who never got his balance back comes before one who did. If the two
   lost it on the same tick, or neither did, the replay is of the player.
 - A man is remembered as giving way only if he turned aside before the two were passing each other.

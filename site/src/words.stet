@@ -14,6 +14,7 @@ pub fn how(technique: Technique, winner: Str, loser: Str) -> Text {
     :oshitaoshi => "{winner} knocked {loser} over backward."
     :hatakikomi => "{winner} gave way, and {loser} went down with nobody to lean on."
     :hikiotoshi => "{winner} gave ground, and {loser} pitched forward."
+    :tsukihiza => "{loser} overreached and fell."
     :tsukite => "{loser} fell with nobody near."
     :koshikudake => "{loser} collapsed on tired legs."
   })

@@ -7,6 +7,7 @@ test "each way to finish says who did what to whom" {
     "oshitaoshi: You knocked Yanagi over backward.",
     "hatakikomi: You gave way, and Yanagi went down with nobody to lean on.",
     "hikiotoshi: You gave ground, and Yanagi pitched forward.",
+    "tsukihiza: Yanagi overreached and fell.",
     "tsukite: Yanagi fell with nobody near.",
     "koshikudake: Yanagi collapsed on tired legs.",
   ]

@@ -11,8 +11,12 @@ import ./wrestler { base_radius, tipping_lean }
 // A moving weight takes about this many milliseconds' worth of its speed to stop.
 const stopping_ms = 300
 
-// As many ticks as fit in a second of the player's clock.
+// As many ticks as fit in these times on the player's clock.
 const one_second = 83
+const two_seconds = 166
+
+// A man has to move back this far to be said to have given ground.
+const least_retreat = 20 * cm
 
 // Where a man would have to press on the ground to come to rest, measured from the middle of his
 // stance. It counts his lean, his speed, and how much the other man is holding him up or shoving.
@@ -96,6 +100,7 @@ pub type Technique =
   | oshitaoshi
   | hatakikomi
   | hikiotoshi
+  | tsukihiza
   | tsukite
   | koshikudake
 
@@ -167,12 +172,16 @@ spec fn was_let_through(frame: Bout, side: Side, end: Vector) -> Bool {
       > 0
 }
 
-// Whether the other man went at least 20 cm between these two ticks, along the line from this one
-// to him as it was on the tick `seen`.
-spec fn backs_off(film: Film, side: Side, from: Int, to: Int, seen: Int) -> Bool {
+// Whether the other man went at least 20 cm between these two ticks, in the direction that was
+// straight away from this one on the first.
+spec fn backs_off(film: Film, side: Side, from: Int, to: Int) -> Bool {
   (start, end) = (film.frames[from].man(side.other()), film.frames[to].man(side.other()))
-  way = film.frames[seen].man(side.other()).position.minus(film.frames[seen].man(side).position)
+  way = start.position.minus(film.frames[from].man(side).position)
   end.position.minus(start.position).dot(way) >= 20 * cm * way.length()
+}
+
+spec fn start_of_fall(film: Film, side: Side) -> Size? {
+  film.frames.find_where(frame => frame.man(side).ticks_falling > 0)
 }
 
 pub fn Finish.of(film: Film) -> Finish? {
@@ -244,10 +253,16 @@ pub fn Finish.of(film: Film) -> Finish? {
 
   // Nobody is said to have given ground unless he did, in the two seconds before the fall began.
   claim if result is some(finish) and finish.technique == :hikiotoshi {
-    film.frames.find_where(frame => frame.man(finish.beaten).ticks_falling > 0) is some(fall)
-      and any tick in 0..fall {
-        is_within_ms(tick, fall, 2000) and backs_off(film, finish.beaten, tick, fall, tick)
-      }
+    start_of_fall(film, finish.beaten) is some(fall) and any tick in 0..fall {
+      is_within_ms(tick, fall, 2000) and backs_off(film, finish.beaten, tick, fall)
+    }
+  }
+
+  // A man who ends those two seconds that much further back is never denied the credit.
+  claim if result is some(finish) and finish.technique == :tsukihiza {
+    if start_of_fall(film, finish.beaten) is some(fall) and fall > 0 {
+      not backs_off(film, finish.beaten, max(fall - 2000 / 12, 0), fall)
+    }
   }
 
   beaten = match try film.verdict() {
@@ -259,7 +274,7 @@ pub fn Finish.of(film: Film) -> Finish? {
 
   // What beat him may have begun a little before he lost his balance.
   ending = film.frames[max((moment else film.frames.size) - 160, 0)..]
-  technique = technique_against(ending, beaten)
+  technique = technique_against(ending, beaten, was_given_ground(film, beaten))
   if moment is none and last_stagger(film, beaten) is some(stagger) {
     return Finish { beaten, technique, moment: stagger.start, recovery: stagger.end }
   }
@@ -277,7 +292,7 @@ fn first_off_balance(film: Film) -> Side {
   if (west else film.frames.size) < (east else film.frames.size) { :west } else { :east }
 }
 
-fn technique_against(ending: [Bout], side: Side) -> Technique {
+fn technique_against(ending: [Bout], side: Side, gave_ground: Bool) -> Technique {
   last = ending.last() else panic("a film has at least one frame")
   (loser, winner) = (last.man(side), last.man(side.other()))
   was_dodged = ending.any(bout => is_being_dodged(bout, side, loser.position))
@@ -286,7 +301,30 @@ fn technique_against(ending: [Bout], side: Side) -> Technique {
   if loser.lean_limit() < tipping_lean * 9 / 10 { return :koshikudake }
 
   fell_away = was_pushed and Glimpse.of(loser).lean_toward(winner.position) < 0
-  way_down(was_dodged, ending.any(is_in_contact), fell_away)
+  way_down(was_dodged, ending.any(is_in_contact), fell_away, gave_ground)
+}
+
+// Whether he fell, and the other man moved back from him in the two seconds before that began.
+fn was_given_ground(film: Film, side: Side) -> Bool {
+  fall = film.frames.find_where(bout => bout.man(side).is_falling()) else return false
+  start = max(fall - two_seconds, 0)
+  end = film.frames[fall].man(side.other()).position
+
+  // A man who runs on past him moves away from him too, but not the way that was back at the start.
+  back = away_from(film.frames[start], side)
+  film.frames[start..fall].any(bout => {
+    retreat = end.minus(bout.man(side.other()).position)
+    is_far_enough(retreat, away_from(bout, side)) and is_far_enough(retreat, back)
+  })
+}
+
+// The line from this man to the other.
+fn away_from(bout: Bout, side: Side) -> Vector {
+  bout.man(side.other()).position.minus(bout.man(side).position)
+}
+
+fn is_far_enough(retreat: Vector, way: Vector) -> Bool {
+  retreat.dot(way) >= least_retreat * way.length()
 }
 
 // A sidestep only counts against a man who was leaning toward it, and whose `end` lay that way.
@@ -308,9 +346,15 @@ table way_out(was_dodged: Bool, was_pushed: Bool) -> Technique {
   false | false => :fumidashi
 }
 
-table way_down(was_dodged: Bool, was_touched: Bool, fell_away: Bool) -> Technique {
-  true  | _     | _     => :hatakikomi
-  false | false | _     => :tsukite
-  false | true  | true  => :oshitaoshi
-  false | true  | false => :hikiotoshi
+table way_down(
+  was_dodged: Bool,
+  was_touched: Bool,
+  fell_away: Bool,
+  gave_ground: Bool,
+) -> Technique {
+  true  | _     | _     | _     => :hatakikomi
+  false | false | _     | _     => :tsukite
+  false | true  | true  | _     => :oshitaoshi
+  false | true  | false | true  => :hikiotoshi
+  false | true  | false | false => :tsukihiza
 }

@@ -10,6 +10,7 @@ fn finish_of(east: Script, west: Script) -> Finish {
 
 test "the rules count a second as the player's clock does" {
   expect F64(one_second) == (1000.0 / pace.tick_ms).floor()
+  expect F64(two_seconds) == (2000.0 / pace.tick_ms).floor()
 }
 
 test "a bout that isn't over has no finish" { expect Finish.of(Film(average, average)) is none }
@@ -115,6 +116,7 @@ fn example_of(technique: Technique) -> Film {
     :oshitaoshi => play(:push(800, false), :swerve(600, true))
     :hatakikomi => play(:sidestep(1000, 250), charge)
     :hikiotoshi => play(charge, :back_away)
+    :tsukihiza => play(:swerve(1000, false), charge)
     :tsukite => play(:swerve(1000, true), :back_away)
     :koshikudake => play(:push(-20, false), :stand)
   }
@@ -150,4 +152,20 @@ test "a man who only ever comes forward is never said to have given ground" {
   film = play(loser, :go_straight(each(400, 600, 800, 1000), each(false, true)))
   expect film.frames.all(bout => bout.west.position.x <= 85 * cm)
   expect Finish.of(film) is not some(Finish { beaten: :east, technique: :hikiotoshi, .. })
+}
+
+test "a man who comes forward and then backs off gave ground, though he ends ahead of his start" {
+  var film = Film(average, average)
+  while film.verdict() is none {
+    west: Script = if film.now().tick() < 30 { charge } else { :back_away }
+    film.advance(
+      Script.swerve(1000, false).intent(film.now(), :east),
+      west.intent(film.now(), :west),
+    )
+  }
+
+  // He starts at 85 cm, comes in to 34, and is back at 57 when the fall begins.
+  expect film.frames.map(bout => bout.west.position.x / cm).min() == 34
+  expect film.frames[film.frames.size - 44].west.position.x / cm == 57
+  expect Finish.of(film) is some(Finish { beaten: :east, technique: :hikiotoshi, .. })
 }
