@@ -1,7 +1,8 @@
 import json
 import test_tabs { BrowserTab, becomes_true, css, wait }
 import ./playing {
-  charge, let_go, move_on, open_page, standings, start_bout, waits_for, win_first_bout,
+  charge, fight_holding, let_go, move_on, open_page, report, standings, start_bout, waits_for,
+  win_first_bout,
 }
 
 with test_tabs
@@ -101,6 +102,37 @@ test "a bout that another tab has already settled doesn't overwrite its result" 
   tab.store(:local, "basho", `{"wins": [{"winner": "aozora", "loser": "mochiyama"}]}`)
   expect waits_for(tab, "Continue")
   expect tab.is_visible("Mochiyama beat you") and standings(tab).has("You 1–0")
+}
+
+const moved_on =
+  "This bout doesn't count, because the tournament moved on in another tab after it began."
+
+fn notices(tab: BrowserTab) -> List<Text> { report(tab).filter(line => line.contains("count")) }
+
+test "a win that another tab has overtaken says that it doesn't count, and is still replayed" {
+  set_time_limit(120s)
+  first = open_page()
+  first.click("Fight")
+  first.press("p")
+  second = open_page()
+  fight_holding(second, [])
+
+  charge(first)
+  first.click("Resume")
+  expect waits_for(first, "You beat Mochiyama")
+  expect report(first)[..3] == ["Oshidashi · 3.40 s", "You beat Mochiyama", moved_on]
+  expect waits_for(first, "Balance lost")
+  expect standings(first).has("You 0–1") and standings(second).has("You 0–1")
+  expect report(second)[1] == "Mochiyama beat you" and notices(second) == []
+}
+
+test "a win that counted says nothing of it when another tab fights the next day" {
+  set_time_limit(120s)
+  first = open_page()
+  win_first_bout(first)
+  fight_holding(open_page(), [])
+  expect standings(first).has("You 1–1")
+  expect report(first)[1] == "You beat Mochiyama" and notices(first) == []
 }
 
 test "the notes before a bout keep the rival's starts apart from the player's" {
