@@ -93,7 +93,9 @@ test "one bout that's fought in two tabs at once counts once" {
     expect waits_for(tab, "Mochiyama beat you")
   }
 
+  wait(1s)
   expect standings(one).has("You 0–1") and standings(other) == standings(one)
+  expect notices(one) + notices(other) == [moved_on]
 }
 
 test "a bout that another tab has already settled doesn't overwrite its result" {
@@ -106,6 +108,9 @@ test "a bout that another tab has already settled doesn't overwrite its result" 
 
 const moved_on =
   "This bout doesn't count, because the tournament moved on in another tab after it began."
+
+const started_over =
+  "This bout doesn't count, because the tournament was started over in another tab after it began."
 
 fn notices(tab: BrowserTab) -> List<Text> { report(tab).filter(line => line.contains("count")) }
 
@@ -133,6 +138,44 @@ test "a win that counted says nothing of it when another tab fights the next day
   fight_holding(open_page(), [])
   expect standings(first).has("You 1–1")
   expect report(first)[1] == "You beat Mochiyama" and notices(first) == []
+}
+
+type Meddling = practices | fights | starts_over | starts_over_and_fights
+
+fn meddle(meddling: Meddling) {
+  tab = open_page()
+  if meddling == :practices { tab.click("Practice") }
+  fight_holding(tab, ["shift", "left"])
+  if meddling is :starts_over | :starts_over_and_fights {
+    for button in ["New tournament", "Start over"] { tab.click(button) }
+  }
+
+  if meddling == :starts_over_and_fights { fight_holding(tab, ["shift", "left"]) }
+  tab.close()
+}
+
+// Starting over on the first day leaves a tournament that looks just like the one before.
+test "a result says that it doesn't count, and why, just when another tab got there first" {
+  set_time_limit(120s)
+  (meddling, is_during_bout) = (each(Meddling.all), each(true, false))
+  tab = open_page()
+  tab.click("Fight")
+  tab.press("p")
+  if is_during_bout { meddle(meddling) }
+  save = tab.stored(:local, "basho")
+  for key in ["shift", "left"] { tab.key_down(key) }
+  tab.click("Resume")
+  expect waits_for(tab, "Continue")
+  has_counted = tab.stored(:local, "basho") != save
+  if not is_during_bout { meddle(meddling) }
+
+  expected: List<Text> = match (meddling, is_during_bout) {
+    (:practices, _) | (_, false) => []
+    (:fights, true) => [moved_on]
+    (:starts_over | :starts_over_and_fights, true) => [started_over]
+  }
+
+  expect notices(tab) == expected and has_counted == expected.is_empty()
 }
 
 test "the notes before a bout keep the rival's starts apart from the player's" {
