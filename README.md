@@ -106,6 +106,9 @@ controls and all that's drawn are only tested. No test listens to the sound or s
 - A man is remembered as giving way only if he turned aside before the two were passing each other.
 - The tournament is saved in the browser after each bout. A tied bout is studied like any other. A
   drill isn't. If the save can't be read, a new tournament begins.
+- If another tab moves the tournament on or starts it over during a bout, that bout isn't scored or
+  studied. Its result says that it doesn't count, and why, and it's still replayed. A bout that did
+  count never says so. That's only tested.
 - A bout that's cut short by a reload starts again, since an accident shouldn't cost a bout.
 
 ## The code

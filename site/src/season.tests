@@ -178,6 +178,25 @@ test "a result says that it doesn't count, and why, just when another tab got th
   expect notices(tab) == expected and has_counted == expected.is_empty()
 }
 
+test "the notice stays with its own bout, and a tie that doesn't count isn't said to be fought again" {
+  set_time_limit(120s)
+  tab = open_page()
+  win = `{"winner": "aozora", "loser": "mochiyama"}`
+  tab.store(:local, "basho", "\{\"wins\": [{win}]}")
+  tab.reload()
+  tab.click("Fight")
+  for key in ["shift", "left", "up"] { tab.key_down(key) }
+  tab.store(:local, "basho", `{"restarts": 1}`)
+  expect waits_for(tab, "Continue")
+  expect report(tab)[1..4] == ["A tie", started_over, "You were both beaten on the same tick."]
+
+  for next in ["Practice", "Tournament"] {
+    tab.click(next)
+    tab.click("Fight")
+    expect waits_for(tab, "Continue") and notices(tab) == []
+  }
+}
+
 test "the notes before a bout keep the rival's starts apart from the player's" {
   tab = open_page()
   sightings = [("aozora", "sidestep"), ("mochiyama", "meet"), ("mochiyama", "charge")].map(

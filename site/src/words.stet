@@ -1,4 +1,5 @@
 // The names and sentences that the page uses for things in the rules.
+import ./rules/basho { Change }
 import ./rules/finish { Technique }
 import ./rules/rival { Opening }
 import ./rules/roster { Rikishi }
@@ -31,6 +32,11 @@ pub table past_tense(opening: Opening) -> Str {
   :charge   => "charged"
   :meet     => "held back"
   :sidestep => "sidestepped"
+}
+
+pub table what_happened(change: Change) -> Str {
+  :moved_on     => "moved on"
+  :started_over => "was started over"
 }
 
 pub table title_of(rikishi: Rikishi) -> Str {

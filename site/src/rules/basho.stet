@@ -15,11 +15,34 @@ pub type Basho {
   pub readonly sightings: List<Sighting> = [],
   // The length of the latest bout, which gives the rivals' timing some variety.
   latest_ticks: u16 = 0,
+  // This tells it from an earlier tournament that had come to the very same point.
+  restarts: Int = 0,
 }
 
 pub Basho is Json
 
 pub fn Basho.new() -> Basho { Basho {} }
+
+// A new tournament to take this one's place.
+pub fn Basho.restarted(self) -> Basho {
+  claim result.wins.is_empty() and result.sightings.is_empty()
+  claim result.change_since(self) == some(:started_over)
+
+  Basho { restarts: @restarts + 1 }
+}
+
+pub type Change = moved_on | started_over
+
+// What has become of a tournament that stood as `before`.
+pub fn Basho.change_since(self, before: Basho) -> Change? {
+  claim (result is none) == (self == before)
+
+  if self == before { return none }
+
+  // A save that was erased starts over too, but loses its count of restarts.
+  is_same_one = @restarts == before.restarts and @sightings.size >= before.sightings.size
+  if is_same_one { :moved_on } else { :started_over }
+}
 
 pub fn Basho.next_pairing(self) -> Pairing? { schedule.next_pairing(@wins) }
 

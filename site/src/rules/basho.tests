@@ -126,3 +126,10 @@ test "two rivals each plan against what they've seen of the other" {
   expect basho.habits_of(:shirotaka).map(it => it.opening) == [:charge, :meet]
   expect basho.habits_of(:inoshishi).map(it => it.opening) == [:sidestep, :charge]
 }
+
+test "a tournament that has been erased was started over, and one with another bout has moved on" {
+  var played = Basho()
+  played.record(play(charge, :stand))
+  expect played.change_since(Basho()) == some(:moved_on)
+  expect Basho().change_since(played) == some(:started_over)
+}

@@ -3,8 +3,10 @@ import ../pace { seconds_at }
 import ../replay
 import ../contest { Contest }
 import ../ringside
+import ../rules/basho { Change }
 import ../rules/finish { Finish }
 import ../rules/roster { player }
+import ../season
 import ../words { capitalized, name_of, subject }
 
 pub view Report(contest: Contest, finish: Finish) {
@@ -12,15 +14,22 @@ pub view Report(contest: Contest, finish: Finish) {
   live loser = subject(if finish.beaten == :east { player } else { @rival })
   live winner = subject(if finish.beaten == :east { @rival } else { player })
   live end = seconds_at(replay.last_tick)
+  live overtaken_by = if contest.card.occasion is :tournament(_) { season.overtaken_by } else { none }
 
   <section class="paper" aria-label="Result">
     if contest.film.verdict() is some(:tied) {
       <p class="eyebrow">"Torinaoshi · {@end} s"</p>
       <h2>"A tie"</h2>
-      <p>"You were both beaten on the same tick, so the bout is fought again."</p>
+      if @overtaken_by is some(change) {
+        <Uncounted change={change}/>
+        <p>"You were both beaten on the same tick."</p>
+      } else {
+        <p>"You were both beaten on the same tick, so the bout is fought again."</p>
+      }
     } else {
       <p class="eyebrow">"{capitalized(finish.technique.name)} · {@end} s"</p>
       <h2>"{capitalized(@winner)} beat {@loser}"</h2>
+      if @overtaken_by is some(change) { <Uncounted change={change}/> }
       <p>{words.how(finish.technique, @winner, @loser)}</p>
     }
     <p class="moment">
@@ -44,4 +53,11 @@ pub view Report(contest: Contest, finish: Finish) {
       </p>
     }
   </section>
+}
+
+view Uncounted(change: Change) {
+  <p class="uncounted" role="alert">
+    <b>"This bout doesn't count,"</b>
+    " because the tournament {words.what_happened(change)} in another tab after it began."
+  </p>
 }
