@@ -120,3 +120,17 @@ test "a man who walks out in balance is shown his last steps" {
   wait(5s)
   expect tab.value("Replay position") == "270" and tab.count(css(".fault")) == 1
 }
+
+// Whether the player's gauge, or the ring round the beaten man's feet, is green.
+fn shows_green(tab: BrowserTab) -> Bool {
+  tab.count(css(".steady [aria-label='Your lean'], .balance.steady")) > 0
+}
+
+test "a man who's driven out isn't green when the replay holds at his moment" {
+  tab = lose_first_bout()
+  expect waits_for(tab, "Balance lost")
+  expect tab.texts(css(".clock")) == ["3.76 s"] and tab.count(css(".balance")) == 1
+  expect not shows_green(tab)
+  tab.type("Replay position", "0")
+  expect shows_green(tab)
+}
