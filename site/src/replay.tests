@@ -134,3 +134,19 @@ test "a man who's driven out isn't green when the replay holds at his moment" {
   tab.type("Replay position", "0")
   expect shows_green(tab)
 }
+
+test "nowhere in a replay is a man green unless his soles can hold him" {
+  set_time_limit(120s)
+  (played, _) = idle_bout()
+  tab = lose_first_bout()
+  for tick in 0..played.frames.size by 8 {
+    tab.type("Replay position", "{tick}")
+    bout = played.frames[tick]
+    for (side, label) in [(Side.east, "Your lean"), (Side.west, "His lean")] {
+      is_steady =
+        finish.sway(bout, side).is_within(220_000) and bout.man(side).lean().is_within(220_000)
+      expect (tab.count(css(".steady [aria-label='{label}']")) == 1) == is_steady
+      if side == :east { expect shows_green(tab) == is_steady }
+    }
+  }
+}
