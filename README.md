@@ -77,6 +77,9 @@ The proofs are about calls that return, so that the arithmetic never overflows i
   sidestep only if the winner turned aside, and the loser then went toward where he had stood.
 - Proved: nobody is said to have given ground unless he moved back at least 20 cm, away from the
   loser, in the two seconds before the fall began.
+- Proved: the rule that colors a replay makes the beaten man red from his moment until he steadies
+  himself, and makes nobody green unless his soles can hold him. That the gauges and the ring round his
+  feet follow it is only tested.
 - Only tested: how a man's sway is measured, how much is too much before the last tick, which name a
   finish gets beyond that, and that the page plays from the moment. Each of the ten names has a test.
 

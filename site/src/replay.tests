@@ -130,7 +130,7 @@ test "a man who's driven out isn't green when the replay holds at his moment" {
   tab = lose_first_bout()
   expect waits_for(tab, "Balance lost")
   expect tab.texts(css(".clock")) == ["3.76 s"] and tab.count(css(".balance")) == 1
-  expect not shows_green(tab)
+  expect not shows_green(tab) and tab.count(css(".reeling")) == 2
   tab.type("Replay position", "0")
   expect shows_green(tab)
 }

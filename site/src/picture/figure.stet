@@ -2,7 +2,7 @@
 // ends, and the parts of both men are drawn from the furthest to the nearest.
 import ../rules/bout { Side }
 import ../rules/feet { Hand }
-import ../rules/wrestler { Wrestler }
+import ../rules/wrestler { Poise, Wrestler }
 import ./pose { Limb, Torso }
 import ./space { Point, path_through, toward_camera, up }
 
@@ -17,28 +17,29 @@ pub data Detail { path: Text, paint: Paint }
 
 pub data Part { side: Side, nearness: F64, flesh: List<Flesh> = [], details: List<Detail> = [] }
 
-pub fn parts_of(east: Wrestler, west: Wrestler) -> List<Part> {
+pub fn parts_of(east: Wrestler, west: Wrestler, poises: (Poise, Poise)) -> List<Part> {
   (east_torso, west_torso) = (pose.torso_of(east), pose.torso_of(west))
-  parts = body(:east, east, east_torso, west_torso) + body(:west, west, west_torso, east_torso)
+  parts = body(:east, east, poises.0, east_torso, west_torso)
+    + body(:west, west, poises.1, west_torso, east_torso)
   back_to_front(parts)
 }
 
 // One man by himself, with nobody in reach.
 pub fn parts_alone(man: Wrestler) -> List<Part> {
   torso = pose.torso_of(man)
-  back_to_front(body(:east, man, torso, Torso { ..torso, belly: Point { y: 1000.0 } }))
+  back_to_front(body(:east, man, man.poise(), torso, Torso { ..torso, belly: Point { y: 1000.0 } }))
 }
 
 fn back_to_front(parts: [Part]) -> List<Part> {
   parts.sorted_by(part => part.nearness.ordered_bits())
 }
 
-fn body(side: Side, man: Wrestler, torso: Torso, other: Torso) -> List<Part> {
+fn body(side: Side, man: Wrestler, poise: Poise, torso: Torso, other: Torso) -> List<Part> {
   var parts: List<Part> = [
     trunk(side, torso),
     apron(side, torso),
     knot(side, torso),
-    head(side, man, torso),
+    head(side, man, poise, torso),
   ]
   for hand in Hand.all {
     toes = pose.heading(man) + torso.right() * (pose.sign_of(hand) * 0.7)
@@ -121,7 +122,7 @@ fn knot(side: Side, torso: Torso) -> Part {
   Part { side, nearness, details: [line([low, high], :knot)] }
 }
 
-fn head(side: Side, man: Wrestler, torso: Torso) -> Part {
+fn head(side: Side, man: Wrestler, poise: Poise, torso: Torso) -> Part {
   center = torso.head()
 
   // Like an actor, he keeps his chin up and cheats his face toward the audience.
@@ -138,15 +139,15 @@ fn head(side: Side, man: Wrestler, torso: Torso) -> Part {
     side,
     nearness: center.nearness() + 6.0,
     flesh: [flesh(center, center, head_radius * 2.0), flesh(jaw, jaw, head_radius * 1.9)],
-    details: hair + [features(center, face, crown, expression(man))],
+    details: hair + [features(center, face, crown, expression(poise))],
   }
 }
 
 // The lines on the right half of a face, as (across, up) from its middle.
 type Expression = List<List<(F64, F64)>>
 
-fn expression(man: Wrestler) -> Expression {
-  if man.is_falling() {
+fn expression(poise: Poise) -> Expression {
+  if poise == :falling {
     return [
       [(0.2, 0.42), (0.55, 0.3)],
       [(0.38, 0.06), (0.38, -0.1)],
@@ -154,7 +155,7 @@ fn expression(man: Wrestler) -> Expression {
     ]
   }
 
-  if man.poise() == :depending {
+  if poise is :depending | :reeling {
     return [
       [(0.12, 0.1), (0.62, 0.38)],
       [(0.24, -0.08), (0.56, 0.0)],

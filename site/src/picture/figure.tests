@@ -3,7 +3,7 @@ import ../rules/scripted { Script, charge, play }
 test "every tick of a push, a fall and a walk can be drawn" {
   other: Script = each(:stand, :sidestep(1000, 125), :back_away)
   for bout in play(charge, other).frames {
-    parts = parts_of(bout.east, bout.west)
+    parts = parts_of(bout.east, bout.west, (bout.east.poise(), bout.west.poise()))
     expect parts.all(part => part.nearness.is_finite())
     expect not parts.any(part => part.details.any(it => it.path.lower_ascii().contains("nan")))
   }

@@ -2,7 +2,7 @@
 .weight { fill: var(--tone); stroke: #fffaf0; stroke-width: 1.5 }
 .steady { --tone: #1d7a5f }
 .leaning { --tone: #b96a00 }
-.depending, .falling { --tone: #cf2318 }
+.depending, .reeling, .falling { --tone: #cf2318 }
 
 .tether { --tone: #fffaf0; fill: none; stroke: var(--tone); stroke-width: 2.5; stroke-linecap: round }
 .push { --tone: #ffd257 }

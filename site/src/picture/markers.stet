@@ -5,18 +5,18 @@ import ../rules/bout { Bout, Side }
 import ../rules/feet { Hand }
 import ../rules/finish
 import ../rules/vector { Vector }
-import ../rules/wrestler { Wrestler }
+import ../rules/wrestler { Poise, Wrestler }
 import ./frame { pointer_height }
 import ./pose
 import ./space { Point, centimeters, floor_squash, path_through }
 
 // The ring is the ground that his soles cover, and the dot is under his weight.
-pub view Balance(man: Wrestler) {
+pub view Balance(man: Wrestler, poise: Poise) {
   live base = Point.on_floor(man.stance.feet.middle())
   live weight = Point.on_floor(man.position)
   live radius = centimeters(wrestler.base_radius)
 
-  <g class="balance {man.poise().name}">
+  <g class="balance {poise.name}">
     <ellipse transform="translate({@base.drawn()})" rx={@radius} ry={@radius * floor_squash}/>
     <path d={path_through([@base, @weight])}/>
     <ellipse class="weight" transform="translate({@weight.drawn()})" rx="8" ry="5"/>

@@ -1,14 +1,14 @@
 // Draws the two wrestlers.
 import ../rules/roster { Rikishi }
 import ../rules/vector { Vector, whole }
-import ../rules/wrestler { Intent, Wrestler }
+import ../rules/wrestler { Intent, Poise, Wrestler }
 import ./figure { Part }
 import ./space { Point }
 
-pub view Wrestlers(east: Wrestler, west: Wrestler, rival: Rikishi) {
+pub view Wrestlers(east: Wrestler, west: Wrestler, poises: (Poise, Poise), rival: Rikishi) {
   <Shadow man={east}/>
   <Shadow man={west}/>
-  for i, part in figure.parts_of(east, west) key i {
+  for i, part in figure.parts_of(east, west, poises) key i {
     <BodyPart part={part} owner={if part.side == :east { roster.player } else { rival }}/>
   }
 }

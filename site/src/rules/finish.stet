@@ -6,7 +6,7 @@ import ./film { Film, a_fall_lasts }
 import ./glimpse { Glimpse }
 import ./ring { cm }
 import ./vector { Vector }
-import ./wrestler { base_radius, tipping_lean }
+import ./wrestler { Poise, base_radius, tipping_lean }
 
 // A moving weight takes about this many milliseconds' worth of its speed to stop.
 const stopping_ms = 300
@@ -280,6 +280,31 @@ pub fn Finish.of(film: Film) -> Finish? {
   }
 
   Finish { beaten, technique, moment }
+}
+
+// How a replay shows a man in this frame. His lean alone would call him steady while he's being
+// driven back, since his feet keep under him.
+pub fn Finish.poise_in(self, bout: Bout, side: Side) -> Poise {
+  // Nobody looks steady unless his soles can hold him.
+  claim if result == :steady {
+    sway(bout, side).is_within(22 * cm) and bout.man(side).ticks_falling == 0
+  }
+
+  // The beaten man is reeling or falling from his moment on, until he steadies himself.
+  claim if side == @beaten and @moment is some(start) and start <= bout.tick() {
+    result is :reeling | :falling or @recovery is some(end) and end <= bout.tick()
+  }
+
+  poise = bout.man(side).poise()
+  if poise == :falling { return poise }
+  if side == @beaten and @is_off_balance_at(bout.tick()) { return :reeling }
+  if poise == :steady and not sway(bout, side).is_within(base_radius) { :leaning } else { poise }
+}
+
+fn Finish.is_off_balance_at(self, tick: Size) -> Bool {
+  start = @moment else return false
+  has_recovered = @recovery is some(end) and end <= tick
+  start <= tick and not has_recovered
 }
 
 // A man who lost his balance for good comes before one who got it back.

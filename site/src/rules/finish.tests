@@ -169,3 +169,11 @@ test "a man who comes forward and then backs off gave ground, though he ends ahe
   expect film.frames[film.frames.size - 44].west.position.x / cm == 57
   expect Finish.of(film) is some(Finish { beaten: :east, technique: :hikiotoshi, .. })
 }
+
+test "a replay shows a man reeling for just as long as his spell lasts" {
+  film = play(:stand, :sidestep(1000, 150))
+  finish = finish_of(:stand, :sidestep(1000, 150))
+  reeling = film.frames.filter(bout => finish.poise_in(bout, :east) == :reeling)
+  expect reeling == film.frames[178..211]
+  expect not film.frames.any(bout => finish.poise_in(bout, :west) == :reeling)
+}

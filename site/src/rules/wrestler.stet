@@ -73,7 +73,8 @@ pub fn Wrestler.is_falling(self) -> Bool { @ticks_falling > 0 }
 pub fn Wrestler.has_touched_down(self) -> Bool { @ticks_falling >= ticks_to_fall }
 pub fn Wrestler.has_stepped_out(self) -> Bool { @stance.feet.are_out() }
 
-pub type Poise = steady | leaning | depending | falling
+// Only a replay, which knows how the bout ended, can tell that a man was reeling.
+pub type Poise = steady | leaning | depending | reeling | falling
 
 pub fn Wrestler.poise(self) -> Poise {
   if @is_falling() { return :falling }

@@ -24,5 +24,7 @@ b { font: 700 1.05rem var(--font-heading) }
 .fill { display: block; height: 100%; background: var(--tone, #8fc3f5) }
 .steady { --tone: #5fd0a8 }
 .leaning { --tone: #ffd257 }
-.depending, .falling { --tone: #ff6a52 }
+.depending, .reeling, .falling { --tone: #ff6a52 }
+/* A man who's driven back may hardly lean, which leaves no fill to be red. */
+.reeling .track { background: rgb(255 106 82 / 0.4) }
 .weary { margin: 0; padding: 0.2rem 0.6rem; border-radius: 4px; background: #b5382a; font-size: 0.85rem; text-align: center }

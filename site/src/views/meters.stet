@@ -3,12 +3,12 @@
 import ../rules/bout { Bout }
 import ../rules/roster { Rikishi }
 import ../rules/stance { full_breath }
-import ../rules/wrestler { Wrestler, tipping_lean }
+import ../rules/wrestler { Poise, Wrestler, tipping_lean }
 import ../words
 
-pub view Meters(bout: Bout, rival: Rikishi) {
+pub view Meters(bout: Bout, poises: (Poise, Poise), rival: Rikishi) {
   <div class="meters">
-    <Plate who={roster.player} man={bout.east}>
+    <Plate who={roster.player} man={bout.east} poise={poises.0}>
       <Gauge
         label="Your breath"
         word="Breath"
@@ -16,11 +16,11 @@ pub view Meters(bout: Bout, rival: Rikishi) {
       />
     </Plate>
     if bout.east.lean_limit() < tipping_lean { <p class="weary">"Legs are giving out"</p> }
-    <Plate who={rival} man={bout.west}></Plate>
+    <Plate who={rival} man={bout.west} poise={poises.1}></Plate>
   </div>
 }
 
-view Plate(who: Rikishi, man: Wrestler, children: view()) {
+view Plate(who: Rikishi, man: Wrestler, poise: Poise, children: view()) {
   live is_player = who == roster.player
 
   // The gauge is full at the lean that would topple him.
@@ -30,7 +30,7 @@ view Plate(who: Rikishi, man: Wrestler, children: view()) {
     <b>
       if @is_player { "You" } else { {words.name_of(who)} }
     </b>
-    <div class={man.poise().name}>
+    <div class={poise.name}>
       <Gauge label={if @is_player { "Your lean" } else { "His lean" }} word="Lean" percent={@lean}/>
     </div>
     children()

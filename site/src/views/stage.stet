@@ -9,6 +9,7 @@ import ../replay
 import ../contest { Contest }
 import ../ringside
 import ../rules/bout { Bout, Side }
+import ../rules/wrestler { Poise }
 import ./meters { Meters }
 
 const replay_zoom = 1.35
@@ -19,6 +20,8 @@ pub view Stage(contest: Contest) {
   } else {
     contest.film.now()
   }
+
+  live poises = (poise_of(contest, @shown, :east), poise_of(contest, @shown, :west))
 
   <div class="stage">
     // The hall has a layer of its own, so that the crowd isn't painted again for every frame.
@@ -34,14 +37,21 @@ pub view Stage(contest: Contest) {
       on.pointerup={controls.lift(event)}
       on.pointercancel={controls.lift(event)}
     >
-      <Scene contest={contest} bout={@shown}/>
+      <Scene contest={contest} bout={@shown} poises={@poises}/>
     </svg>
-    <Meters bout={@shown} rival={contest.card.opponent}/>
+    <Meters bout={@shown} poises={@poises} rival={contest.card.opponent}/>
     <div class="call" role="status"><Call contest={contest}/></div>
   </div>
 }
 
-view Scene(contest: Contest, bout: Bout) {
+fn poise_of(contest: Contest, bout: Bout, side: Side) -> Poise {
+  match contest.finish {
+    some(finish) if ringside.phase == :reviewing => finish.poise_in(bout, side)
+    else => bout.man(side).poise()
+  }
+}
+
+view Scene(contest: Contest, bout: Bout, poises: (Poise, Poise)) {
   live is_replay = ringside.phase == :reviewing
   live winner: Side? = if bout.verdict() is some(:won(side)) { side } else { none }
 
@@ -49,12 +59,12 @@ view Scene(contest: Contest, bout: Bout) {
     <Referee winner={@winner}/>
     for side in Side.all {
       <Fault man={bout.man(side)}/>
-      if not @is_replay { <Balance man={bout.man(side)}/> }
+      if not @is_replay { <Balance man={bout.man(side)} poise={poise_of(contest, bout, side)}/> }
     }
-    <Wrestlers east={bout.east} west={bout.west} rival={contest.card.opponent}/>
+    <Wrestlers east={bout.east} west={bout.west} poises={poises} rival={contest.card.opponent}/>
     if contest.finish is some(finish) {
       if @is_replay and bout.verdict() is none {
-        <Balance man={bout.man(finish.beaten)}/>
+        <Balance man={bout.man(finish.beaten)} poise={poise_of(contest, bout, finish.beaten)}/>
         <Sway bout={bout} side={finish.beaten}/>
       }
     } else {

@@ -61,7 +61,10 @@ view Chart(film: Film, rival: Rikishi) {
 fn trace_of(frames: [Bout], side: Side) -> Text {
   var points = List<Text>()
   for tick in 0..frames.size by frames.size.ceil_div(most_points) {
-    points.push("{tick},{min(finish.sway(frames[tick], side).length() / cm, deepest_sway)}")
+    // A man whose legs give out may fall with hardly any sway, but he still belongs in the red.
+    least = if frames[tick].man(side).is_falling() { tipping_lean } else { 0 }
+    sway = max(finish.sway(frames[tick], side).length(), least)
+    points.push("{tick},{min(sway / cm, deepest_sway)}")
   }
 
   points.join(" ")
