@@ -59,7 +59,9 @@ view Scene(contest: Contest, bout: Bout, poises: (Poise, Poise)) {
     <Referee winner={@winner}/>
     for side in Side.all {
       <Fault man={bout.man(side)}/>
-      if not @is_replay { <Balance man={bout.man(side)} poise={poise_of(contest, bout, side)}/> }
+      if not @is_replay {
+        <Balance man={bout.man(side)} poise={poise_of(contest, bout, side)}/>
+      }
     }
     <Wrestlers east={bout.east} west={bout.west} poises={poises} rival={contest.card.opponent}/>
     if contest.finish is some(finish) {

@@ -1,0 +1,31 @@
+import test_tabs { BoundingBox, BrowserTab, css }
+import ../playing { fight_holding, open_page, waits_for }
+
+with test_tabs
+
+// The camera then jumps to its place, so that a test needn't wait for it.
+fn still_page() -> BrowserTab {
+  tab = open_page()
+  tab.set_reduced_motion(true)
+  tab
+}
+
+fn is_inside(inner: BoundingBox, outer: BoundingBox) -> Bool {
+  outer.x <= inner.x <= inner.x + inner.width <= outer.x + outer.width
+    and outer.y <= inner.y <= inner.y + inner.height <= outer.y + outer.height
+}
+
+fn is_referee_cut(tab: BrowserTab) -> Bool {
+  stage = tab.bounding_box(css(".stage"))
+  plates = tab.bounding_boxes(css(".plate"))
+  tab.bounding_boxes(css(".referee")).any(referee => {
+    not is_inside(referee, stage) or plates.any(plate => plate.overlaps(referee))
+  })
+}
+
+test "the referee isn't cut in two when the replay holds" {
+  tab = still_page()
+  fight_holding(tab, [])
+  expect waits_for(tab, "Balance lost")
+  expect not is_referee_cut(tab)
+}
