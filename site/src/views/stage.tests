@@ -29,3 +29,19 @@ test "the referee isn't cut in two when the replay holds" {
   expect waits_for(tab, "Balance lost")
   expect not is_referee_cut(tab)
 }
+
+test "wherever a replay's camera goes, on any screen, the referee is whole or gone" {
+  set_time_limit(120s)
+  tab = still_page()
+  fight_holding(tab, [each("left", "up", "down")])
+  for (width, height) in [(1280, 800), (390, 800), (844, 390)] {
+    tab.resize(width, height)
+    for tick in [0, 60, 120] {
+      tab.type("Replay position", "{tick}")
+      expect not is_referee_cut(tab)
+    }
+  }
+
+  tab.click("Continue")
+  expect tab.count(css(".referee")) == 1 and not is_referee_cut(tab)
+}
