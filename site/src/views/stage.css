@@ -2,7 +2,8 @@
 svg { position: absolute; inset: 0; width: 100%; height: 100%; touch-action: none; cursor: crosshair }
 
 .backdrop { will-change: transform }
-.camera { transition: scale 0.5s ease-out, translate 0.5s ease-out }
+/* It cuts back to the whole ring, so that the referee returns all at once. */
+.camera.close { transition: scale 0.5s ease-out, translate 0.5s ease-out }
 
 .call { position: absolute; inset: auto 0 4%; display: grid; place-items: center; pointer-events: none }
 
@@ -25,4 +26,4 @@ svg { position: absolute; inset: 0; width: 100%; height: 100%; touch-action: non
 }
 
 @keyframes arrive { from { opacity: 0; scale: 1.3 } }
-@media (prefers-reduced-motion: reduce) { .call p, .camera { animation: none; transition: none } }
+@media (prefers-reduced-motion: reduce) { .call p, .camera.close { animation: none; transition: none } }

@@ -56,7 +56,8 @@ view Scene(contest: Contest, bout: Bout, poises: (Poise, Poise)) {
   live winner: Side? = if bout.verdict() is some(:won(side)) { side } else { none }
 
   <Camera bout={bout}>
-    <Referee winner={@winner}/>
+    // The replay's close view has no room for him.
+    if not @is_replay { <Referee winner={@winner}/> }
     for side in Side.all {
       <Fault man={bout.man(side)}/>
       if not @is_replay {
@@ -82,7 +83,12 @@ view Camera(bout: Bout, children: view()) {
   live zoom = if @is_close { replay_zoom } else { 1.0 }
   live shift = if @is_close { @middle * -replay_zoom } else { Point {} }
 
-  <g class="camera" style.scale={@zoom} style.translate="{@shift.x}px {@shift.screen_y()}px">
+  <g
+    class="camera"
+    class.close={@is_close}
+    style.scale={@zoom}
+    style.translate="{@shift.x}px {@shift.screen_y()}px"
+  >
     children()
   </g>
 }

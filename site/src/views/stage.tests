@@ -16,11 +16,10 @@ fn is_inside(inner: BoundingBox, outer: BoundingBox) -> Bool {
 }
 
 fn is_referee_cut(tab: BrowserTab) -> Bool {
-  stage = tab.bounding_box(css(".stage"))
-  plates = tab.bounding_boxes(css(".plate"))
-  tab.bounding_boxes(css(".referee")).any(referee => {
-    not is_inside(referee, stage) or plates.any(plate => plate.overlaps(referee))
-  })
+  if tab.count(css(".referee")) == 0 { return false }
+  referee = tab.bounding_box(css(".referee"))
+  not is_inside(referee, tab.bounding_box(css(".stage")))
+    or tab.bounding_boxes(css(".plate")).any(plate => plate.overlaps(referee))
 }
 
 test "the referee isn't cut in two when the replay holds" {
