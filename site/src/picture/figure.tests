@@ -1,4 +1,7 @@
+import ../rules/roster { Rikishi, build_of }
 import ../rules/scripted { Script, charge, play }
+import ../rules/vector { Vector }
+import ../rules/wrestler { Intent }
 
 test "every tick of a push, a fall and a walk can be drawn" {
   other: Script = each(:stand, :sidestep(1000, 125), :back_away)
@@ -19,4 +22,35 @@ test "a wrestler's ankles are drawn over the feet that the rules judge" {
 test "a man who has touched down is drawn with his belly on the clay" {
   torso = pose.torso_of(play(charge, :sidestep(0, 0)).now().east)
   expect torso.belly.z.is_near(torso.radius, 0.01)
+}
+
+// A man who has come up out of his crouch, and faces this way.
+fn standing(who: Rikishi, facing: Vector, is_sinking: Bool) -> Wrestler {
+  var man = Wrestler(build_of(who), Vector {}, facing.direction())
+  for _ in 0..30 { man = man.next(Intent { is_sinking }, facing, Vector {}) }
+  man
+}
+
+fn area_of(path: Str) -> F64 {
+  numbers = path.words().list().filter_map(word => word.to_float())
+  var twice = 0.0
+  for i in 0..numbers.size by 2 {
+    next = (i + 2) % numbers.size
+    twice += numbers[i] * numbers[next + 1] - numbers[next] * numbers[i + 1]
+  }
+
+  twice.abs() / 2.0
+}
+
+// How much of his belly, as it's drawn, is the color of his belt.
+fn belt_share(man: Wrestler) -> F64 {
+  torso = pose.torso_of(man)
+  details = trunk(:east, torso).details
+  belt = details.filter(it => it.paint == :belt).sum(it => area_of(it.path))
+  bare = details.filter(it => it.paint == :bare).sum(it => area_of(it.path))
+  (belt - bare) / (3.14 * torso.radius * torso.radius)
+}
+
+test "a champion who faces the camera shows his belt" {
+  expect belt_share(standing(:aozora, Vector { y: 1000 }, false)) > 0.2
 }
