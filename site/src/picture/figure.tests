@@ -54,3 +54,11 @@ fn belt_share(man: Wrestler) -> F64 {
 test "a champion who faces the camera shows his belt" {
   expect belt_share(standing(:aozora, Vector { y: 1000 }, false)) > 0.2
 }
+
+test "every man shows his belt, whichever way he faces and however low he is" {
+  facing = Vector { x: each(-1000, 0, 1000), y: each(-1000, 1, 400, 1000) }
+  for who in Rikishi.all {
+    expect belt_share(standing(who, facing, false)) > 0.2
+    expect belt_share(standing(who, facing, true)) > 0.2
+  }
+}
