@@ -86,8 +86,8 @@ fn arm(side: Side, limb: Limb, torso: Torso) -> Part {
 fn trunk(side: Side, torso: Torso) -> Part {
   across = torso.right() * (torso.radius * 0.28)
 
-  // The belt sits under the belly, so it's lower in front.
-  belt_axis = (-torso.spine - torso.front * 0.3).unit()
+  // The belt passes between his legs in front, and leaves only his seat bare.
+  seat = (belt_axis(torso) - torso.front * 0.35).unit()
   Part {
     side,
     nearness: torso.belly.nearness(),
@@ -96,18 +96,24 @@ fn trunk(side: Side, torso: Torso) -> Part {
       flesh(torso.chest() - across, torso.chest() + across, torso.radius * 1.5),
     ],
     details: [
-      cap(torso.belly, torso.radius, belt_axis, 0.0, :belt),
-      cap(torso.belly, torso.radius, belt_axis, 0.5, :bare),
+      cap(torso.belly, torso.radius, belt_axis(torso), 0.0, :belt),
+      cap(torso.belly, torso.radius, seat, 0.65, :bare),
     ],
   }
 }
 
+// The belt sits under the belly, so it's lower in front. The camera looks down, and would lose it
+// there, so its near side rides up as he turns that way.
+fn belt_axis(torso: Torso) -> Point {
+  (-torso.spine - torso.front * 0.2 + Point { y: 0.3 * (1.0 + torso.front.y) }).unit()
+}
+
 // The stiff cords that hang from the front of the belt.
 fn apron(side: Side, torso: Torso) -> Part {
-  waist = torso.belly - torso.spine * (torso.radius * 0.45)
+  waist = torso.belly + belt_axis(torso) * (torso.radius * 0.35)
   cords = [-0.5, -0.25, 0.0, 0.25, 0.5].map(spread => {
-    outward = (torso.front + torso.right() * spread).unit()
-    top = waist + outward * (torso.radius * 0.88)
+    outward = (torso.front + torso.right() * spread).square_to(belt_axis(torso))
+    top = waist + outward * (torso.radius * 0.93)
     path_through([top, (top + outward * 6.0).at_height(max(top.z - 26.0, 0.0))])
   })
 
