@@ -44,3 +44,17 @@ test "wherever a replay's camera goes, on any screen, the referee is whole or go
   tab.click("Continue")
   expect tab.count(css(".referee")) == 1 and not is_referee_cut(tab)
 }
+
+// A line's box is about a fifth taller than the size of its letters.
+fn is_legible(tab: BrowserTab, target: Str) -> Bool {
+  tab.bounding_boxes(target).all(line => line.height >= 12.0 * 1.2)
+}
+
+test "on a phone, the word at the pointer and the replay's label are at least 12 pixels" {
+  tab = still_page()
+  tab.resize(390, 800)
+  expect is_legible(tab, css(".tether text"))
+  fight_holding(tab, [])
+  expect waits_for(tab, "Balance lost")
+  expect is_legible(tab, css(".sway text"))
+}
