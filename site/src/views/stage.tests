@@ -58,3 +58,18 @@ test "on a phone, the word at the pointer and the replay's label are at least 12
   expect waits_for(tab, "Balance lost")
   expect is_legible(tab, css(".sway text"))
 }
+
+test "every word in the ring is legible and whole on a phone, whichever way up it's held" {
+  set_time_limit(120s)
+  (width, height) = each((390, 800), (360, 640), (844, 390))
+  words = css(".stage text")
+  tab = still_page()
+  tab.resize(width, height)
+  expect is_legible(tab, words)
+
+  // He's far from the other man when he goes, which puts his label near the side of the picture.
+  fight_holding(tab, ["shift", "left"])
+  expect waits_for(tab, "Balance lost")
+  expect is_legible(tab, words)
+  expect is_inside(tab.bounding_box(words), tab.bounding_box(css(".stage")))
+}
