@@ -112,6 +112,8 @@ controls and all that's drawn are only tested. No test listens to the sound or s
 - If another tab moves the tournament on or starts it over during a bout, that bout isn't scored or
   studied. Its result says that it doesn't count, and why, and it's still replayed. A bout that did
   count never says so. That's only tested.
+- A replay leaves out the referee. On a screen that's 390 wide, the words in the ring are at least 12
+  pixels.
 - A bout that's cut short by a reload starts again, since an accident shouldn't cost a bout.
 
 ## The code

@@ -30,3 +30,9 @@ text {
 
 .fault { fill: rgb(207 35 24 / 0.35); stroke: #cf2318; stroke-width: 3; animation: spread 0.3s ease-out }
 @keyframes spread { from { scale: 0.2 } }
+
+/* These sizes shrink with the picture, which on a phone is as little as half its size. */
+@media (max-width: 36rem), (max-height: 30rem) {
+  text { font-size: 25px; stroke-width: 6 }
+  .sway text { font-size: 20px; stroke-width: 5 }
+}

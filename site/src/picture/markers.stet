@@ -53,7 +53,7 @@ pub view Sway(bout: Bout, side: Side) {
       <path class="plumb" d={path_through([@base, @needed])}/>
       <g transform="translate({@needed.drawn()})">
         <path class="cross" d="M -7 -4 l 14 8 M -7 4 l 14 -8"/>
-        <text y="20">"Feet needed here"</text>
+        <text y="9" dy="1em">"Feet needed here"</text>
       </g>
     }
   </g>

@@ -69,7 +69,7 @@ test "every word in the ring is legible and whole on a phone, whichever way up i
 
   // He's far from the other man when he goes, which puts his label near the side of the picture.
   fight_holding(tab, ["shift", "left"])
-  expect waits_for(tab, "Balance lost")
+  tab.type("Replay position", "155")
   expect is_legible(tab, words)
   expect is_inside(tab.bounding_box(words), tab.bounding_box(css(".stage")))
 }
