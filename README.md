@@ -70,9 +70,10 @@ The proofs are about calls that return, so that the arithmetic never overflows i
   lost his balance for good no later than the other. If he ended off balance, its moment starts that
   last unbroken run, and is never later than the start of his fall.
 - Proved: a man who's pushed out within a second of being off balance toward the edge always has a
-  moment. If he had steadied himself by the end, it starts the last such spell. He has none, or is
-  said to have steadied himself, only if he ended able to stop by pressing within 22 cm of the middle
-  of his stance.
+  moment, though a tie may show the other man's. If he had steadied himself by the end, it starts the
+  last such spell.
+- Proved: a man has no moment, or is said to have steadied himself, only if he ended able to stop by
+  pressing within 22 cm of the middle of his stance.
 - Proved: the referee never says that a man who fell stepped out, or the reverse. He credits a
   sidestep only if the winner turned aside, and the loser then went toward where he had stood.
 - Proved: nobody is said to have given ground unless he moved back at least 20 cm, away from the
@@ -84,8 +85,9 @@ The proofs are about calls that return, so that the arithmetic never overflows i
   finish gets beyond that, and that the page plays from the moment. Each of the ten names has a test.
 
 It's also proved that nobody is paired with himself, or fights on in a playoff that he has lost, and
-that no button starts the tournament over without a yes. The rest of the schedule, saving, the
-controls and all that's drawn are only tested. No test listens to the sound or sees a CSS animation.
+that no button starts the tournament over without a yes. The rest of the schedule, saving, the notice
+that a bout doesn't count, the controls and all that's drawn are only tested. No test listens to the
+sound or sees a CSS animation.
 
 ## What the brief left open
 
@@ -111,7 +113,7 @@ controls and all that's drawn are only tested. No test listens to the sound or s
   drill isn't. If the save can't be read, a new tournament begins.
 - If another tab moves the tournament on or starts it over during a bout, that bout isn't scored or
   studied. Its result says that it doesn't count, and why, and it's still replayed. A bout that did
-  count never says so. That's only tested.
+  count never says so.
 - A replay leaves out the referee. On a screen that's 390 wide, the words in the ring are at least 12
   pixels.
 - A bout that's cut short by a reload starts again, since an accident shouldn't cost a bout.
