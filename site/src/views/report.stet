@@ -14,7 +14,11 @@ pub view Report(contest: Contest, finish: Finish) {
   live loser = subject(if finish.beaten == :east { player } else { @rival })
   live winner = subject(if finish.beaten == :east { @rival } else { player })
   live end = seconds_at(replay.last_tick)
-  live overtaken_by = if contest.card.occasion is :tournament(_) { season.overtaken_by } else { none }
+  live overtaken_by = if contest.card.occasion is :tournament(_) {
+    season.overtaken_by
+  } else {
+    none
+  }
 
   <section class="paper" aria-label="Result">
     if contest.film.verdict() is some(:tied) {
