@@ -1,7 +1,7 @@
 # At the Edge of the Ring
 
-A sumo game in a web page, drawn in SVG. You shift a wrestler's weight through a seven-day
-tournament, leaning on rivals who study your bouts and may give way at any moment. Each result
+A sumo game in a web page, drawn in SVG. You shift a wrestler's weight through a career of seven-day
+tournaments, leaning on rivals who study your bouts and may give way at any moment. Each result
 replays the moment when balance was lost.
 
 It's written in Stet, whose pages are experimental. It has only been tried in Chromium.
@@ -18,6 +18,32 @@ It's written in Stet, whose pages are experimental. It has only been tried in Ch
   uses breath.
 - When a man's lean turns red, the other is holding him up. That's the time to give way.
 - Practice has three drills. P pauses, R replays, M mutes and ? opens the help.
+
+## A career
+
+The ranks are Maegashira 4, 3, 2 and 1, Komusubi, Sekiwake, Ozeki and Yokozuna. You start at the
+bottom, and the rivals fill the rest, from Mochiyama up to Shirotaka. Later on, men may share a rank.
+It gives nobody any strength. Once there's a champion, all eight move by their wins in the seven days:
+
+- Six or seven wins is two steps up, and four or five is one. Two or three is one step down, and fewer
+  is two. Nobody goes below Maegashira 4, or above Ozeki by these steps.
+- A man who fought as Ozeki and takes the cup becomes Yokozuna, and a Yokozuna never drops.
+- An Ozeki with a losing record stays, and is marked kadoban. A second in a row makes him Sekiwake, and
+  a winning record clears the mark.
+
+**Next tournament** asks nothing. You meet your rivals from the lowest rank to the highest, and equals
+in the order of the first tournament. Each man's study carries over, for as many bouts as he remembers.
+
+**Career** pauses a bout, and lists the finished tournaments, newest first. It also has your cups, your
+highest rank, and your wins and losses against each rival. Those count each bout as it ends, playoffs
+included, but no ties, drills or bouts that didn't count.
+
+**New career** erases everything, after a yes. There's no other way out of a bad tournament. A save
+from before there were careers is the first tournament of one, where it stood.
+
+**Rivals catch on to circling.** A man who spends a bout going round the other or keeping away, and not
+pushing, is seen to keep away. A single sidestep out of a push isn't that. A rival who believes it
+stops throwing himself after that man, but still comes for him, and the result says so.
 
 ## The rules that it keeps
 
@@ -114,6 +140,7 @@ sound or sees a CSS animation.
 - If another tab moves the tournament on or starts it over during a bout, that bout isn't scored or
   studied. Its result says that it doesn't count, and why, and it's still replayed. A bout that did
   count never says so.
+- Where the winner would hide the beaten man in a replay, the beaten man shows through him.
 - A replay leaves out the referee. On a screen that's 390 wide, the words in the ring are at least 12
   pixels.
 - A bout that's cut short by a reload starts again, since an accident shouldn't cost a bout.
