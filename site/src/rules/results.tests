@@ -1,0 +1,28 @@
+// Results that are made up and not fought, for other tests to use.
+import ./roster { Rikishi }
+import ./schedule { Pairing, Win }
+
+// The seven days of a first tournament, in which `beats` says who wins.
+pub fn seven_days(beats: fn(Rikishi, Rikishi) -> Bool) -> List<Win> {
+  var wins = List<Win>()
+  while wins.size < 28 and schedule.next_pairing(wins) is some(Pairing { east, west }) {
+    (winner, loser) = if beats(east, west) { (east, west) } else { (west, east) }
+    wins.push(Win { winner, loser })
+  }
+
+  wins
+}
+
+table victims_of(rikishi: Rikishi) -> List<Rikishi> {
+  :aozora    => [:mochiyama, :inoshishi, :yanagi, :iwakabe, :kitsunebi, :kaminari, :shirotaka]
+  :yanagi    => [:mochiyama, :inoshishi, :iwakabe, :kitsunebi, :kaminari, :shirotaka]
+  :mochiyama => [:inoshishi, :iwakabe, :kitsunebi, :kaminari]
+  :kitsunebi => [:inoshishi, :iwakabe, :kaminari]
+  :kaminari  => [:inoshishi, :iwakabe, :shirotaka]
+  :shirotaka => [:mochiyama, :inoshishi, :kitsunebi]
+  :inoshishi => [:iwakabe]
+  :iwakabe   => [:shirotaka]
+}
+
+// The player wins 7, Yanagi 6, Mochiyama 4, Kitsunebi, Kaminari and Shirotaka 3, and the others 1.
+pub fn upsets() -> List<Win> { seven_days((one, other) => victims_of(one).has(other)) }
