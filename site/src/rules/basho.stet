@@ -2,6 +2,7 @@
 import json { Json }
 import ./film { Film }
 import ./habits { Habits, Reading }
+import ./ranks { Banzuke }
 import ./rival { Plan }
 import ./roster { Rikishi, build_of, player, style_of }
 import ./schedule { Pairing, Win }
@@ -17,6 +18,8 @@ pub type Basho {
   latest_ticks: u16 = 0,
   // This tells it from an earlier tournament that had come to the very same point.
   restarts: Int = 0,
+  // The ranks that they fight at, which stay as they are even once it's over.
+  pub readonly banzuke: Banzuke = Banzuke(),
 }
 
 pub Basho is Json
@@ -28,7 +31,7 @@ pub fn Basho.restarted(self) -> Basho {
   claim result.wins.is_empty() and result.sightings.is_empty()
   claim result.change_since(self) == some(:started_over)
 
-  Basho { restarts: @restarts + 1 }
+  Basho { ..Basho(), restarts: @restarts + 1 }
 }
 
 pub type Change = moved_on | started_over
@@ -44,7 +47,7 @@ pub fn Basho.change_since(self, before: Basho) -> Change? {
   if is_same_one { :moved_on } else { :started_over }
 }
 
-pub fn Basho.next_pairing(self) -> Pairing? { schedule.next_pairing(@wins) }
+pub fn Basho.next_pairing(self) -> Pairing? { schedule.next_pairing(@wins, @banzuke.lineup()) }
 
 pub fn Basho.habits_of(self, rikishi: Rikishi) -> List<Habits> {
   @sightings.filter(it => it.rikishi == rikishi).map(it => it.habits)

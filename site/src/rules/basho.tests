@@ -67,7 +67,7 @@ const tying_pair = Pairing { east: :yanagi, west: :kitsunebi }
 // A search found that these two tie, given this to study and this timing.
 fn before_rivals_tie() -> Basho {
   var wins = List<Win>()
-  while schedule.next_pairing(wins) is some(due) and due != tying_pair {
+  while schedule.next_pairing(wins, Banzuke().lineup()) is some(due) and due != tying_pair {
     wins.push(Win { winner: due.east, loser: due.west })
   }
 

@@ -1,7 +1,7 @@
 // The ranks, and how a tournament moves a man through them.
 import json { Json }
 import ./roster { Rikishi }
-import ./schedule { Win }
+import ./schedule { Lineup, Win }
 
 // These run from the lowest to the highest.
 pub type Rank =
@@ -67,6 +67,8 @@ pub fn Banzuke.new() -> Banzuke {
 }
 
 pub fn Banzuke.place_of(self, rikishi: Rikishi) -> Place { @places[Int(rikishi)] }
+
+pub fn Banzuke.lineup(self) -> Lineup { Lineup.by(rikishi => Int(@place_of(rikishi).rank)) }
 
 // Nobody moves until there's a champion, and then all eight do.
 pub fn Banzuke.after(self, wins: [Win]) -> Banzuke {

@@ -68,3 +68,9 @@ test "a playoff has to be over before anyone moves, and its wins are no steps" {
   expect Banzuke().after(wins).place_of(:aozora).rank == :maegashira_2
   expect Banzuke().after(wins).place_of(:kaminari) == ozeki
 }
+
+test "the player meets his rivals from the lowest rank up, and equals in the roster's order" {
+  expect Banzuke().lineup().rivals == Rikishi.all[1..]
+  expect Banzuke().after(results.upsets()).lineup().rivals
+    == [:inoshishi, :mochiyama, :iwakabe, :kitsunebi, :yanagi, :kaminari, :shirotaka]
+}

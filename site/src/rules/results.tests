@@ -1,11 +1,13 @@
 // Results that are made up and not fought, for other tests to use.
+import ./ranks { Banzuke }
 import ./roster { Rikishi }
 import ./schedule { Pairing, Win }
 
 // The seven days of a first tournament, in which `beats` says who wins.
 pub fn seven_days(beats: fn(Rikishi, Rikishi) -> Bool) -> List<Win> {
   var wins = List<Win>()
-  while wins.size < 28 and schedule.next_pairing(wins) is some(Pairing { east, west }) {
+  while wins.size < 28
+      and schedule.next_pairing(wins, Banzuke().lineup()) is some(Pairing { east, west }) {
     (winner, loser) = if beats(east, west) { (east, west) } else { (west, east) }
     wins.push(Win { winner, loser })
   }

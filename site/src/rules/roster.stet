@@ -5,7 +5,7 @@ import ./rival { Opening, Plan }
 import ./stance { Build }
 import ./vector { Share }
 
-// The player comes first, and then his rivals in the order that he meets them.
+// The player comes first, and then his rivals in the order that he first meets them.
 pub type Rikishi =
   | aozora
   | mochiyama

@@ -1,5 +1,5 @@
 // Who fights whom. Everyone meets everyone over seven days, and those who share the most wins then
-// fight a playoff. All of it follows from the list of results.
+// fight a playoff. All of it follows from the list of results, and the order of the rivals.
 import json { Json }
 import ./roster { Rikishi, player }
 
@@ -15,24 +15,37 @@ pub Win is Json
 
 pub fn Win.involves(self, rikishi: Rikishi) -> Bool { @winner == rikishi or @loser == rikishi }
 
-// Picture the seven rivals round a table. Each day the player takes on the next one, and the
-// others pair off across the table from there.
-fn regular_pairing(bout: Int) -> Pairing {
-  (day, offset) = (bout / bouts_a_day, bout % bouts_a_day)
-  east = if offset == 0 { player } else { rival_at(day - offset) }
-  Pairing { east, west: rival_at(day + offset) }
+// The seven rivals, in the order that the player meets them.
+pub type Lineup { pub readonly rivals: List<Rikishi> }
+  claim @rivals.size == days and not @rivals.has(player)
+  claim every later in 0..days {
+    every earlier in 0..later { @rivals[earlier] != @rivals[later] }
+  }
+
+// They go from the lowest to the highest, and equals keep the roster's order.
+pub fn Lineup.by(height: pure fn(Rikishi) -> Int) -> Lineup {
+  Lineup { rivals: Rikishi.all[1..].sorted_by(height) }
 }
 
-fn rival_at(seat: Int) -> Rikishi { Rikishi.all[1 + seat.floor_mod(days)] }
+// Picture the seven rivals round a table. Each day the player takes on the next one, and the
+// others pair off across the table from there.
+fn Lineup.pairing(self, bout: Int) -> Pairing {
+  (day, offset) = (bout / bouts_a_day, bout % bouts_a_day)
+  east = if offset == 0 { player } else { @at(day - offset) }
+  Pairing { east, west: @at(day + offset) }
+}
+
+fn Lineup.at(self, seat: Int) -> Rikishi { @rivals[seat.floor_mod(days)] }
 
 // This is none once there's a champion.
-pub fn next_pairing(wins: [Win]) -> Pairing? {
+pub fn next_pairing(wins: [Win], lineup: Lineup) -> Pairing? {
+  claim result is none or champion(wins) is none
   claim if result is some(Pairing { east, west }) { east != west and west != player }
   claim if result is some(Pairing { east, west }) {
     not is_knocked_out(wins, east) and not is_knocked_out(wins, west)
   }
 
-  if wins.size < regular_bouts { return regular_pairing(wins.size) }
+  if wins.size < regular_bouts { return lineup.pairing(wins.size) }
 
   // In a playoff, those who have fought least go next.
   waiting = contenders(wins).sorted_by(rikishi => playoff(wins).count(win => win.involves(rikishi)))
@@ -50,7 +63,7 @@ pub fn day_after(wins: [Win]) -> Int? {
 }
 
 pub fn champion(wins: [Win]) -> Rikishi? {
-  if next_pairing(wins) is none { contenders(wins).first() } else { none }
+  if wins.size >= regular_bouts and contenders(wins) is [only] { only } else { none }
 }
 
 // One man's bouts, without the playoff. Each is true if he won it.

@@ -1,7 +1,9 @@
+const roster_order = Lineup.by(_ => 0)
+
 // Plays a whole tournament, in which each bit of `upsets` gives one bout to the west side.
-fn played_out(upsets: u64) -> List<Win> {
+fn played_out(upsets: u64, lineup: Lineup = roster_order) -> List<Win> {
   var wins = List<Win>()
-  while next_pairing(wins) is some(Pairing { east, west }) {
+  while next_pairing(wins, lineup) is some(Pairing { east, west }) {
     expect west != player and east != west and champion(wins) is none
     is_upset = (upsets >> wins.size) % 2 == 1
     wins.push(
@@ -12,8 +14,10 @@ fn played_out(upsets: u64) -> List<Win> {
   wins
 }
 
-test "everyone fights once a day, and meets everyone else once" {
-  wins = played_out(0)[..28].list()
+test "everyone fights once a day, and meets everyone else once" (heights: [u8; 8]) {
+  lineup = Lineup.by(rikishi => Int(heights[Int(rikishi)]))
+  wins = played_out(0, lineup: lineup)[..28].list()
+  expect wins.filter(win => win.involves(player)).map(win => win.loser) == lineup.rivals
   for one in Rikishi.all {
     expect wins.chunks(4).all(day => day.count(win => win.involves(one)) == 1)
     for other in Rikishi.all {
@@ -45,7 +49,7 @@ test "the champion has the most wins, and all who share them but him lose in the
 test "in a playoff, nobody fights again while another man waits for his first bout" {
   // The player loses every bout, and each rival beats the three who come after him round the table.
   var wins = List<Win>()
-  while next_pairing(wins) is some(Pairing { east, west }) {
+  while next_pairing(wins, roster_order) is some(Pairing { east, west }) {
     is_east_win = east != player and (Int(west) - Int(east)).floor_mod(7) <= 3
     wins.push(
       if is_east_win {

@@ -1,24 +1,16 @@
 import json
 import test_tabs { BrowserTab, css }
 import ../playing { move_on, open_page, point_to, standings, start_bout, waits_for }
-import ../rules/schedule { Pairing, Win }
+import ../rules/results
 
 with test_tabs
 
 // In this tournament, the later man in the roster has won each bout, except
 // that the player beat everyone but `conqueror`.
 fn page_after_seven_days(conqueror: Rikishi?) -> BrowserTab {
-  var wins = List<Win>()
-  while wins.size < 28 and schedule.next_pairing(wins) is some(Pairing { east, west }) {
-    is_east_win = if east == player { conqueror != west } else { Int(east) > Int(west) }
-    wins.push(
-      if is_east_win {
-        Win { winner: east, loser: west }
-      } else {
-        Win { winner: west, loser: east }
-      }
-    )
-  }
+  wins = results.seven_days((east, west) => {
+    if east == player { conqueror != west } else { Int(east) > Int(west) }
+  })
 
   tab = open_page()
   tab.store(:local, "basho", json.fill(`{"wins": ?}`, wins))
