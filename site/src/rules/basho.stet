@@ -1,8 +1,10 @@
-// A tournament: its results so far, and what the wrestlers have seen of each other in it.
+// A tournament: its results so far, what the wrestlers have seen of each other, and the career that
+// led up to it.
 import json { Json }
+import ./career { Career }
 import ./film { Film }
 import ./habits { Habits, Reading }
-import ./ranks { Banzuke }
+import ./ranks { Banzuke, Rank }
 import ./rival { Plan }
 import ./roster { Rikishi, build_of, player, style_of }
 import ./schedule { Pairing, Win }
@@ -12,23 +14,85 @@ pub Sighting is Json
 
 pub type Basho {
   pub readonly wins: List<Win> = [],
-  // Each completed bout, even a tied one, adds a sighting of each man.
+  // Each completed bout, even a tied one, adds a sighting of each man. The first are those that
+  // are remembered from earlier tournaments.
   pub readonly sightings: List<Sighting> = [],
   // The length of the latest bout, which gives the rivals' timing some variety.
   latest_ticks: u16 = 0,
-  // This tells it from an earlier tournament that had come to the very same point.
+  // This tells it from one in an earlier career that had come to the very same point.
   restarts: Int = 0,
   // The ranks that they fight at, which stay as they are even once it's over.
   pub readonly banzuke: Banzuke = Banzuke(),
+  // The player's record as it stood before the first day.
+  earlier: Career = Career(),
 }
 
 pub Basho is Json
 
 pub fn Basho.new() -> Basho { Basho {} }
 
-// A new tournament to take this one's place.
+pub fn Basho.number(self) -> Int { @earlier.finished.size + 1 }
+
+// The new ranks and the record are worked out from the results each time, and saved only as the
+// start of the next tournament. So nothing can enter a result in them twice, or leave one out.
+pub fn Basho.latest_banzuke(self) -> Banzuke { @banzuke.after(@wins) }
+
+pub fn Basho.career(self) -> Career { @earlier.including(@wins, @banzuke.place_of(player).rank) }
+
+pub fn Basho.highest_rank(self) -> Rank {
+  var highest = @latest_banzuke().place_of(player).rank
+  for entry in @career().finished {
+    if Int(entry.rank) > Int(highest) { highest = entry.rank }
+  }
+
+  highest
+}
+
+// The next tournament, which there isn't until this one has a champion.
+pub fn Basho.following(self) -> Basho? {
+  claim (result is none) == (schedule.champion(@wins) is none)
+  claim if result is some(next) {
+    next.number() == @number() + 1
+      and next.wins.is_empty()
+      and next.change_since(self) == some(:moved_on)
+  }
+
+  // It's fought at the ranks that this one gave, and starting it moves nobody again.
+  claim if result is some(next) {
+    next.banzuke == @banzuke.after(@wins) and next.latest_banzuke() == @latest_banzuke()
+  }
+
+  // Starting it changes nothing in the record, or in what anyone believes.
+  claim if result is some(next) {
+    next.career().finished == @career().finished
+      and every rival: Rikishi { next.career().against(rival) == @career().against(rival) }
+  }
+
+  claim if result is some(next) {
+    every by: Rikishi {
+      every of: Rikishi { next.reading(by, of) == @reading(by, of) }
+    }
+  }
+
+  if schedule.champion(@wins) is none { return none }
+  Basho {
+    ..self,
+    wins: [],
+    sightings: Rikishi.all.flat_map(rikishi => @remembered_of(rikishi)),
+    banzuke: @latest_banzuke(),
+    earlier: @career(),
+  }
+}
+
+fn Basho.remembered_of(self, rikishi: Rikishi) -> List<Sighting> {
+  seen = @sightings.filter(it => it.rikishi == rikishi)
+  seen[max(seen.size - roster.longest_memory, 0)..]
+}
+
+// The first tournament of a new career, to take this one's place.
 pub fn Basho.restarted(self) -> Basho {
   claim result.wins.is_empty() and result.sightings.is_empty()
+  claim result.banzuke == Banzuke() and result.earlier == Career()
   claim result.change_since(self) == some(:started_over)
 
   Basho { ..Basho(), restarts: @restarts + 1 }
@@ -43,8 +107,8 @@ pub fn Basho.change_since(self, before: Basho) -> Change? {
   if self == before { return none }
 
   // A save that was erased starts over too, but loses its count of restarts.
-  is_same_one = @restarts == before.restarts and @sightings.size >= before.sightings.size
-  if is_same_one { :moved_on } else { :started_over }
+  is_further_on = (@number(), @sightings.size) >= (before.number(), before.sightings.size)
+  if @restarts == before.restarts and is_further_on { :moved_on } else { :started_over }
 }
 
 pub fn Basho.next_pairing(self) -> Pairing? { schedule.next_pairing(@wins, @banzuke.lineup()) }
@@ -67,6 +131,8 @@ pub fn Basho.record(edit self, film: Film) {
 
   // Nothing is scored or studied until a bout is over.
   claim if film.verdict() is none or due is none { identical(self, old self) }
+
+  claim @banzuke == old @banzuke and @earlier == old @earlier
 
   // All that's remembered of it is each man's habits, under his own name, and how long it lasted.
   claim if due is some(Pairing { east, west })
@@ -112,6 +178,7 @@ pub fn Basho.play_rivals(edit self) {
 
   // No result is changed, and none of the player's bouts is fought for him.
   claim adds_only_rivals(old @wins, @wins)
+  claim @banzuke == old @banzuke and @earlier == old @earlier
 
   while @next_pairing() is some(pairing) and pairing.east != player {
     decreases schedule.most_bouts_left(@wins)
@@ -136,6 +203,7 @@ fn Basho.settle(edit self, pairing: Pairing, most_ties: Size = 5) {
   proved require @next_pairing() == pairing
   claim @wins == old @wins + [Win { winner: pairing.east, loser: pairing.west }]
     or @wins == old @wins + [Win { winner: pairing.west, loser: pairing.east }]
+  claim @banzuke == old @banzuke and @earlier == old @earlier
 
   Pairing { east, west } = pairing
   for _ in 0..most_ties {

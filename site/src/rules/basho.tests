@@ -1,4 +1,7 @@
+import random
+import ./career { Entry, Tally }
 import ./finish { Finish }
+import ./results
 import ./vector { Vector }
 import ./wrestler { Intent }
 import ./scripted { charge, play }
@@ -132,4 +135,66 @@ test "a tournament that has been erased was started over, and one with another b
   played.record(play(charge, :stand))
   expect played.change_since(Basho()) == some(:moved_on)
   expect Basho().change_since(played) == some(:started_over)
+}
+
+fn next_after(basho: Basho) -> Basho { basho.following() else panic("it has a champion") }
+
+test "the next tournament starts at the new ranks, and only once this one has a champion" {
+  expect Basho { wins: results.upsets()[..27] }.following() is none
+  first = Basho { wins: results.upsets() }
+  second = next_after(first)
+  expect second.number() == 2 and second.wins == [] and second.following() is none
+  expect second.next_pairing() == Pairing { east: player, west: :inoshishi }
+  for basho in [first, second] {
+    expect basho.latest_banzuke().place_of(player).rank == :maegashira_2
+    expect basho.highest_rank() == :maegashira_2
+    expect basho.career().finished == [Entry { rank: :maegashira_4, wins: 7, champion: player }]
+  }
+}
+
+test "each man's study carries over, and no more of it is kept than someone remembers" (
+  sightings: List<Sighting>,
+) {
+  first = Basho { wins: results.upsets(), sightings: sightings + sightings.reversed() + sightings }
+  second = next_after(first)
+  for of in Rikishi.all {
+    expect second.habits_of(of).size <= 6
+    expect Rikishi.all.all(by => second.reading(by, of) == first.reading(by, of))
+  }
+}
+
+test "a tournament that has been followed by another has moved on, though it has fewer sightings" {
+  seen = Sighting { rikishi: player, habits: Habits { opening: :meet } }
+  last_day = Basho { wins: results.upsets()[..24], sightings: List.filled(48, seen) }
+  second = next_after(Basho { ..last_day, wins: results.upsets() })
+  expect second.change_since(last_day) == some(:moved_on)
+  expect second.restarted().change_since(last_day) == some(:started_over)
+  expect Basho().change_since(second) == some(:started_over)
+}
+
+// The model keeps every bout of the career, and each rank that the player has held.
+test "through a career, the record agrees with a plain list of its bouts" (seed: u32) {
+  var luck = random.new(seed), basho = Basho()
+  var bouts = List<Win>(), entries = List<Entry>(), held: List<Rank> = [:maegashira_4]
+  while entries.size < 6 {
+    Pairing { east, west } = basho.next_pairing() else panic("it has no champion yet")
+    (winner, loser) = if luck.below(5) < 3 { (east, west) } else { (west, east) }
+    bouts.push(Win { winner, loser })
+    basho.wins.push(Win { winner, loser })
+    if schedule.champion(basho.wins) is some(champion) {
+      wins = basho.wins[..28].count(win => win.winner == player)
+      entries.push(Entry { rank: held[held.size - 1], wins, champion })
+      expect basho.career().finished == entries
+      basho = json.decode<Basho>(json.encode(next_after(basho)))
+      held.push(basho.banzuke.place_of(player).rank)
+    }
+
+    career = basho.career()
+    expect career.finished == entries and basho.number() == entries.size + 1
+    expect held.max_by(rank => Int(rank)) == basho.highest_rank()
+    expect career.against(west) == Tally {
+      won: bouts.count(win => win.winner == player and win.loser == west),
+      lost: bouts.count(win => win.winner == west and win.loser == player),
+    }
+  }
 }

@@ -61,6 +61,10 @@ pub table style_of(rikishi: Rikishi) -> Style {
   :shirotaka            => style(6, :meet, 680, drive: 120, pause: 80, patience: 100, reaction: 22)
 }
 
+pub const longest_memory: Size = 6
+
+claim every rikishi: Rikishi { style_of(rikishi).memory <= longest_memory }
+
 // A charge flattens a careful start, a sidestep drops a charge, and care exposes a sidestep. A man
 // who never gives way can only answer a charge with another.
 table answer_to(expected: Opening, can_give_way: Bool) -> Opening {
