@@ -1,9 +1,10 @@
-// A sumo tournament, in which the player shifts a wrestler's weight with the pointer.
+// A sumo career, in which the player shifts a wrestler's weight with the pointer.
 import widgets/dialog
 import ./commands
 import ./contest
 import ./controls
 import ./ringside
+import ./rules/basho
 import ./rules/film
 import ./rules/rival
 import ./season
@@ -16,8 +17,9 @@ import ./views/stage { Stage }
 // No handler can play a bout by rules of its own, or make a rival's moves for him.
 claim never uses film.Film.advance except [contest.Contest.advance, rival.fight]
 
-// A tournament is never erased until the player has said yes to that.
+// A career is never erased until the player has said yes to that.
 claim before season.start_over() { dialog.confirm returned true }
+claim never uses basho.Basho.restarted except [season.start_over]
 
 view Page() {
   <div class="app dark" on.keydown={press_key(event)} on.keyup={controls.release(event.key)}>

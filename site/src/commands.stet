@@ -39,13 +39,13 @@ pub fn perform(action: Action) {
 
 pub fn close_help() { @shows_help = false }
 
-pub action offer_new_tournament() {
+pub action offer_new_career() {
   skip if running
 
   ringside.pause()
   is_sure = await dialog.confirm(
-    "Start a new tournament?",
-    detail: "The results of this one will be erased.",
+    "Start a new career?",
+    detail: "Your rank, your record and all that your rivals have seen of you will be erased.",
     accept: "Start over",
     is_destructive: true,
   )

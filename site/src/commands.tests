@@ -47,14 +47,14 @@ test "every shortcut works while any control is held" {
   expect waits_for(tab, sign)
 }
 
-test "a new tournament has to be confirmed" {
+test "a new career has to be confirmed" {
   tab = open_page()
-  expect tab.is_disabled("New tournament")
+  expect tab.is_disabled("New career")
   win_first_bout(tab)
-  tab.click("New tournament")
+  tab.click("New career")
   tab.press("escape")
   expect tab.is_visible("You beat Mochiyama") and tab.count(css(".stars .won")) == 4
-  tab.click("New tournament")
+  tab.click("New career")
   tab.click("Start over")
   wait(3s)
   expect tab.is_visible("Day 1 of 7") and tab.is_visible("Fight")

@@ -1,10 +1,25 @@
 // Steps and readings that the page's tests share.
+import json
 import test_tabs { BrowserTab, becomes_true, css, open_tab, role, wait }
+import ./rules/basho { Basho }
+import ./rules/schedule { Win }
 
 pub fn open_page() -> BrowserTab {
   tab = open_tab("/")
   tab.set_frame_rate(10)
   tab
+}
+
+// The page with a first tournament that has had these results.
+pub fn page_after(wins: List<Win>) -> BrowserTab {
+  tab = open_page()
+  tab.store(:local, "basho", json.fill(`{"wins": ?}`, wins))
+  tab.reload()
+  tab
+}
+
+pub fn saved_in(tab: BrowserTab) -> Basho {
+  json.try_decode<Basho>(tab.stored(:local, "basho") else "") else panic("nothing is saved")
 }
 
 // Points at a place in the ring, which is given in centimeters from its middle.

@@ -1,9 +1,10 @@
 import json
 import test_tabs { BrowserTab, becomes_true, css, wait }
 import ./playing {
-  charge, fight_holding, let_go, move_on, open_page, report, standings, start_bout, waits_for,
-  win_first_bout,
+  charge, fight_holding, let_go, move_on, open_page, page_after, report, saved_in, standings,
+  start_bout, waits_for, win_first_bout,
 }
+import ./rules/results
 
 with test_tabs
 
@@ -147,7 +148,7 @@ fn meddle(meddling: Meddling) {
   if meddling == :practices { tab.click("Practice") }
   fight_holding(tab, ["shift", "left"])
   if meddling is :starts_over | :starts_over_and_fights {
-    for button in ["New tournament", "Start over"] { tab.click(button) }
+    for button in ["New career", "Start over"] { tab.click(button) }
   }
 
   if meddling == :starts_over_and_fights { fight_holding(tab, ["shift", "left"]) }
@@ -211,9 +212,89 @@ test "the notes before a bout keep the rival's starts apart from the player's" {
     == ["Held back, charged.", "From your last bout: you sidestepped at the start, you give way."]
 }
 
-test "a save that can't be read starts a new tournament" {
+test "a save that can't be read starts a new career" {
   tab = open_page()
   tab.store(:local, "basho", `{"wins": [{"winner": "nobody"}]}`)
   tab.reload()
   expect heading(tab) == ["Day 1 of 7", "Mochiyama"]
+}
+
+test "the rivals remember the last tournament, until a yes to a new career erases everything" {
+  set_time_limit(180s)
+  tab = open_page()
+  first_screen = tab.screen()
+  while tab.is_visible("Fight") {
+    fight_holding(tab, ["space", "shift", "right"])
+    tab.click("Continue")
+  }
+
+  tab.click("Next tournament")
+  expect standings(tab).size == 8 and standings(tab).all(row => row.ends_with(" 0–0"))
+  expect tab.texts(css("dd")).last()
+    == "From your last bout: you charged at the start, you lean hard."
+
+  (screen, save) = (tab.screen(), saved_in(tab))
+  for button in ["New career", "Cancel"] { tab.click(button) }
+  expect tab.screen() == screen and saved_in(tab) == save
+  for button in ["New career", "Start over"] { tab.click(button) }
+  expect tab.screen() == first_screen
+  expect saved_in(tab).career() == Basho().career()
+}
+
+test "tabs and reloads at a ceremony move each rank once, and a bout from before it doesn't count" {
+  set_time_limit(120s)
+  wins = results.upsets()
+  paused = page_after(wins[..24])
+  paused.click("Fight")
+  paused.press("p")
+  (one, other) = (page_after(wins), open_page())
+  one.reload()
+  expect one.is_visible("You take the cup") and other.is_visible("You take the cup")
+  for tab in [one, other] {
+    if tab.is_visible("Next tournament") { tab.click("Next tournament") }
+  }
+
+  paused.click("Resume")
+  expect waits_for(paused, "Continue") and notices(paused) == [moved_on]
+  paused.click("Continue")
+  for tab in [one, other, paused] {
+    expect tab.is_visible("Tournament 2") and heading(tab) == ["Day 1 of 7", "Inoshishi"]
+  }
+
+  career = saved_in(one).career()
+  expect saved_in(one).banzuke == Basho().banzuke.after(wins) and career.finished.size == 1
+  expect career.against(:shirotaka).won == 1 and career.against(:shirotaka).lost == 0
+}
+
+test "a tab that hasn't heard of a later tournament neither undoes it nor skips past it" {
+  set_time_limit(120s)
+  is_at_ceremony = each(true, false)
+  tab = page_after(results.upsets()[..if is_at_ceremony { 28 } else { 24 }])
+  later = json.fill(
+    `{"wins": ?, "earlier": {"finished": [{"rank": "maegashira_4", "wins": 7, "champion": "aozora"}]}}`,
+    results.upsets(),
+  )
+
+  tab.store(:local, "basho", later, is_heard: false)
+  save = saved_in(tab)
+  if is_at_ceremony {
+    tab.click("Next tournament")
+  } else {
+    fight_holding(tab, ["shift", "left"])
+    expect notices(tab) == [moved_on]
+    tab.click("Continue")
+  }
+
+  expect saved_in(tab) == save and save.number() == 2 and tab.is_visible("You take the cup")
+}
+
+test "a career goes on for as long as its tab is open, though the browser has no room to save it" {
+  set_time_limit(120s)
+  tab = page_after(results.upsets())
+  tab.set_storage_full(true)
+  tab.click("Next tournament")
+  fight_holding(tab, [])
+  expect notices(tab) == []
+    and standings(tab).has("You 0–1")
+    and tab.is_visible("Inoshishi beat you")
 }

@@ -1,5 +1,4 @@
 // The end of the tournament, when the champion stands by the cup and the crowd throws its cushions.
-import ../commands
 import ../picture/frame
 import ../picture/hall { Hall, Referee }
 import ../picture/wrestlers { Champion }
@@ -33,10 +32,8 @@ pub view Ceremony(champion: Rikishi) {
     </svg>
   </div>
   <div class="deck">
-    <p>"In a new tournament, nobody remembers this one."</p>
-    <button class="primary" autofocus on.click={commands.offer_new_tournament()}>
-      "Enter again"
-    </button>
+    <p>"Your rivals will remember what they've seen of you."</p>
+    <button class="primary" autofocus on.click={season.start_next()}>"Next tournament"</button>
   </div>
 }
 

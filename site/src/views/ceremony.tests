@@ -1,6 +1,6 @@
-import json
 import test_tabs { BrowserTab, css }
-import ../playing { move_on, open_page, point_to, standings, start_bout, waits_for }
+import ../playing { move_on, page_after, point_to, standings, start_bout, waits_for }
+import ../rules/career { Entry }
 import ../rules/results
 
 with test_tabs
@@ -12,13 +12,10 @@ fn page_after_seven_days(conqueror: Rikishi?) -> BrowserTab {
     if east == player { conqueror != west } else { Int(east) > Int(west) }
   })
 
-  tab = open_page()
-  tab.store(:local, "basho", json.fill(`{"wins": ?}`, wins))
-  tab.reload()
-  tab
+  page_after(wins)
 }
 
-test "a player who wins every bout takes the cup, and can enter again" {
+test "a player who wins every bout takes the cup, and goes on to the next tournament" {
   tab = page_after_seven_days(none)
   expect tab.is_visible("You take the cup")
   expect tab.is_visible("You won 7 and lost 0. That's zensho, a perfect record.")
@@ -27,9 +24,9 @@ test "a player who wins every bout takes the cup, and can enter again" {
     "Iwakabe 3–4", "Yanagi 2–5", "Inoshishi 1–6", "Mochiyama 0–7",
   ]
 
-  tab.click("Enter again")
-  tab.click("Start over")
-  expect tab.is_visible("Day 1 of 7") and standings(tab)[0] == "You 0–0"
+  tab.click("Next tournament")
+  expect tab.is_visible("Tournament 2") and tab.is_visible("Day 1 of 7")
+  expect standings(tab).size == 8 and standings(tab).all(row => row.ends_with(" 0–0"))
 }
 
 test "a player who shares the lead fights a playoff, which doesn't change his score" {
@@ -44,17 +41,19 @@ test "a player who shares the lead fights a playoff, which doesn't change his sc
   expect tab.count(css("svg .colors-shirotaka")) > 0 and tab.count(css("svg .colors-aozora")) == 0
 }
 
-test "pressing Space twice after the last bout doesn't erase the tournament" {
+test "pressing Space twice after the last bout goes on by one tournament, and loses nothing" {
   tab = page_after_seven_days(:yanagi)
   start_bout(tab)
   expect waits_for(tab, "Continue")
   tab.press("space")
   tab.press("space")
 
-  // A third press only declines the question.
+  // A third press only begins a bout.
   tab.press("space")
   tab.reload()
-  expect tab.is_visible("Shirotaka takes the cup") and standings(tab).has("You 6–1")
+  expect tab.is_visible("Tournament 2") and tab.is_visible("Day 1 of 7")
+  expect playing.saved_in(tab).career().finished
+    == [Entry { rank: :maegashira_4, wins: 6, champion: :shirotaka }]
 }
 
 test "the mouse button isn't left down if the ring goes away under it" {
@@ -65,6 +64,6 @@ test "the mouse button isn't left down if the ring goes away under it" {
   expect waits_for(tab, "Continue")
   tab.press_in("Continue", "enter")
   tab.pointer_up()
-  for button in ["Enter again", "Start over", "Fight"] { tab.click(button) }
+  for button in ["Next tournament", "Fight"] { tab.click(button) }
   expect tab.attribute("Sink", "aria-pressed") == "false"
 }

@@ -22,11 +22,11 @@ pub view Masthead() {
   </button>
   <button
     class="ghost"
-    aria-label="New tournament"
-    disabled={season.current.sightings.is_empty()}
-    on.click={commands.offer_new_tournament()}
+    aria-label="New career"
+    disabled={season.is_new_career}
+    on.click={commands.offer_new_career()}
   >
-    <Icon name={icons.refresh_cw}/><span class="wide-only">"New tournament"</span>
+    <Icon name={icons.refresh_cw}/><span class="wide-only">"New career"</span>
   </button>
   <button
     class="ghost icon"

@@ -4,19 +4,23 @@ import ../rules/basho { Basho }
 import ../rules/habits { Reading }
 import ../rules/roster { Rikishi, build_of, player }
 import ../rules/schedule
+import ../season
 import ../words
 
 pub view Scouting(rival: Rikishi, basho: Basho) {
   live openings = basho.habits_of(rival).map(it => words.past_tense(it.opening))
 
   <section class="paper colors-{rival.name}" aria-label="Next bout">
-    <p class="eyebrow">
-      if schedule.day_after(basho.wins) is some(day) {
-        "Day {day} of {schedule.days}"
-      } else {
-        "Playoff"
-      }
-    </p>
+    <header>
+      <p class="eyebrow">
+        if schedule.day_after(basho.wins) is some(day) {
+          "Day {day} of {schedule.days}"
+        } else {
+          "Playoff"
+        }
+      </p>
+      <p class="tournament">"Tournament {basho.number()}"</p>
+    </header>
     <hgroup>
       <h2><span class="swatch"></span>{words.name_of(rival)}</h2>
       <p>"{words.title_of(rival)} · {build_of(rival).mass} kg to your {build_of(player).mass}"</p>
@@ -30,7 +34,7 @@ pub view Scouting(rival: Rikishi, basho: Basho) {
       <dt>"What he has on you"</dt>
       <dd>{notes_in(basho.reading(rival, player))}</dd>
     </dl>
-    if basho.sightings.is_empty() and ringside.phase == :waiting {
+    if season.is_new_career and ringside.phase == :waiting {
       <p>
         "New to the ring? "
         <button class="link" on.click={ringside.clear_for(:drive)}>
