@@ -74,6 +74,9 @@ pub fn move_on(tab: BrowserTab) {
   tab.click("Continue")
 }
 
+// What the notes before a bout say of the two men's ranks, and of their bouts with each other.
+pub fn billing(tab: BrowserTab) -> Text { tab.texts(css(".billing")).join("") }
+
 // Each row of the standings, as in "Yanagi 2–1".
 pub fn standings(tab: BrowserTab) -> List<Text> {
   scores = tab.texts(css(".standings td:last-child"))

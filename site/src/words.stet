@@ -1,10 +1,18 @@
 // The names and sentences that the page uses for things in the rules.
 import ./rules/basho { Change }
 import ./rules/finish { Technique }
+import ./rules/ranks { Place, Rank }
 import ./rules/rival { Opening }
 import ./rules/roster { Rikishi }
 
 pub fn name_of(rikishi: Rikishi) -> Text { capitalized(rikishi.name) }
+
+// "Maegashira 4" for maegashira_4.
+pub fn rank_name(rank: Rank) -> Text { capitalized(rank.name.replace("_", " ")) }
+
+pub fn place_name(place: Place) -> Text {
+  if place.is_kadoban { "{rank_name(place.rank)}, kadoban" } else { rank_name(place.rank) }
+}
 
 pub fn how(technique: Technique, winner: Str, loser: Str) -> Text {
   capitalized(match technique {

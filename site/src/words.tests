@@ -12,3 +12,12 @@ test "each way to finish says who did what to whom" {
     "koshikudake: Yanagi collapsed on tired legs.",
   ]
 }
+
+test "each rank has its name, and a kadoban Ozeki is marked" {
+  expect Rank.all.map(rank_name) == [
+    "Maegashira 4", "Maegashira 3", "Maegashira 2", "Maegashira 1",
+    "Komusubi", "Sekiwake", "Ozeki", "Yokozuna",
+  ]
+
+  expect place_name(Place { rank: :ozeki, is_kadoban: true }) == "Ozeki, kadoban"
+}

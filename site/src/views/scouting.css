@@ -5,3 +5,4 @@ hgroup p, .tournament { color: #6b5a50 }
 dl { display: block; margin: 0; border-top: 1px solid #dcc9a5 }
 dt { margin-top: 0.5rem; color: var(--ink); font-weight: 700 }
 dd { margin: 0 }
+.billing b { white-space: nowrap }

@@ -9,6 +9,7 @@ import ../words
 
 pub view Scouting(rival: Rikishi, basho: Basho) {
   live openings = basho.habits_of(rival).map(it => words.past_tense(it.opening))
+  live tally = basho.career().against(rival)
 
   <section class="paper colors-{rival.name}" aria-label="Next bout">
     <header>
@@ -25,6 +26,11 @@ pub view Scouting(rival: Rikishi, basho: Basho) {
       <h2><span class="swatch"></span>{words.name_of(rival)}</h2>
       <p>"{words.title_of(rival)} · {build_of(rival).mass} kg to your {build_of(player).mass}"</p>
     </hgroup>
+    <p class="billing">
+      "He's "<b>{words.place_name(basho.banzuke.place_of(rival))}</b>". "
+      "You're "<b>{words.place_name(basho.banzuke.place_of(player))}</b>", "
+      "and "<b>"{@tally.won}–{@tally.lost}"</b>" against him."
+    </p>
     <p>{words.sketch_of(rival)}</p>
     <dl>
       if not @openings.is_empty() {

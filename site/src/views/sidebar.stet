@@ -17,7 +17,7 @@ pub view Sidebar() {
   if ringside.drill is some(drill) {
     <DrillChoices chosen={drill}/>
   } else {
-    <Standings wins={season.current.wins}/>
+    <Standings wins={season.current.wins} banzuke={season.current.banzuke}/>
   }
 }
 

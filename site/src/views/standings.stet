@@ -1,17 +1,18 @@
 // The table of results. As on a real sumo sheet, a white star is a win and a black one a loss.
 import fields
 import extra/data_table
+import ../rules/ranks { Banzuke }
 import ../rules/roster { Rikishi, player }
 import ../rules/schedule { Win }
-import ../words { capitalized, subject }
+import ../words { capitalized, place_name, subject }
 
 data Standing { rikishi: Rikishi, name: Text, stars: Text, wins: Int, losses: Int }
 Standing is fields.Fields
 
-pub view Standings(wins: List<Win>) {
+pub view Standings(wins: List<Win>, banzuke: Banzuke) {
   live columns = [
-    data_table.column("name", "Wrestler", sortable: false, width: 122),
-    data_table.column("stars", "Day by day", sortable: false, width: 136),
+    data_table.column("name", "Wrestler", sortable: false, width: 128),
+    data_table.column("stars", "Day by day", sortable: false, width: 130),
     data_table.column("wins", "Won–lost", sortable: false, width: 76, numeric: true),
   ]
   live rows = Rikishi.all.map(rikishi => standing_of(wins, rikishi)).sorted_by(row => -row.wins)
@@ -21,9 +22,10 @@ pub view Standings(wins: List<Win>) {
     <data_table.Table table={@table} label="Standings" cards={false}>
       view cell(row, field) {
         match field {
-          "name" => <span class="name colors-{row.rikishi.name}" class.you={row.rikishi == player}>
-            {row.name}
-          </span>
+          "name" => {
+            <Name rikishi={row.rikishi}/>
+            <small class="rank">{place_name(banzuke.place_of(row.rikishi))}</small>
+          }
           "stars" => <Stars stars={schedule.stars_of(wins, row.rikishi)}/>
           else => "{row.wins}–{row.losses}"
         }
@@ -33,6 +35,13 @@ pub view Standings(wins: List<Win>) {
       <p class="playoff">"Playoff: {subject(win.winner)} beat {subject(win.loser)}."</p>
     }
   </section>
+}
+
+// A man's name, after the color of his belt.
+pub view Name(rikishi: Rikishi) {
+  <span class="name colors-{rikishi.name}" class.you={rikishi == player}>
+    {capitalized(subject(rikishi))}
+  </span>
 }
 
 fn standing_of(wins: [Win], rikishi: Rikishi) -> Standing {
