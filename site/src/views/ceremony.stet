@@ -2,19 +2,28 @@
 import ../picture/frame
 import ../picture/hall { Hall, Referee }
 import ../picture/wrestlers { Champion }
+import ../rules/ranks { Place }
 import ../rules/roster { Rikishi, player }
 import ../rules/schedule
 import ../season
-import ../words { name_of }
+import ../words { name_of, rank_name }
 
 const cushion_count = 14
 
+live old_place = season.current.banzuke.place_of(player)
+live new_place = season.current.latest_banzuke().place_of(player)
+live is_new_yokozuna = @new_place.rank == :yokozuna and @old_place.rank != :yokozuna
+
 pub view Ceremony(champion: Rikishi) {
-  <div class="ceremony">
+  <div class="ceremony" class.grand={@is_new_yokozuna}>
     <svg viewBox={frame.view_box} role="img" aria-label="{name_of(champion)} with the cup">
       <Hall/>
       <g transform="translate(-170 20)"><Referee winner={:west}/></g>
-      <g transform="translate(-20 50) scale(1.35)"><Champion who={champion}/></g>
+      <g transform="translate(-20 50) scale(1.35)">
+        if @is_new_yokozuna { <Rays/> }
+        <Champion who={champion}/>
+        if @is_new_yokozuna { <Rope/> }
+      </g>
       <Cup/>
       for i in 0..cushion_count {
         <g transform="translate({i * 47 - 310} 0)">
@@ -30,11 +39,38 @@ pub view Ceremony(champion: Rikishi) {
         </g>
       }
     </svg>
+    if @is_new_yokozuna { <p class="banner" role="status">"You are Yokozuna"</p> }
   </div>
   <div class="deck">
     <p>"Your rivals will remember what they've seen of you."</p>
     <button class="primary" autofocus on.click={season.start_next()}>"Next tournament"</button>
   </div>
+}
+
+view Rays() {
+  <g class="rays" transform="translate(0 -85)">
+    for i in 0..18 {
+      <path transform="rotate({i * 20})" d="M 0 0 L -50 -600 h 100 Z"/>
+    }
+  </g>
+}
+
+// The white rope that only a Yokozuna wears, with its zigzags of paper.
+view Rope() {
+  waist = "M -33 -66 q 33 24 66 0"
+
+  <g class="rope">
+    for i in -2..=2 {
+      <path
+        class="streamer"
+        transform="translate({i * 12} {-50 - i * i * 2})"
+        d="M -3 0 h 6 v 8 h 3 v 8 h -3 v 9 h -6 v -10 h 3 v -6 h -3 Z"
+      />
+    }
+    <path class="edge" d={waist}/>
+    <path class="hemp" d={waist}/>
+    <path class="twists" d={waist}/>
+  </g>
 }
 
 view Cup() {
@@ -67,5 +103,23 @@ pub view Honors(champion: Rikishi) {
         "That's make-koshi, a losing record. Try changing how you start."
       }
     </p>
+    <p class="promotion">{news_of(@old_place, @new_place)}</p>
   </section>
+}
+
+fn news_of(was: Place, now: Place) -> Text {
+  rank = rank_name(now.rank)
+  if now.is_kadoban {
+    return "You stay Ozeki, but kadoban. Another losing record means Sekiwake."
+  }
+
+  if now.rank == was.rank {
+    return if was.is_kadoban { "You stay Ozeki, no longer kadoban." } else { "You stay {rank}." }
+  }
+
+  if now.rank == :yokozuna {
+    return "You rise to Yokozuna, the highest rank, and it's yours for good."
+  }
+
+  if Int(now.rank) > Int(was.rank) { "You rise to {rank}." } else { "You drop to {rank}." }
 }

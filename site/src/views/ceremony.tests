@@ -1,6 +1,8 @@
+import json
 import test_tabs { BrowserTab, css }
 import ../playing { move_on, page_after, point_to, standings, start_bout, waits_for }
 import ../rules/career { Entry }
+import ../rules/ranks { Rank }
 import ../rules/results
 
 with test_tabs
@@ -66,4 +68,53 @@ test "the mouse button isn't left down if the ring goes away under it" {
   tab.pointer_up()
   for button in ["Next tournament", "Fight"] { tab.click(button) }
   expect tab.attribute("Sink", "aria-pressed") == "false"
+}
+
+test "the ceremony shows each man's old and new rank" {
+  tab = page_after(results.upsets())
+  expect tab.texts(css(".promotions td")).chunks(3).map(row => row.join(" | ")) == [
+    "Shirotaka | Yokozuna | Yokozuna",
+    "Kaminari | Ozeki | Ozeki, kadoban",
+    "Yanagi | Maegashira 1 | Sekiwake",
+    "Kitsunebi | Sekiwake | Komusubi",
+    "You | Maegashira 4 | Maegashira 2",
+    "Mochiyama | Maegashira 3 | Maegashira 2",
+    "Iwakabe | Komusubi | Maegashira 2",
+    "Inoshishi | Maegashira 2 | Maegashira 4",
+  ]
+
+  expect tab.count(css(".now.up")) == 3 and tab.count(css(".now.down")) == 3
+  expect tab.texts(css(".promotion")) == ["You rise to Maegashira 2."]
+}
+
+// The player has won every bout at this rank.
+fn page_after_cup_as(rank: Rank) -> BrowserTab {
+  places = Rank.all.map(other => Place { rank: if other == :maegashira_4 { rank } else { other } })
+  tab = playing.open_page()
+  tab.store(
+    :local,
+    "basho",
+    json.fill(`{"wins": ?, "banzuke": {"places": ?}}`, results.upsets(), places),
+  )
+  tab.reload()
+  tab
+}
+
+test "only becoming Yokozuna is made an occasion of, and the career goes on after it" {
+  rank: Rank = each(:sekiwake, :ozeki, :yokozuna)
+  tab = page_after_cup_as(rank)
+  expect tab.is_visible("You are Yokozuna") == (rank == :ozeki)
+  expect tab.count(css(".rope")) == Int(rank == :ozeki)
+  tab.click("Next tournament")
+  expect playing.billing(tab)
+    .contains(if rank == :sekiwake { "You're Ozeki" } else { "You're Yokozuna" })
+}
+
+test "the player is told what has become of his rank" {
+  (ozeki, kadoban) = (Place { rank: :ozeki }, Place { rank: :ozeki, is_kadoban: true })
+  expect news_of(ozeki, ozeki) == "You stay Ozeki."
+  expect news_of(ozeki, kadoban).starts_with("You stay Ozeki, but kadoban.")
+  expect news_of(kadoban, ozeki) == "You stay Ozeki, no longer kadoban."
+  expect news_of(kadoban, Place { rank: :sekiwake }) == "You drop to Sekiwake."
+  expect news_of(kadoban, Place { rank: :yokozuna }).starts_with("You rise to Yokozuna")
 }

@@ -4,6 +4,7 @@ import ../ringside
 import ../season
 import ./ceremony { Honors }
 import ./lesson { DrillChoices, Lesson }
+import ./promotions { Promotions }
 import ./report { Report }
 import ./scouting { Scouting }
 import ./standings { Standings }
@@ -13,6 +14,7 @@ pub view Sidebar() {
     <Program contest={contest}/>
   } else if season.champion is some(champion) {
     <Honors champion={champion}/>
+    <Promotions before={season.current.banzuke} after={season.current.latest_banzuke()}/>
   }
   if ringside.drill is some(drill) {
     <DrillChoices chosen={drill}/>
