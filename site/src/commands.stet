@@ -16,6 +16,7 @@ pub const all: List<Command<Action>> = [
 ]
 
 pub var shows_help = false
+pub var shows_career = false
 var listener = shortcuts.Listener()
 
 pub fn press(event: KeyEvent) {
@@ -38,6 +39,13 @@ pub fn perform(action: Action) {
 }
 
 pub fn close_help() { @shows_help = false }
+
+pub fn open_career() {
+  ringside.pause()
+  @shows_career = true
+}
+
+pub fn close_career() { @shows_career = false }
 
 pub action offer_new_career() {
   skip if running

@@ -30,6 +30,12 @@ pub view Help() {
       "Rivals study completed bouts. At the start, a charge beats holding back, a sidestep beats a "
       "charge, and holding back is safe against a sidestep. Don't be predictable."
     </p>
+    <h3>"Climb the ranks"</h3>
+    <p>
+      "Four wins in a tournament move you up, and six move you two steps. Fewer than four move you "
+      "down, though an Ozeki gets one more chance, as kadoban. Take the cup as Ozeki, and you're "
+      "Yokozuna for good."
+    </p>
     <h3>"Keys"</h3>
     <shortcuts.Sheet commands={commands.all}/>
     <footer><button class="primary" on.click={commands.close_help()}>"Got it"</button></footer>

@@ -7,6 +7,7 @@ import ../ringside
 import ../season
 import ../sound
 import ./help { Help }
+import ./record { Record }
 
 pub view Masthead() {
   <h1>"At the Edge of the Ring"</h1>
@@ -17,6 +18,9 @@ pub view Masthead() {
   } else {
     <button on.click={ringside.clear_for(none)}>"Tournament"</button>
   }
+  <button class="ghost" aria-label="Career" on.click={commands.open_career()}>
+    <Icon name={icons.trophy}/><span class="wide-only">"Career"</span>
+  </button>
   <button class="ghost" aria-label="How to play" on.click={commands.perform(:help)}>
     <Icon name={icons.circle_question_mark}/><span class="wide-only">"How to play"</span>
   </button>
@@ -38,6 +42,7 @@ pub view Masthead() {
     <Icon name={if sound.is_muted { icons.volume_x } else { icons.volume_2 }}/>
   </button>
   if commands.shows_help { <Help/> }
+  if commands.shows_career { <Record basho={season.current}/> }
   <dialog.ConfirmDialog/>
   <tooltips.Tooltips/>
 }
