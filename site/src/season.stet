@@ -10,7 +10,8 @@ live saved = storage.slot("basho", Basho())
 // A save only ever stops at the player's turn, but one that was changed by hand may not.
 pub live current: Basho = caught_up(@saved.value)
 pub live champion: Rikishi? = schedule.champion(@current.wins)
-pub live is_new_career = 
+
+pub live is_new_career =
   @current.number() == 1 and @current.wins.is_empty() and @current.sightings.is_empty()
 
 // Why this tab's latest tournament bout didn't count. It's none if it did.

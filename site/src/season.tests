@@ -298,3 +298,11 @@ test "a career goes on for as long as its tab is open, though the browser has no
     and standings(tab).has("You 0–1")
     and tab.is_visible("Inoshishi beat you")
 }
+
+test "the notes before a bout say that the player keeps away, once he has been seen to" {
+  tab = open_page()
+  fight_holding(tab, ["left"])
+  move_on(tab)
+  expect tab.texts(css("dd"))[1]
+    == "From your last bout: you held back at the start, you keep away."
+}

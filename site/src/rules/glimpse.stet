@@ -1,5 +1,6 @@
 // What can be seen of a wrestler from across the ring. It's all that a rival is told about the
 // other man, so he never learns where the pointer is, which key is held or how much breath is left.
+import ./ring { cm }
 import ./vector { Vector }
 import ./wrestler { Wrestler }
 
@@ -46,3 +47,18 @@ pub fn Glimpse.lean_toward(self, place: Vector) -> Int {
 }
 
 pub fn Glimpse.is_giving_way(self) -> Bool { @twist.abs() > 500 }
+
+// Two men who are closer than this have their hands on each other, or are about to.
+pub fn Glimpse.can_reach(self, place: Vector) -> Bool { place.minus(@position).is_within(110 * cm) }
+
+// In millimeters a second.
+pub fn Glimpse.speed_toward(self, place: Vector) -> Int {
+  @velocity.along(place.minus(@position).direction())
+}
+
+// Whether he's going round the man at `place`, or backing off. One who has only been thrown back
+// leans forward to stop himself.
+pub fn Glimpse.is_avoiding(self, place: Vector) -> Bool {
+  @twist.abs() > 100
+    or not @can_reach(place) and @speed_toward(place) < -200 and @lean_toward(place) < 12 * cm
+}

@@ -4,7 +4,7 @@ import ./bout { Side }
 import ./film { Film }
 import ./glimpse { Glimpse }
 import ./rival { Opening, opening_ticks }
-import ./wrestler { heavy_lean }
+import ./wrestler { base_radius, heavy_lean }
 
 // Leaning heavily for this many ticks after the opening counts as a habit, and not as an accident.
 const noticeable_ticks = 50
@@ -15,8 +15,17 @@ const passing_speed = 200
 // It takes a man this many ticks to turn his chest far enough for it to show.
 const turning_ticks = 8
 
+// A man may spend this many ticks on a sidestep, which is 1.5 s on the player's clock.
+const sidestep_ticks = 125
+
 // What one man was seen to do in one bout.
-pub data Habits { opening: Opening, leaned_hard: Bool = false, gave_way: Bool = false }
+pub data Habits {
+  opening: Opening,
+  leaned_hard: Bool = false,
+  gave_way: Bool = false,
+  kept_away: Bool = false,
+}
+
 pub Habits is Json
 
 // This is none until the bout is over, since only completed bouts are studied.
@@ -43,7 +52,37 @@ fn habits_in(seen: [Glimpse], other: [Glimpse]) -> Habits {
     opening: opening_in(early),
     leaned_hard: late.count(is_leaning_hard) >= noticeable_ticks,
     gave_way: any tick in split..seen.size { is_stepping_aside(seen, other, tick) },
+    kept_away: keeps_away(seen, other),
   }
+}
+
+type Conduct = avoiding | pushing | neither
+
+// A man who's being driven back isn't seen to push, however he leans.
+fn conduct_of(man: Glimpse, other: Glimpse) -> Conduct {
+  if man.is_avoiding(other.position) { return :avoiding }
+  speed = man.speed_toward(other.position)
+  is_holding = speed > -100 and man.lean_toward(other.position) > base_radius
+  if speed > 200 or is_holding { :pushing } else { :neither }
+}
+
+// He has to avoid the other man for most of the bout, not counting the end of it if he's caught and
+// driven out. A sidestep can be most of a short bout, so he also has to keep it up for longer than
+// that takes, and the more so if he pushed first.
+fn keeps_away(seen: [Glimpse], other: [Glimpse]) -> Bool {
+  proved require other.size == seen.size
+
+  var conduct = List<Conduct>()
+  for tick, man in seen {
+    if man.is_falling or other[tick].is_falling { break }
+    conduct.push(conduct_of(man, other[tick]))
+  }
+
+  start = conduct.find(:avoiding) else return false
+  while conduct.last() == some(:neither) { _ = conduct.pop() }
+  avoiding = conduct.count(it => it == :avoiding)
+  avoiding * 2 > conduct.size
+    and avoiding >= sidestep_ticks + 3 * conduct[..start].count(it => it == :pushing)
 }
 
 // Studying a bout reveals no more of either man than could be seen of him during it.
@@ -84,7 +123,13 @@ fn opening_in(early: [Glimpse]) -> Opening {
 }
 
 // What a rival makes of the last few bouts that he watched.
-pub data Reading { bouts: Size, opening: Opening?, leans_hard: Bool, gives_way: Bool }
+pub data Reading {
+  bouts: Size,
+  opening: Opening?,
+  leans_hard: Bool,
+  gives_way: Bool,
+  keeps_away: Bool = false,
+}
 
 // He believes whatever he saw in more than half of the last `memory` bouts.
 pub fn Reading.of(watched: [Habits], memory: Size) -> Reading {
@@ -95,5 +140,6 @@ pub fn Reading.of(watched: [Habits], memory: Size) -> Reading {
     opening: Opening.all.first_where(opening => recent.count(it => it.opening == opening) > half),
     leans_hard: recent.count(it => it.leaned_hard) > half,
     gives_way: recent.count(it => it.gave_way or it.opening == :sidestep) > half,
+    keeps_away: recent.count(it => it.kept_away) > half,
   }
 }

@@ -1,6 +1,7 @@
+import ./feet { Hand }
 import ./roster { Rikishi, build_of, style_of }
 import ./scripted { average, charge, play }
-import ./vector { Share }
+import ./vector { Share, Vector }
 
 fn east_habits(east: scripted.Script, west: scripted.Script) -> Habits? {
   Habits.seen_in(play(east, west), :east)
@@ -75,4 +76,74 @@ test "a rival believes what he saw in most of the bouts that he remembers" {
     == Reading { bouts: 1, opening: :sidestep, leans_hard: false, gives_way: true }
   expect Reading.of([], 3)
     == Reading { bouts: 0, opening: none, leans_hard: false, gives_way: false }
+}
+
+fn is_seen_keeping_away(film: Film) -> Bool { Habits.seen_in(film, :east)?.kept_away == true }
+
+test "a man who goes round his rival is seen to keep away, and the rival isn't" {
+  (hand, rival) = (each(Hand.all), each(Rikishi.all[1..]))
+  film = scripted.circling(hand, style_of(rival).habit, build_of(rival))
+  expect is_seen_keeping_away(film) and Habits.seen_in(film, :west)?.kept_away == false
+}
+
+test "a man who backs away is seen to keep away, and one who's driven back isn't" {
+  expect is_seen_keeping_away(play(:back_away, :stand))
+  expect not is_seen_keeping_away(
+    play(each(:stand, :push(400, false)), each(charge, :push(600, true)))
+  )
+}
+
+test "neither a push nor a single sidestep out of one is keeping away, whatever the rival does" (
+  effort: Share,
+  delay: u8,
+  rival: Rikishi,
+  reading: Reading,
+  whim: u16,
+) {
+  plan = style_of(rival).plan(reading, whim)
+  push = max(effort, 400)
+  scripts: List<scripted.Script> = [:push(push, true), :sidestep(push, 30 + Int(delay))]
+  for script in scripts {
+    expect not is_seen_keeping_away(scripted.against_rival(script, plan, build: build_of(rival)))
+  }
+}
+
+test "a sidestep that drops a charge at the start isn't keeping away" {
+  film = play(:sidestep(0, 0), charge)
+  expect film.now().west.has_touched_down() and not is_seen_keeping_away(film)
+}
+
+// Two men stand face to face, and the first does each of these things for so many ticks.
+fn keeps_away_by(spells: List<(Conduct, Size)>) -> Bool {
+  still = Glimpse {
+    position: Vector {},
+    velocity: Vector {},
+    lean: Vector {},
+    twist: 0,
+    is_falling: false,
+  }
+
+  seen = spells.flat_map(((conduct, ticks)) => List.filled(ticks, match conduct {
+    :avoiding => Glimpse { ..still, twist: -1000 }
+    :pushing => Glimpse { ..still, lean: Vector { x: 300_000 } }
+    :neither => Glimpse { ..still, lean: Vector { x: 300_000 }, velocity: Vector { x: -400 } }
+  }))
+
+  keeps_away(seen, List.filled(seen.size, Glimpse { ..still, position: Vector { x: 900_000 } }))
+}
+
+test "keeping away takes longer than a sidestep, and most of the bout until he's caught" {
+  expect keeps_away_by([(:avoiding, 125)]) and not keeps_away_by([(:avoiding, 124)])
+  expect keeps_away_by([(:pushing, 40), (:avoiding, 245)])
+  expect not keeps_away_by([(:pushing, 40), (:avoiding, 244)])
+  expect keeps_away_by([(:avoiding, 200), (:pushing, 199), (:neither, 900)])
+  expect not keeps_away_by([(:avoiding, 200), (:neither, 199), (:pushing, 1)])
+  expect not keeps_away_by([]) and not keeps_away_by([(:neither, 500)])
+}
+
+test "keeping away is believed like any other habit" {
+  circled = Habits { opening: :sidestep, kept_away: true }
+  expect Reading.of([circled, circled, dodged], 3).keeps_away
+  expect not Reading.of([circled, circled, dodged], 2).keeps_away
+  expect Reading.of([dodged, dodged, circled], 1).keeps_away
 }

@@ -1,6 +1,9 @@
 // Wrestlers who follow a script, for other tests to use.
+import ./aim
 import ./bout { Bout, Side }
+import ./feet { Hand }
 import ./film { Film }
+import ./ring { cm }
 import ./rival { Plan, Rival }
 import ./stance { Build }
 import ./vector { Vector }
@@ -60,6 +63,21 @@ pub fn against_rival(east: Script, plan: Plan, build: Build = average) -> Film {
   var film = Film(average, build), rival = Rival(plan)
   while film.verdict() is none {
     film.advance(east.intent(film.now(), :east), rival.decide(film, :west))
+  }
+
+  film
+}
+
+// He never sinks, and points 90 cm to one side of the line to where his rival was 22 ticks ago. He
+// shifts that point toward the middle, by six tenths of his own distance from there.
+pub fn circling(hand: Hand, plan: Plan, build: Build) -> Film {
+  var film = Film(average, build), rival = Rival(plan)
+  while film.verdict() is none {
+    me = film.now().east.position
+    right = film.glimpse(:west, 22).position.minus(me).direction().turned_right()
+    aside = right.scaled(if hand == :right { 90 * cm } else { -90 * cm })
+    target = me.plus(aside).minus(me.scaled(600))
+    film.advance(Intent { lean: aim.lean_toward(target, me) }, rival.decide(film, :west))
   }
 
   film

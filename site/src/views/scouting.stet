@@ -65,6 +65,7 @@ fn notes_in(reading: Reading) -> Text {
 
   if reading.leans_hard { notes.push("you lean hard") }
   if reading.gives_way { notes.push("you give way") }
+  if reading.keeps_away { notes.push("you keep away") }
   watched = if reading.bouts == 1 { "bout" } else { "{reading.bouts} bouts" }
   "From your last {watched}: {notes.join(", ")}."
 }
