@@ -66,6 +66,12 @@ pub fn fight_holding(tab: BrowserTab, keys: List<Text>) {
   for key in keys { tab.key_up(key) }
 }
 
+// Takes one habit out of the save, so that the next rival doesn't believe that anyone keeps away.
+pub fn hide_keeping_away(tab: BrowserTab) {
+  save = json.encode(saved_in(tab))
+  tab.store(:local, "basho", save.replace(`"kept_away":true`, `"kept_away":false`))
+}
+
 // Each line of the result.
 pub fn report(tab: BrowserTab) -> List<Text> { tab.texts(css("[aria-label=Result] :is(h2, p)")) }
 

@@ -1,5 +1,6 @@
 import random
 import ./career { Entry, Tally }
+import ./feet
 import ./finish { Finish }
 import ./results
 import ./vector { Vector }
@@ -196,5 +197,22 @@ test "through a career, the record agrees with a plain list of its bouts" (seed:
       won: bouts.count(win => win.winner == player and win.loser == west),
       lost: bouts.count(win => win.winner == west and win.loser == player),
     }
+  }
+}
+
+test "a man who only goes round his rivals beats the first, and then has three losing records" {
+  set_time_limit(120s)
+  hand = each(feet.Hand.all)
+  var basho = Basho()
+  for _ in 0..3 {
+    while basho.next_pairing() is some(Pairing { west, .. }) {
+      expect basho.reading(west, player).keeps_away == (basho.habits_of(player).size > 0)
+      basho.record(scripted.circling(hand, basho.plan(west, player), build_of(west)))
+      basho.play_rivals()
+    }
+
+    expect basho.number() > 1 or basho.wins[0] == Win { winner: player, loser: :mochiyama }
+    expect schedule.score_of(basho.wins, player) < 4
+    basho = next_after(basho)
   }
 }

@@ -8,11 +8,14 @@ import ./glimpse { Glimpse }
 import ./ring { cm }
 import ./stance { full_breath }
 import ./vector { Share, Vector, whole }
-import ./wrestler { Intent, Wrestler, heavy_lean }
+import ./wrestler { Intent, Wrestler, heavy_lean, step_ms }
 
 pub const opening_ticks = 65
 const dodge_ticks = 65
 const recovery_ticks = 30
+
+// A stalker watches for this long before he shoves.
+const measuring_ticks = 180
 
 pub type Opening = charge | meet | sidestep
 pub Opening is Json
@@ -29,6 +32,8 @@ pub data Plan {
   favorite_side: Hand = :left,
   // How many ticks old his view of the other man is.
   reaction: Size,
+  // He expects the other man to keep away, and cuts him off instead of chasing him.
+  is_stalking: Bool = false,
 }
 
 type Tactic = drive | press | give_way(toward: Vector) | recover
@@ -121,6 +126,8 @@ fn Rival.way_out(self, me: Wrestler, other: Glimpse) -> Vector {
 }
 
 fn Rival.intent(self, me: Wrestler, other: Glimpse) -> Intent {
+  if @should_cut_off(me, other) { return cut_off(me, other, @plan.reaction) }
+
   // He makes up for some of his late view by aiming at where the other man is headed.
   ahead = other.position.plus(other.velocity.times(200)).minus(me.position).direction()
   has_breath = me.stance.breath > full_breath / 4
@@ -134,6 +141,30 @@ fn Rival.intent(self, me: Wrestler, other: Glimpse) -> Intent {
     }
     :give_way(toward) => Intent { lean: toward }
     :recover => Intent {}
+  }
+}
+
+// Even a stalker fights in his usual way against a man who comes at him or stands and pushes. And
+// once he has gone all in, he's as open to a sidestep as anyone.
+fn Rival.should_cut_off(self, me: Wrestler, other: Glimpse) -> Bool {
+  if not @plan.is_stalking or @tactic is not :drive | :press or me.poise() == :depending {
+    return false
+  }
+
+  other.is_avoiding(me.position)
+    or not other.can_reach(me.position) and other.speed_toward(me.position) < 200
+}
+
+// He walks to where the other man is going to be, and aims further ahead the longer he has watched
+// him. Once he has his measure and his hands on him, he shoves. But the faster he finds himself
+// going, the more he holds back, so that a miss doesn't drop him.
+fn cut_off(me: Wrestler, other: Glimpse, reaction: Size) -> Intent {
+  lead = min(me.ticks, measuring_ticks) + reaction
+  ahead = other.position.plus(other.velocity.times(lead * step_ms)).minus(me.position).direction()
+  is_shoving = me.ticks >= measuring_ticks and other.can_reach(me.position)
+  Intent {
+    lean: ahead.scaled(if is_shoving { whole } else { 450 }).minus(me.velocity().scaled(480)),
+    is_sinking: is_shoving and me.stance.breath > full_breath / 4,
   }
 }
 

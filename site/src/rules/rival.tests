@@ -1,4 +1,4 @@
-import ./roster
+import ./roster { Rikishi }
 import ./scripted { Script, against_rival, average, charge }
 
 const steady = Plan { opening: :meet, effort: 600, drive_ticks: 60, pause_ticks: 100, reaction: 30 }
@@ -60,4 +60,35 @@ test "in a long bout between rivals, each decides for himself, and neither side 
   expect swapped.tick() == by_hand.now().tick()
   expect swapped.east.position == by_hand.now().west.position.reversed()
   expect swapped.west.position == by_hand.now().east.position.reversed()
+}
+
+fn stalking_plan(rikishi: Rikishi) -> Plan {
+  Plan { ..roster.style_of(rikishi).habit, opening: :meet, is_stalking: true }
+}
+
+test "a stalker keeps his feet against a man who goes round him, and beats him" {
+  (rikishi, hand) = (each(Rikishi.all[1..]), each(Hand.all))
+  film = scripted.circling(hand, stalking_plan(rikishi), roster.build_of(rikishi))
+  expect film.verdict() == some(:won(:west)) and not film.now().west.is_falling()
+  expect film.now().tick() < 2000
+}
+
+test "a stalker still comes for a man who just stands there, and pushes him out" {
+  rikishi = each(Rikishi.all[1..])
+  bout = against_rival(:stand, stalking_plan(rikishi), build: roster.build_of(rikishi)).now()
+  expect bout.east.has_stepped_out() and bout.tick() < 500
+}
+
+test "a stalker doesn't pitch after a man who backs away" {
+  plan = Plan { ..stalking_plan(:inoshishi), opening: :charge }
+  (script, boar) = (Script.go_straight(-620, false), roster.build_of(:inoshishi))
+  expect against_rival(script, Plan { ..plan, is_stalking: false }, build: boar)
+    .now().west
+    .is_falling()
+  expect not against_rival(script, plan, build: boar).now().west.is_falling()
+}
+
+test "a single sidestep drops even a stalker, once a push has drawn him all in" {
+  bout = against_rival(:sidestep(1000, 250), Plan { ..reckless, is_stalking: true }).now()
+  expect bout.west.has_touched_down()
 }

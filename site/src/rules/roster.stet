@@ -74,13 +74,25 @@ table answer_to(expected: Opening, can_give_way: Bool) -> Opening {
   :sidestep | _     => :meet
 }
 
+pub fn Style.answer(self, expected: Opening) -> Opening {
+  answer_to(expected, @habit.patience is not none)
+}
+
 // `whim` is any number from the completed bouts. It varies the timing and the side of a sidestep,
 // so that those can't be learned by heart.
 pub fn Style.plan(self, reading: Reading, whim: Size) -> Plan {
-  var plan = @habit
-  if reading.opening is some(expected) {
-    plan.opening = answer_to(expected, plan.patience is not none)
+  claim if reading.keeps_away {
+    result.is_stalking and result.opening != :charge
+  } else {
+    not result.is_stalking
   }
+
+  var plan = @habit
+  if reading.opening is some(expected) { plan.opening = @answer(expected) }
+
+  // He doesn't charge at a man who won't be there.
+  plan.is_stalking = reading.keeps_away
+  if plan.is_stalking and plan.opening == :charge { plan.opening = :meet }
 
   // Against a man who gives way, he pushes in short bursts. A man who leans is soon let through.
   if reading.gives_way { plan.drive_ticks = plan.drive_ticks * 2 / 3 }

@@ -28,3 +28,10 @@ test "a rival is seen to open in the way that he planned to" {
   film = rival.fight(Film(build_of(player), build_of(rikishi)), style_of(player).habit, plan)
   expect Habits.seen_in(film, :west)?.opening == opening
 }
+
+test "a rival who believes that a man keeps away stalks him, and doesn't open with a charge" {
+  circled = Habits { opening: :meet, kept_away: true }
+  expect plan_against(:inoshishi, [circled])
+    == Plan { ..style_of(:inoshishi).habit, opening: :meet, is_stalking: true }
+  expect not plan_against(:yanagi, [circled, Habits { opening: :meet }]).is_stalking
+}

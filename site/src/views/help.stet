@@ -28,7 +28,8 @@ pub view Help() {
     <h3>"They're watching"</h3>
     <p>
       "Rivals study completed bouts. At the start, a charge beats holding back, a sidestep beats a "
-      "charge, and holding back is safe against a sidestep. Don't be predictable."
+      "charge, and holding back is safe against a sidestep. Keep circling, and they'll learn to "
+      "cut you off. Don't be predictable."
     </p>
     <h3>"Climb the ranks"</h3>
     <p>

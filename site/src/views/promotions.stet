@@ -25,7 +25,9 @@ pub view Promotions(before: Banzuke, after: Banzuke) {
         match field {
           "rikishi" => <Name rikishi={row.rikishi}/>
           "was" => <span class="was">{row.was}</span>
-          else => <span class="now" class.up={row.steps > 0} class.down={row.steps < 0}>{row.now}</span>
+          else => <span class="now" class.up={row.steps > 0} class.down={row.steps < 0}>
+            {row.now}
+          </span>
         }
       }
     </data_table.Table>

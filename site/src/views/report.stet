@@ -5,7 +5,7 @@ import ../contest { Contest }
 import ../ringside
 import ../rules/basho { Change }
 import ../rules/finish { Finish }
-import ../rules/roster { player }
+import ../rules/roster { player, style_of }
 import ../season
 import ../words { capitalized, name_of, subject }
 
@@ -50,10 +50,16 @@ pub view Report(contest: Contest, finish: Finish) {
       }
     </p>
     if contest.card.occasion is :tournament(basho)
-        and basho.reading(@rival, player).opening is some(expected) {
+        and basho.reading(@rival, player).opening is some(expected)
+        and style_of(@rival).answer(expected) == contest.card.plan.opening {
       <p>
         "You had mostly {words.past_tense(expected)} at the start of the bouts he studied, "
         "so he {words.past_tense(contest.card.plan.opening)}."
+      </p>
+    }
+    if contest.card.plan.is_stalking {
+      <p>
+        "He had seen you keep away, so he came to cut you off instead of throwing himself after you."
       </p>
     }
   </section>

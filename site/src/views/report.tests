@@ -1,6 +1,6 @@
 import json
 import test_tabs { css, wait }
-import ../playing { fight_holding, move_on, open_page, report, waits_for }
+import ../playing { fight_holding, hide_keeping_away, move_on, open_page, report, waits_for }
 import ../rules/schedule { Win }
 
 with test_tabs
@@ -11,6 +11,7 @@ test "a man who steadies himself as he's pushed out is shown when he went off ba
   for _ in 1..5 {
     fight_holding(tab, ["space", "up"])
     move_on(tab)
+    hide_keeping_away(tab)
   }
 
   fight_holding(tab, ["space", "up"])
@@ -69,10 +70,24 @@ test "a man who backs away from a charge is told that he gave ground" {
   tab = open_page()
   fight_holding(tab, ["left"])
   move_on(tab)
+  hide_keeping_away(tab)
   fight_holding(tab, ["left"])
   expect report(tab)[..3] == [
     "Hikiotoshi · 1.76 s",
     "You beat Inoshishi",
     "You gave ground, and Inoshishi pitched forward.",
   ]
+}
+
+test "the result says when keeping away shaped a rival's plan, and claims no other reason for it" {
+  set_time_limit(120s)
+  tab = open_page()
+  fight_holding(tab, ["left"])
+  expect report(tab).size == 4
+  move_on(tab)
+  fight_holding(tab, ["left"])
+  expect report(tab)[1] == "Inoshishi beat you"
+    and report(tab)[4..] == [
+      "He had seen you keep away, so he came to cut you off instead of throwing himself after you.",
+    ]
 }
