@@ -4,9 +4,13 @@ import ../rules/bout { Side }
 import ../rules/feet { Hand }
 import ../rules/wrestler { Poise, Wrestler }
 import ./pose { Limb, Torso }
-import ./space { Point, path_through, toward_camera, up }
+import ./space { Point, floor_squash, path_through, toward_camera, up }
 
 const head_radius = 17.5
+
+// About how much of the picture a man takes up, with his arms and feet.
+const man_width = 95.0
+const man_height = 140.0
 
 pub data Flesh { path: Text, width: F64 }
 
@@ -22,6 +26,13 @@ pub fn parts_of(east: Wrestler, west: Wrestler, poises: (Poise, Poise)) -> List<
   parts = body(:east, east, poises.0, east_torso, west_torso)
     + body(:west, west, poises.1, west_torso, east_torso)
   back_to_front(parts)
+}
+
+// Whether `near` stands between the camera and `far`. Two men who are more side by side than that
+// may overlap at the arms, but neither hides the other.
+pub fn hides(near: Wrestler, far: Wrestler) -> Bool {
+  gap = Point.on_floor(near.position.minus(far.position))
+  gap.x.abs() < min(gap.y * 1.7, man_width) and gap.y * floor_squash < man_height
 }
 
 // One man by himself, with nobody in reach.

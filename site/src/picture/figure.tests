@@ -62,3 +62,16 @@ test "every man shows his belt, whichever way he faces and however low he is" {
     expect belt_share(standing(who, facing, true)) > 0.2
   }
 }
+
+// Whether a man hides one who's this many centimeters to his right and behind him.
+fn hides_at(x: Int, y: Int) -> Bool {
+  (build, facing) = (build_of(:aozora), Vector { x: 1000 })
+  near = Wrestler(build, Vector { y: 1_000_000 }, facing)
+  hides(near, Wrestler(build, near.position.plus(Vector { x, y: -y }.times(10_000)), facing))
+}
+
+test "a man hides one who's behind him, but not one who's beside him, before him or far off" {
+  expect hides_at(0, 90) and hides_at(-64, 64) and hides_at(40, 200)
+  expect not hides_at(90, 0) and not hides_at(-85, 30) and not hides_at(0, -90)
+  expect not hides_at(120, 120) and not hides_at(0, 300)
+}

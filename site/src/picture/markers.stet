@@ -39,12 +39,15 @@ pub view Tether(bout: Bout, lean: Vector) {
   </g>
 }
 
-// A plumb line from his weight, and an arrow from his feet to where he needed them.
-pub view Sway(bout: Bout, side: Side) {
+// A plumb line from his weight, and an arrow from his feet to where he needed them. When he's behind
+// the other man, that place is often behind his feet, so the words go below those.
+pub view Sway(bout: Bout, side: Side, is_behind: Bool) {
   live man = bout.man(side)
   live base = Point.on_floor(@man.stance.feet.middle())
   live needed = @base + Point.on_floor(finish.sway(bout, side))
   live belly = pose.torso_of(@man).belly
+  live front_foot = Point.on_floor(Vector { y: max(@man.stance.feet.left.y, @man.stance.feet.right.y) })
+  live drop = if is_behind { max((@front_foot - @needed).screen_y(), 0.0) + 4.0 } else { 0.0 }
 
   <g class="sway">
     <path class="plumb" d={path_through([@belly, @belly.at_height(0.0)])}/>
@@ -53,7 +56,7 @@ pub view Sway(bout: Bout, side: Side) {
       <path class="plumb" d={path_through([@base, @needed])}/>
       <g transform="translate({@needed.drawn()})">
         <path class="cross" d="M -7 -4 l 14 8 M -7 4 l 14 -8"/>
-        <text y="9" dy="1em">"Feet needed here"</text>
+        <text y={9.0 + @drop} dy="1em">"Feet needed here"</text>
       </g>
     }
   </g>

@@ -1,4 +1,5 @@
 .shadow { fill: #4a2a12; opacity: 0.25 }
+.faded { opacity: 0.3 }
 
 .part { fill: none; stroke-linecap: round; stroke-linejoin: round }
 .ink { stroke: var(--ink) }

@@ -1,16 +1,37 @@
 // Draws the two wrestlers.
+import ../rules/bout { Side }
 import ../rules/roster { Rikishi }
 import ../rules/vector { Vector, whole }
 import ../rules/wrestler { Intent, Poise, Wrestler }
 import ./figure { Part }
 import ./space { Point }
 
-pub view Wrestlers(east: Wrestler, west: Wrestler, poises: (Poise, Poise), rival: Rikishi) {
+// The man on the side `faded` is drawn last and in one piece, so that the other shows through him.
+pub view Wrestlers(
+  east: Wrestler,
+  west: Wrestler,
+  poises: (Poise, Poise),
+  rival: Rikishi,
+  faded: Side?,
+) {
+  live parts = figure.parts_of(east, west, poises)
+
   <Shadow man={east}/>
   <Shadow man={west}/>
-  for i, part in figure.parts_of(east, west, poises) key i {
-    <BodyPart part={part} owner={if part.side == :east { roster.player } else { rival }}/>
+  for i, part in @parts if faded != part.side key i {
+    <BodyPart part={part} owner={owner_of(part, rival)}/>
   }
+  if faded is some(side) {
+    <g class="faded">
+      for i, part in @parts if part.side == side key i {
+        <BodyPart part={part} owner={owner_of(part, rival)}/>
+      }
+    </g>
+  }
+}
+
+fn owner_of(part: Part, rival: Rikishi) -> Rikishi {
+  if part.side == :east { roster.player } else { rival }
 }
 
 pub view Champion(who: Rikishi) {

@@ -1,5 +1,6 @@
 // The picture of the ring, and the calls that are shown over it.
 import ../controls
+import ../picture/figure
 import ../picture/frame
 import ../picture/hall { Hall, Referee }
 import ../picture/markers { Balance, Fault, Sway, Tether }
@@ -55,6 +56,13 @@ view Scene(contest: Contest, bout: Bout, poises: (Poise, Poise)) {
   live is_replay = ringside.phase == :reviewing
   live winner: Side? = if bout.verdict() is some(:won(side)) { side } else { none }
 
+  // A replay is about the beaten man, so the other mustn't hide him.
+  live in_the_way: Side? = match contest.finish?.beaten {
+    some(side) if @is_replay and figure.hides(bout.man(side.other()), bout.man(side)) =>
+      side.other()
+    else => none
+  }
+
   <Camera bout={bout}>
     // The replay's close view has no room for him.
     if not @is_replay { <Referee winner={@winner}/> }
@@ -64,11 +72,17 @@ view Scene(contest: Contest, bout: Bout, poises: (Poise, Poise)) {
         <Balance man={bout.man(side)} poise={poise_of(contest, bout, side)}/>
       }
     }
-    <Wrestlers east={bout.east} west={bout.west} poises={poises} rival={contest.card.opponent}/>
+    <Wrestlers
+      east={bout.east}
+      west={bout.west}
+      poises={poises}
+      rival={contest.card.opponent}
+      faded={@in_the_way}
+    />
     if contest.finish is some(finish) {
       if @is_replay and bout.verdict() is none {
         <Balance man={bout.man(finish.beaten)} poise={poise_of(contest, bout, finish.beaten)}/>
-        <Sway bout={bout} side={finish.beaten}/>
+        <Sway bout={bout} side={finish.beaten} is_behind={@in_the_way is not none}/>
       }
     } else {
       <Tether bout={bout} lean={controls.intent_at(bout.east.position).lean}/>

@@ -1,5 +1,7 @@
+import json
 import test_tabs { BoundingBox, BrowserTab, css }
 import ../playing { fight_holding, open_page, waits_for }
+import ../rules/schedule { Win }
 
 with test_tabs
 
@@ -72,4 +74,48 @@ test "every word in the ring is legible and whole on a phone, whichever way up i
   tab.type("Replay position", "155")
   expect is_legible(tab, words)
   expect is_inside(tab.bounding_box(words), tab.bounding_box(css(".stage")))
+}
+
+// It's day 5, and Kitsunebi expects a sidestep, but not that the player will keep away.
+fn page_against_kitsunebi() -> BrowserTab {
+  wins = List.filled(16, Win { winner: :yanagi, loser: :iwakabe })
+  save = json.fill(
+    `{"wins": ?, "sightings": [{"rikishi": "aozora", "habits": {"opening": "sidestep"}}]}`,
+    wins,
+  )
+
+  tab = still_page()
+  tab.store(:local, "basho", save)
+  tab.reload()
+  tab
+}
+
+test "a man who's pushed out at the far side shows through the winner, but only in the replay" {
+  set_time_limit(120s)
+  tab = page_against_kitsunebi()
+  for key in ["space", "up"] { tab.key_down(key) }
+  tab.click("Fight")
+  expect waits_for(tab, "You lose") and tab.count(css(".faded")) == 0
+  expect waits_for(tab, "Balance lost")
+  expect tab.count(css(".faded .colors-kitsunebi")) == 8
+    and tab.count(css(".faded .colors-aozora")) == 0
+  expect tab.count(css(".part.colors-aozora")) == 8
+    and tab.count(css(".part.colors-kitsunebi")) == 8
+
+  // The words are clear of his feet, and of the ring that's drawn between them.
+  words = tab.bounding_box(css(".sway text"))
+  expect not tab.bounding_boxes(css(".part.colors-aozora, .balance")).any(it => it.overlaps(words))
+
+  // They start side by side.
+  tab.type("Replay position", "0")
+  expect tab.count(css(".faded")) == 0
+}
+
+test "nobody is faded if the beaten man is beside the winner, or on the near side" {
+  set_time_limit(120s)
+  keys: List<Text> = each([], ["space", "down"])
+  tab = page_against_kitsunebi()
+  fight_holding(tab, keys)
+  expect waits_for(tab, "Balance lost") and tab.is_visible("Kitsunebi beat you")
+  expect tab.count(css(".faded")) == 0
 }
