@@ -39,14 +39,15 @@ pub view Tether(bout: Bout, lean: Vector) {
   </g>
 }
 
-// A plumb line from his weight, and an arrow from his feet to where he needed them. When he's behind
-// the other man, that place is often behind his feet, so the words go below those.
+// A plumb line from his weight, and an arrow from his feet to where he needed them. When he's
+// behind the other man, that place is often behind his feet, so the words go below those.
 pub view Sway(bout: Bout, side: Side, is_behind: Bool) {
   live man = bout.man(side)
   live base = Point.on_floor(@man.stance.feet.middle())
   live needed = @base + Point.on_floor(finish.sway(bout, side))
   live belly = pose.torso_of(@man).belly
-  live front_foot = Point.on_floor(Vector { y: max(@man.stance.feet.left.y, @man.stance.feet.right.y) })
+  live front_foot =
+    Point.on_floor(Vector { y: max(@man.stance.feet.left.y, @man.stance.feet.right.y) })
   live drop = if is_behind { max((@front_foot - @needed).screen_y(), 0.0) + 4.0 } else { 0.0 }
 
   <g class="sway">

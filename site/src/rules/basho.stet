@@ -1,7 +1,7 @@
 // A tournament: its results so far, what the wrestlers have seen of each other, and the career that
 // led up to it.
 import json { Json }
-import ./career { Career }
+import ./career { Career, times_beaten }
 import ./film { Film }
 import ./habits { Habits, Reading }
 import ./ranks { Banzuke, Rank }
@@ -63,9 +63,9 @@ pub fn Basho.following(self) -> Basho? {
   }
 
   // Starting it changes nothing in the record, or in what anyone believes.
-  claim if result is some(next) {
-    next.career().finished == @career().finished
-      and every rival: Rikishi { next.career().against(rival) == @career().against(rival) }
+  claim if result is some(next) and next.career() returns now and @career() returns was {
+    now.finished == was.finished
+      and every rival: Rikishi { now.against(rival) == was.against(rival) }
   }
 
   claim if result is some(next) {
@@ -78,14 +78,35 @@ pub fn Basho.following(self) -> Basho? {
   Basho {
     ..self,
     wins: [],
-    sightings: Rikishi.all.flat_map(rikishi => @remembered_of(rikishi)),
+    sightings: still_remembered(@sightings),
     banzuke: @latest_banzuke(),
     earlier: @career(),
   }
 }
 
-fn Basho.remembered_of(self, rikishi: Rikishi) -> List<Sighting> {
-  seen = @sightings.filter(it => it.rikishi == rikishi)
+// The rest are dropped, so that the save doesn't grow with them.
+fn still_remembered(sightings: [Sighting]) -> List<Sighting> {
+  claim every of: Rikishi {
+    result.filter(it => it.rikishi == of) == latest_of(sightings, of)
+  }
+
+  var kept = List<Sighting>()
+  for i, rikishi in Rikishi.all {
+    invariant every of: Rikishi {
+      kept.filter(it => it.rikishi == of)
+        == (if Int(of) < i { latest_of(sightings, of) } else { [] })
+    }
+
+    kept.append(latest_of(sightings, rikishi))
+  }
+
+  kept
+}
+
+fn latest_of(sightings: [Sighting], rikishi: Rikishi) -> List<Sighting> {
+  claim every sighting in result { sighting.rikishi == rikishi }
+
+  seen = sightings.filter(it => it.rikishi == rikishi)
   seen[max(seen.size - roster.longest_memory, 0)..]
 }
 
@@ -171,6 +192,18 @@ pub fn Basho.record(edit self, film: Film) {
   }
 }
 
+// A bout adds one win or loss to the record, against the man who was due. A tie adds nothing.
+pub fn counts_once(basho: Basho, film: Film, rival: Rikishi) -> Bool {
+  claim result
+
+  var after = basho
+  after.record(film)
+  (was, now) = (basho.career().against(rival), after.career().against(rival))
+  is_due = basho.next_pairing() == Pairing { east: player, west: rival }
+  now.won == was.won + Int(is_due and film.verdict() == some(:won(:east)))
+    and now.lost == was.lost + Int(is_due and film.verdict() == some(:won(:west)))
+}
+
 // Fights every bout up to the player's next one, by the same rules as his.
 pub fn Basho.play_rivals(edit self) {
   claim terminates
@@ -178,14 +211,23 @@ pub fn Basho.play_rivals(edit self) {
 
   // No result is changed, and none of the player's bouts is fought for him.
   claim adds_only_rivals(old @wins, @wins)
+  claim has_same_player_bouts(old @wins, @wins)
   claim @banzuke == old @banzuke and @earlier == old @earlier
 
   while @next_pairing() is some(pairing) and pairing.east != player {
+    invariant has_same_player_bouts(old @wins, @wins)
     decreases schedule.most_bouts_left(@wins)
 
     spec before = @wins
     @settle(pairing)
     proof schedule.each_win_counts_down(before, @wins[before.size])
+  }
+}
+
+spec fn has_same_player_bouts(before: [Win], after: [Win]) -> Bool {
+  every rival: Rikishi {
+    times_beaten(after, rival, player) == times_beaten(before, rival, player)
+      and times_beaten(after, player, rival) == times_beaten(before, player, rival)
   }
 }
 

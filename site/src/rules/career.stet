@@ -54,6 +54,6 @@ pub fn Career.including(self, wins: [Win], rank: Rank) -> Career {
   career
 }
 
-spec fn times_beaten(wins: [Win], loser: Rikishi, winner: Rikishi) -> Int {
+pub spec fn times_beaten(wins: [Win], loser: Rikishi, winner: Rikishi) -> Int {
   wins.count(win => win.winner == winner and win.loser == loser)
 }

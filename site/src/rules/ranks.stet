@@ -68,7 +68,13 @@ pub fn Banzuke.new() -> Banzuke {
 
 pub fn Banzuke.place_of(self, rikishi: Rikishi) -> Place { @places[Int(rikishi)] }
 
-pub fn Banzuke.lineup(self) -> Lineup { Lineup.by(rikishi => Int(@place_of(rikishi).rank)) }
+pub fn Banzuke.lineup(self) -> Lineup {
+  claim every day in 1..schedule.days {
+    Int(@place_of(result.rivals[day - 1]).rank) <= Int(@place_of(result.rivals[day]).rank)
+  }
+
+  Lineup.by(rikishi => Int(@place_of(rikishi).rank))
+}
 
 // Nobody moves until there's a champion, and then all eight do.
 pub fn Banzuke.after(self, wins: [Win]) -> Banzuke {

@@ -38,6 +38,9 @@ test "the champion has the most wins, and all who share them but him lose in the
   wins = played_out(u64(seed) *% 0x9e37_79b9_7f4a_7c15)
   winner = champion(wins) else panic("the tournament is over")
   best = wins[..28].count(win => win.winner == winner)
+
+  // So the cup never goes with a losing record, which couldn't raise a rank.
+  expect best >= 4
   for rikishi in Rikishi.all {
     score = wins[..28].count(win => win.winner == rikishi)
     playoff_losses = wins[28..].count(win => win.loser == rikishi)
