@@ -24,7 +24,11 @@ pub type Lineup { pub readonly rivals: List<Rikishi> }
 
 // They go from the lowest to the highest, and equals keep the roster's order.
 pub fn Lineup.by(height: pure fn(Rikishi) -> Int) -> Lineup {
-  Lineup { rivals: Rikishi.all[1..].sorted_by(height) }
+  claim every day in 1..days { height(result.rivals[day - 1]) <= height(result.rivals[day]) }
+
+  rivals = Rikishi.all[1..].sorted_by(height)
+  proof permutation_all(rivals, Rikishi.all[1..], rikishi => rikishi != player)
+  Lineup { rivals }
 }
 
 // Picture the seven rivals round a table. Each day the player takes on the next one, and the
