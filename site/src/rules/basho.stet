@@ -215,7 +215,6 @@ pub fn Basho.play_rivals(edit self) {
   claim @banzuke == old @banzuke and @earlier == old @earlier
 
   while @next_pairing() is some(pairing) and pairing.east != player {
-    invariant has_same_player_bouts(old @wins, @wins)
     decreases schedule.most_bouts_left(@wins)
 
     spec before = @wins

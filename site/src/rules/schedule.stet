@@ -27,7 +27,6 @@ pub fn Lineup.by(height: pure fn(Rikishi) -> Int) -> Lineup {
   claim every day in 1..days { height(result.rivals[day - 1]) <= height(result.rivals[day]) }
 
   rivals = Rikishi.all[1..].sorted_by(height)
-  proof permutation_all(rivals, Rikishi.all[1..], rikishi => rikishi != player)
   Lineup { rivals }
 }
 
