@@ -42,8 +42,22 @@ included, but no ties, drills or bouts that didn't count.
 from before there were careers is the first tournament of one, where it stood.
 
 **Rivals catch on to circling.** A man who spends a bout going round the other or keeping away, and not
-pushing, is seen to keep away. A single sidestep out of a push isn't that. A rival who believes it
-stops throwing himself after that man, but still comes for him, and the result says so.
+pushing, is seen to keep away. It's measured on each tick, up to the start of any fall:
+
+- He's *avoiding* the other man if his chest is turned aside by more than a tenth of a full twist. So is
+  one who's over 1.1 m away and backing off at more than 20 cm a second, unless he leans 12 cm forward
+  to stop himself. These speeds are on the bout's clock, which the page slows by a third.
+- Otherwise he's *pushing* if he comes forward at that speed, or leans more than 22 cm toward the other
+  man without being driven back.
+- He kept away if he was avoiding for more than half of the ticks up to the last on which he did
+  either. So being caught and driven out doesn't hide it.
+- That also has to add up to 1.5 s on the page's clock, plus three times as long as he pushed before he
+  first avoided him. So a single sidestep out of a push isn't this habit.
+
+A rival believes it if he saw it in more than half of the bouts that he remembers, and the result then
+says so. He doesn't open with a charge. He walks to where the other man is going, and after about two
+seconds shoves him whenever he's in reach. If that man comes at him or pushes, he fights in his usual
+way, and can still be drawn all in and sidestepped.
 
 ## The rules that it keeps
 
@@ -87,9 +101,10 @@ The proofs are about calls that return, so that the arithmetic never overflows i
   those habits depend only on how the two men looked.
 - Checked by the compiler: only `Contest.advance` and `rival.fight` add to a film, and nothing
   that plans, plays, judges or studies a bout can read a var, such as a held key.
-- Only tested: which habits he notices, how many bouts he remembers, and how he answers them, that
-  two rivals use their own plans and moves against each other, and that the page passes on the
-  player's controls and the current tournament.
+- Proved: he plans to cut a man off just when he believes that he keeps away, and then plans no charge.
+- Only tested: which habits he notices, how many bouts he remembers, and how he answers them, that a
+  man who only circles has losing records, that two rivals use their own plans and moves against each
+  other, and that the page passes on the player's controls and the current tournament.
 
 **Each result replays the moment when balance was lost.**
 - Proved: every bout that's over has a finish, which is about the loser, or in a tie about a man who
@@ -110,10 +125,25 @@ The proofs are about calls that return, so that the arithmetic never overflows i
 - Only tested: how a man's sway is measured, how much is too much before the last tick, which name a
   finish gets beyond that, and that the page plays from the moment. Each of the ten names has a test.
 
-It's also proved that nobody is paired with himself, or fights on in a playoff that he has lost, and
-that no button starts the tournament over without a yes. The rest of the schedule, saving, the notice
-that a bout doesn't count, the controls and all that's drawn are only tested. No test listens to the
-sound or sees a CSS animation.
+**Each finished tournament moves the ranks exactly once.**
+- Proved: nobody moves until there's a champion, and then each man moves by the rules above, from the
+  rank that he fought at. Four or more wins never lower a rank, and fewer never raise it.
+- Proved: no bout changes the ranks that a tournament is fought at. There's a next tournament just when
+  this one has a champion. It has the next number and the new ranks, and starting it moves nobody again.
+- Only tested: counting a man's wins, finding the champion, and that he has a winning record. So is the
+  page's part, which is that a reload or another tab never repeats, skips or undoes a tournament.
+
+**The career's record agrees with the bouts that counted.**
+- Proved: a bout that's entered adds one win or loss, against the rival who was due, and a tie adds
+  nothing. Fighting the rivals' bouts adds none for the player.
+- Proved: a tournament is listed once, from when it has a champion. Starting the next one changes
+  nothing in that list, in the wins and losses, or in what any man believes of another.
+- Only tested: the number of cups, the highest rank, and that the page enters just the bouts that count.
+
+It's also proved that the seven rivals are lined up from the lowest rank to the highest, that nobody is
+paired with himself, or fights on in a playoff that he has lost, and that no button starts the career
+over without a yes. The rest of the schedule, saving, the notice that a bout doesn't count, the
+controls and all that's drawn are only tested. No test listens to the sound or sees a CSS animation.
 
 ## What the brief left open
 
@@ -135,23 +165,29 @@ sound or sees a CSS animation.
 - A tie has one replay, and a man who never got his balance back comes before one who did. If the two
   lost it on the same tick, or neither did, the replay is of the player.
 - A man is remembered as giving way only if he turned aside before the two were passing each other.
-- The tournament is saved in the browser after each bout. A tied bout is studied like any other. A
-  drill isn't. If the save can't be read, a new tournament begins.
+- The career is saved in the browser after each bout. A tied bout is studied like any other. A
+  drill isn't. If the save can't be read, a new career begins.
 - If another tab moves the tournament on or starts it over during a bout, that bout isn't scored or
   studied. Its result says that it doesn't count, and why, and it's still replayed. A bout that did
   count never says so.
-- Where the winner would hide the beaten man in a replay, the beaten man shows through him.
+- The standings have the ranks that a tournament is fought at, even at its ceremony. The record has the
+  tournament and the new highest rank as soon as there's a champion.
+- A playoff takes its men in the order of the first tournament, whatever their ranks.
+- Where the winner would hide the beaten man in a replay, he's faded, and the words go below the beaten
+  man's feet. That's when he's nearer the camera, over 30° from side by side, and within 95 cm across.
 - A replay leaves out the referee. On a screen that's 390 wide, the words in the ring are at least 12
   pixels.
 - A bout that's cut short by a reload starts again, since an accident shouldn't cost a bout.
 
 ## The code
 
-site/src/rules has the physics, the judging, the rivals and the tournament. site/src/picture turns
-a wrestler into shapes, and site/src/views has the page's panels. card.stet and contest.stet set up
-and play the player's bouts, and the other files beside app.stet have the page's state.
+site/src/rules has the physics, the judging, the rivals, the tournament and the career.
+site/src/picture turns a wrestler into shapes, and site/src/views has the page's panels. card.stet and
+contest.stet set up and play the player's bouts, and the other files beside app.stet have the page's
+state.
 
 It uses Stet's look, data table, dialogs, shortcuts, tooltips and icons. It leaves these:
 - extra/zoomable, since the replay's camera moves by itself, and the pointer is needed for leaning.
 - Toasts, since the referee's calls belong on the ring and follow the bout's own clock.
+- The data table for the seven tallies in "Career", which are a list of names and figures.
 - Tabs for practice and the tournament, since they take the arrow keys, which lean.
