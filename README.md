@@ -55,7 +55,7 @@ pushing, is seen to keep away. It's measured on each tick, up to the start of an
   first avoided him. So a single sidestep out of a push isn't this habit.
 
 A rival believes it if he saw it in more than half of the bouts that he remembers, and the result then
-says so. He doesn't open with a charge. He walks to where the other man is going, and after about two
+says so. He holds back at the start. He walks to where the other man is going, and after about two
 seconds shoves him whenever he's in reach. If that man comes at him or pushes, he fights in his usual
 way, and can still be drawn all in and sidestepped.
 
@@ -101,7 +101,7 @@ The proofs are about calls that return, so that the arithmetic never overflows i
   those habits depend only on how the two men looked.
 - Checked by the compiler: only `Contest.advance` and `rival.fight` add to a film, and nothing
   that plans, plays, judges or studies a bout can read a var, such as a held key.
-- Proved: he plans to cut a man off just when he believes that he keeps away, and then plans no charge.
+- Proved: he plans to cut a man off just when he believes that he keeps away, and then to hold back.
 - Only tested: which habits he notices, how many bouts he remembers, and how he answers them, that a
   man who only circles has losing records, that two rivals use their own plans and moves against each
   other, and that the page passes on the player's controls and the current tournament.

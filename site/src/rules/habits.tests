@@ -147,3 +147,18 @@ test "keeping away is believed like any other habit" {
   expect not Reading.of([circled, circled, dodged], 2).keeps_away
   expect Reading.of([dodged, dodged, circled], 1).keeps_away
 }
+
+// If he opened with a sidestep, he would walk along beside the other man, whose chest turns to him.
+test "a man who walks straight at a stalker isn't remembered as giving way" {
+  reading = Reading {
+    bouts: 0,
+    opening: none,
+    leans_hard: false,
+    gives_way: false,
+    keeps_away: true,
+  }
+
+  plan = style_of(:kitsunebi).plan(reading, 2)
+  film = scripted.against_rival(:go_straight(490, true), plan, build: build_of(:kitsunebi))
+  expect Habits.seen_in(film, :east)?.gave_way == false
+}

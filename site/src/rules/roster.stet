@@ -82,7 +82,7 @@ pub fn Style.answer(self, expected: Opening) -> Opening {
 // so that those can't be learned by heart.
 pub fn Style.plan(self, reading: Reading, whim: Size) -> Plan {
   claim if reading.keeps_away {
-    result.is_stalking and result.opening != :charge
+    result.is_stalking and result.opening == :meet
   } else {
     not result.is_stalking
   }
@@ -90,9 +90,9 @@ pub fn Style.plan(self, reading: Reading, whim: Size) -> Plan {
   var plan = @habit
   if reading.opening is some(expected) { plan.opening = @answer(expected) }
 
-  // He doesn't charge at a man who won't be there.
+  // He neither charges at a man who won't be there, nor steps aside from him.
   plan.is_stalking = reading.keeps_away
-  if plan.is_stalking and plan.opening == :charge { plan.opening = :meet }
+  if plan.is_stalking { plan.opening = :meet }
 
   // Against a man who gives way, he pushes in short bursts. A man who leans is soon let through.
   if reading.gives_way { plan.drive_ticks = plan.drive_ticks * 2 / 3 }

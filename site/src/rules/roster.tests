@@ -29,9 +29,10 @@ test "a rival is seen to open in the way that he planned to" {
   expect Habits.seen_in(film, :west)?.opening == opening
 }
 
-test "a rival who believes that a man keeps away stalks him, and doesn't open with a charge" {
+test "a rival who believes that a man keeps away stalks him, and holds back at the start" {
   circled = Habits { opening: :meet, kept_away: true }
   expect plan_against(:inoshishi, [circled])
     == Plan { ..style_of(:inoshishi).habit, opening: :meet, is_stalking: true }
+  expect plan_against(:kitsunebi, [Habits { ..circled, opening: :charge }]).opening == :meet
   expect not plan_against(:yanagi, [circled, Habits { opening: :meet }]).is_stalking
 }
