@@ -51,7 +51,7 @@ pushing, is seen to keep away. It's measured on each tick, up to the start of an
   man without being driven back.
 - He kept away if he was avoiding for more than half of the ticks up to the last on which he did
   either. So being caught and driven out doesn't hide it.
-- That also has to add up to 1.5 s on the page's clock, plus three times as long as he pushed before he
+- That also has to add up to 1.5 s on the page's clock, plus five times as long as he pushed before he
   first avoided him. So a single sidestep out of a push isn't this habit.
 
 A rival believes it if he saw it in more than half of the bouts that he remembers, and the result then

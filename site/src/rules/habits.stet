@@ -68,7 +68,7 @@ fn conduct_of(man: Glimpse, other: Glimpse) -> Conduct {
 
 // He has to avoid the other man for most of the bout, not counting the end of it if he's caught and
 // driven out. A sidestep can be most of a short bout, so he also has to keep it up for longer than
-// that takes, and the more so if he pushed first.
+// that takes, and the more so if he pushed first, since his speed then carries him on past.
 fn keeps_away(seen: [Glimpse], other: [Glimpse]) -> Bool {
   proved require other.size == seen.size
 
@@ -82,7 +82,7 @@ fn keeps_away(seen: [Glimpse], other: [Glimpse]) -> Bool {
   while conduct.last() == some(:neither) { _ = conduct.pop() }
   avoiding = conduct.count(it => it == :avoiding)
   avoiding * 2 > conduct.size
-    and avoiding >= sidestep_ticks + 3 * conduct[..start].count(it => it == :pushing)
+    and avoiding >= sidestep_ticks + 5 * conduct[..start].count(it => it == :pushing)
 }
 
 // Studying a bout reveals no more of either man than could be seen of him during it.

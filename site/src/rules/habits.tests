@@ -1,4 +1,5 @@
 import ./feet { Hand }
+import ./rival { Plan }
 import ./roster { Rikishi, build_of, style_of }
 import ./scripted { average, charge, play }
 import ./vector { Share, Vector }
@@ -108,6 +109,12 @@ test "neither a push nor a single sidestep out of one is keeping away, whatever 
   }
 }
 
+test "a man whose speed carries him on past his one sidestep isn't keeping away" {
+  plan = Plan { ..style_of(:mochiyama).habit, is_stalking: true }
+  film = scripted.against_rival(:sidestep(812, 30), plan, build: build_of(:mochiyama))
+  expect not is_seen_keeping_away(film)
+}
+
 test "a sidestep that drops a charge at the start isn't keeping away" {
   film = play(:sidestep(0, 0), charge)
   expect film.now().west.has_touched_down() and not is_seen_keeping_away(film)
@@ -134,8 +141,8 @@ fn keeps_away_by(spells: List<(Conduct, Size)>) -> Bool {
 
 test "keeping away takes longer than a sidestep, and most of the bout until he's caught" {
   expect keeps_away_by([(:avoiding, 125)]) and not keeps_away_by([(:avoiding, 124)])
-  expect keeps_away_by([(:pushing, 40), (:avoiding, 245)])
-  expect not keeps_away_by([(:pushing, 40), (:avoiding, 244)])
+  expect keeps_away_by([(:pushing, 40), (:avoiding, 325)])
+  expect not keeps_away_by([(:pushing, 40), (:avoiding, 324)])
   expect keeps_away_by([(:avoiding, 200), (:pushing, 199), (:neither, 900)])
   expect not keeps_away_by([(:avoiding, 200), (:neither, 199), (:pushing, 1)])
   expect not keeps_away_by([]) and not keeps_away_by([(:neither, 500)])
