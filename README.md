@@ -16,8 +16,23 @@ It's written in Stet, whose pages are experimental. It has only been tried in Ch
   all in, and to one side to sidestep. The arrow keys lean too, and Shift makes them go all in.
 - **Hold Space**, the mouse button or Sink to get lower. That grips better, but slows your feet and
   uses breath.
+- **Press F** or Thrust for a short, harder push. It costs a tenth of your breath.
 - When a man's lean turns red, the other is holding him up. That's the time to give way.
 - Practice has three drills. P pauses, R replays, M mutes and ? opens the help.
+
+## Thrusting
+
+A thrust lasts 0.48 s on the page's clock, which is 40 ticks. During it, while the two are touching, you
+go for a push toward your rival that's half as hard again as you'd otherwise give. Your feet still have
+to allow it. Your arms shoot out, in the bout and in its replay, and it works in drills.
+
+- It costs a tenth of a full breath, at once. At thin air, or if you aren't pushing toward him, it costs
+  the same and adds nothing.
+- You can't start one with less breath than that, within 1.5 s of the start of your last, or while
+  you're falling. Nor can you before the bout begins, in a pause, or after it ends. The button is then
+  dimmed, and a press costs nothing and isn't saved for later.
+- One press is one thrust, however long it's held. F works with Shift or Caps Lock too.
+- Rivals don't thrust, and it isn't a habit that they study.
 
 ## A career
 
