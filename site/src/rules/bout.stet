@@ -85,8 +85,10 @@ pub fn Bout.advance(edit self, east: Intent, west: Intent) {
   // Each man acts on his own intent, and the two feel the same force in opposite directions.
   claim if not was_over {
     spec (one, other) = (old @east, old @west)
-    @east == one.next(east, other.position, contact.force(one, other).reversed())
-      and @west == other.next(west, one.position, contact.force(one, other))
+    spec touch = contact.overlap(one, other) > 0
+    @east
+        == one.next(east, other.position, contact.force(one, other).reversed(), is_touching: touch)
+      and @west == other.next(west, one.position, contact.force(one, other), is_touching: touch)
   }
 
   // While they're apart, each man gains only what his own feet push for.
@@ -98,8 +100,11 @@ pub fn Bout.advance(edit self, east: Intent, west: Intent) {
 
   // Both men move from where both were, so neither gains by going first.
   force = contact.force(@east, @west)
-  (@east, @west) =
-    (@east.next(east, @west.position, force.reversed()), @west.next(west, @east.position, force))
+  is_touching = contact.overlap(@east, @west) > 0
+  (@east, @west) = (
+    @east.next(east, @west.position, force.reversed(), is_touching: is_touching),
+    @west.next(west, @east.position, force, is_touching: is_touching),
+  )
 }
 
 spec fn is_self_propelled(before: Wrestler, after: Wrestler) -> Bool {

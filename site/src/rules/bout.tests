@@ -32,10 +32,14 @@ test "a man at the edge braces on the straw before he goes out" {
   expect frames.count(bout => bout.west.stance.feet.are_braced()) > 50
 }
 
-data Move { x: i8, y: i8, is_sinking: Bool }
+data Move { x: i8, y: i8, is_sinking: Bool, starts_thrust: Bool }
 
 fn Move.intent(self, sign: Int) -> Intent {
-  Intent { lean: Vector { x: @x, y: @y }.times(12 * sign), is_sinking: @is_sinking }
+  Intent {
+    lean: Vector { x: @x, y: @y }.times(12 * sign),
+    is_sinking: @is_sinking,
+    starts_thrust: @starts_thrust,
+  }
 }
 
 test "neither side has an advantage, whatever the two men do" (moves: List<(Move, Move)>) {

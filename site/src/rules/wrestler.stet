@@ -2,7 +2,7 @@
 // his feet, and the further ahead it is, the more he needs someone there to hold him up.
 import ./feet { Feet }
 import ./ring { cm }
-import ./stance { Build, Stance }
+import ./stance { Build, Stance, full_breath }
 import ./vector { Vector, whole }
 
 // The milliseconds of movement in one tick.
@@ -26,8 +26,13 @@ const spent_tick = 4000
 // It takes about this many ticks to come to rely on the other man, or to stop relying on him.
 const ticks_to_trust = 90
 
+// A thrust lasts 0.48 s on the player's clock, and the next can start 1.5 s after it did.
+pub const thrust_ticks = 40
+const ticks_between_thrusts = 125
+const thrust_cost = full_breath / 10
+
 // What a wrestler is trying to do. A lean whose length is `whole` asks for all that he has.
-pub data Intent { lean: Vector = Vector {}, is_sinking: Bool = false }
+pub data Intent { lean: Vector = Vector {}, is_sinking: Bool = false, starts_thrust: Bool = false }
 
 pub type Wrestler {
   pub readonly stance: Stance,
@@ -41,6 +46,8 @@ pub type Wrestler {
   trust: Vector = Vector {},
   pub readonly ticks: Size = 0,
   pub readonly ticks_falling: Size = 0,
+  // What `ticks` was when he began his latest thrust.
+  pub readonly thrust_start: Size? = none,
 }
   // Nobody can push harder than his planted feet allow.
   claim @push.x * @push.x + @push.y * @push.y <= @stance.grip() * @stance.grip()
@@ -72,6 +79,11 @@ pub fn Wrestler.lean(self) -> Vector { @position.minus(@stance.feet.middle()) }
 pub fn Wrestler.is_falling(self) -> Bool { @ticks_falling > 0 }
 pub fn Wrestler.has_touched_down(self) -> Bool { @ticks_falling >= ticks_to_fall }
 pub fn Wrestler.has_stepped_out(self) -> Bool { @stance.feet.are_out() }
+
+pub fn Wrestler.can_thrust(self) -> Bool {
+  is_too_soon = @thrust_start is some(start) and @ticks - start < ticks_between_thrusts
+  @stance.breath >= thrust_cost and not is_too_soon and not @is_toppling()
+}
 
 // Only a replay, which knows how the bout ended, can tell that a man was reeling.
 pub type Poise = steady | leaning | depending | reeling | falling
@@ -121,7 +133,13 @@ spec fn leans_by(man: Wrestler, distance: Int) -> Bool {
 }
 
 // The wrestler one tick later. `contact` is the force of the other man's body on his.
-pub fn Wrestler.next(self, intent: Intent, other: Vector, contact: Vector) -> Wrestler {
+pub fn Wrestler.next(
+  self,
+  intent: Intent,
+  other: Vector,
+  contact: Vector,
+  is_touching: Bool = false,
+) -> Wrestler {
   // Nothing moves him but his own feet and the other man.
   claim result.momentum == @momentum.plus(result.push.plus(contact).times(step_ms))
   claim follows(self, result)
@@ -132,13 +150,18 @@ pub fn Wrestler.next(self, intent: Intent, other: Vector, contact: Vector) -> Wr
     result.ticks_falling == 0
   }
 
+  starts_thrust = intent.starts_thrust and @can_thrust()
+  thrust_start: Size? = if starts_thrust { @ticks } else { @thrust_start }
+  is_thrusting = thrust_start is some(start) and @ticks - start < thrust_ticks
+
   lean = intent.lean.limited_to(whole)
-  pressure_goal = @position.minus(@lean_for(@wanted_push(lean)))
+  wanted = if is_thrusting and is_touching { @thrust_push(lean, other) } else { @wanted_push(lean) }
+  pressure_goal = @position.minus(@lean_for(wanted))
   is_toppling = @is_toppling()
   stance = if is_toppling {
     @swept_stance()
   } else {
-    @next_stance(Intent { ..intent, lean }, other, pressure_goal)
+    @next_stance(Intent { ..intent, lean, starts_thrust }, other, pressure_goal)
   }
 
   push = @push_from(stance, pressure_goal)
@@ -152,6 +175,7 @@ pub fn Wrestler.next(self, intent: Intent, other: Vector, contact: Vector) -> Wr
     trust: @trust.plus(felt.minus(@trust).scaled(1, over: ticks_to_trust)),
     ticks: @ticks + 1,
     ticks_falling: if is_toppling { @ticks_falling + 1 } else { 0 },
+    thrust_start,
   }
 }
 
@@ -180,6 +204,17 @@ fn Wrestler.wanted_push(self, lean: Vector) -> Vector {
   own.plus(borrowed).limited_to(max(strength * lean.length() / whole, safe_push))
 }
 
+// The part of his push that's toward the other man is half as hard again. Going for more than his
+// strength would add no force, and would only step his feet out from under him.
+fn Wrestler.thrust_push(self, lean: Vector, other: Vector) -> Vector {
+  ahead = other.minus(@position).direction()
+  usual = @wanted_push(lean)
+
+  // A man who's backing off may be braking, but he isn't pushing.
+  if lean.along(ahead) < 0 or usual.along(ahead) <= 0 { return usual }
+  usual.plus(ahead.scaled(usual.along(ahead) / 2)).limited_to(@stance.strength())
+}
+
 // How far his weight has to be ahead of where he presses on the ground, to give this push.
 pub fn Wrestler.lean_for(self, push: Vector) -> Vector {
   push.scaled(@stance.height(), over: @stance.build.weight())
@@ -196,6 +231,9 @@ fn Wrestler.push_from(self, stance: Stance, pressure_goal: Vector) -> Vector {
 
 fn Wrestler.next_stance(self, intent: Intent, other: Vector, pressure_goal: Vector) -> Stance {
   var stance = @stance
+
+  // He pays before this tick's breathing, which might leave him too little to pay in full.
+  if intent.starts_thrust { stance.breath -= thrust_cost }
   stance.sink_or_rise(intent.is_sinking)
   stance.breathe(@push)
   stance.turn(other.minus(@position).direction(), intent.lean)

@@ -75,3 +75,34 @@ test "the lean that his legs can bear shrinks from tick 2,000, and is gone by ti
     [0, 2000, 2001, 3000, 4000].map(ticks => Wrestler { ..standing_at(0), ticks }.lean_limit())
   expect limits == [780_000, 780_000, 779_610, 390_000, 0]
 }
+
+const thrust = Intent { is_sinking: true, starts_thrust: true }
+
+fn with_breath(breath: stance.Breath) -> Wrestler {
+  man = standing_at(0)
+  Wrestler { ..man, stance: Stance { ..man.stance, breath } }
+}
+
+test "a thrust needs a tenth of a breath, and then takes all that he has" {
+  (short, enough) = (with_breath(9_999), with_breath(10_000))
+  expect not short.can_thrust() and enough.can_thrust()
+  expect short.next(thrust, far_east, Vector {})
+    == short.next(Intent { is_sinking: true }, far_east, Vector {})
+
+  after = enough.next(thrust, far_east, Vector {})
+  expect after.thrust_start == 0 and after.stance.breath == 0
+}
+
+test "a man who's falling can't thrust, and pays nothing for trying" {
+  man = toppled()
+  expect not man.can_thrust()
+  expect man.next(thrust, far_east, Vector {}) == man.next(Intent {}, far_east, Vector {})
+}
+
+test "a thrust adds only to the part of a push that's toward the other man" {
+  (man, lean) = (settled_at(0), Vector { x: 200, y: 200 })
+  usual = man.wanted_push(lean)
+  expect usual.x > 100 and usual.y > 100
+  expect man.thrust_push(lean, far_east) == Vector { x: usual.x * 3 / 2, y: usual.y }
+  expect man.thrust_push(lean, far_east.reversed()) == usual
+}
