@@ -31,7 +31,7 @@ h1 { margin: 0 auto 0 0; color: var(--gold); font-size: 1.5rem }
   border-top: 1px solid var(--border);
 }
 
-.deck :is(.primary, .sink) { min-width: 9rem; min-height: 3.25rem; font-size: 1.1rem }
+.deck :is(.primary, .sink, .thrust) { min-width: 9rem; min-height: 3.25rem; font-size: 1.1rem }
 
 .paper { display: grid; gap: 0.5rem; padding: 1rem; border-radius: 4px; background: var(--paper); color: var(--ink) }
 .paper :is(p, h2, h3) { margin: 0 }
@@ -63,7 +63,7 @@ h1 { margin: 0 auto 0 0; color: var(--gold); font-size: 1.5rem }
   .app > header button { padding-inline: 0.5rem }
   h1 { font-size: 1rem; line-height: 1.1 }
   .deck > :first-child { flex: 1 0 100% }
-  .deck :is(.primary, .sink) { flex: 1 }
+  .deck :is(.primary, .sink, .thrust) { flex: 1; min-width: 0 }
 }
 
 /* On a phone that's held sideways, the ring needs all the height that it can get. */

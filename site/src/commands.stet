@@ -6,9 +6,10 @@ import ./ringside
 import ./season
 import ./sound
 
-pub type Action = pause | replay | mute | help
+pub type Action = thrust | pause | replay | mute | help
 
 pub const all: List<Command<Action>> = [
+  Command { id: :thrust, label: "Thrust", keys: "f" },
   Command { id: :pause, label: "Pause or resume", keys: "p" },
   Command { id: :replay, label: "Watch the replay again", keys: "r" },
   Command { id: :mute, label: "Turn the sound off or on", keys: "m" },
@@ -28,6 +29,7 @@ pub fn press(event: KeyEvent) {
 
 pub fn perform(action: Action) {
   match action {
+    :thrust => ringside.thrust()
     :pause => if ringside.phase == :paused { ringside.resume() } else { ringside.pause() }
     :replay => if ringside.phase == :reviewing { replay.start() }
     :mute => sound.toggle()

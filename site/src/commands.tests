@@ -34,7 +34,9 @@ test "every shortcut works while any control is held" {
     tab.type("Replay position", "0")
   }
 
+  if action == :thrust { wait(2s) }
   sign = match action {
+    :thrust => css(".thrust[aria-disabled=true]")
     :pause => "Paused"
     :replay => "Balance lost"
     :mute => "Unmute"

@@ -5,6 +5,7 @@ import ./controls
 import ./pace { Metronome }
 import ./replay
 import ./rules/drills { Drill }
+import ./rules/wrestler { Intent }
 import ./season
 
 const crouch_time = 1600ms
@@ -14,6 +15,9 @@ pub type Phase = waiting | crouching | fighting | paused | decided | reviewing
 
 pub var phase = Phase.waiting
 var begun: Contest? = none
+
+// The player has thrust since the latest tick, and the next one starts it.
+var is_thrust_due = false
 
 // While a drill is chosen, the tournament waits.
 pub var drill: Drill? = none
@@ -27,6 +31,8 @@ live upcoming: Contest? = match @drill {
 pub live contest: Contest? = if @begun is none { @upcoming } else { @begun }
 pub live is_under_way = @phase is :crouching | :fighting
 pub live is_at_stake = @drill is none and (@is_under_way or @phase == :paused)
+pub live can_thrust =
+  @phase == :fighting and @begun is some(bout) and bout.film.now().east.can_thrust()
 
 pub fn begin() {
   if @phase != :waiting or @upcoming is none { return }
@@ -38,6 +44,7 @@ pub fn begin() {
 pub fn clear_for(next: Drill?) {
   @drill = next
   @begun = none
+  @is_thrust_due = false
   @phase = :waiting
 }
 
@@ -45,6 +52,10 @@ pub fn clear_for(next: Drill?) {
 pub fn move_on() {
   has_won = @begun is some(bout) and bout.film.verdict() is some(:won(:east))
   clear_for(if has_won and @drill is some(drill) { drill.following() } else { @drill })
+}
+
+pub fn thrust() {
+  if @can_thrust { @is_thrust_due = true }
 }
 
 pub fn pause() {
@@ -97,7 +108,9 @@ task fight {
 fn play(ticks: Int) {
   if edit @begun is some(bout) {
     for _ in 0..ticks {
-      bout.advance(controls.intent_at(bout.film.now().east.position))
+      held = controls.intent_at(bout.film.now().east.position)
+      bout.advance(Intent { ..held, starts_thrust: @is_thrust_due })
+      @is_thrust_due = false
     }
   }
 

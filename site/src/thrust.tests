@@ -13,7 +13,7 @@ import ./rules/vector { Vector }
 import ./rules/wrestler { Intent }
 
 // Day 1 of a new career, against Mochiyama.
-pub fn first_bout(intent_in: fn(Bout) -> Intent) -> Film {
+fn first_bout(intent_in: fn(Bout) -> Intent) -> Film {
   var contest = Contest(Card.next_in(Basho()) else panic("it has a first bout"))
   while contest.finish is none { contest.advance(intent_in(contest.film.now())) }
   contest.film
@@ -63,7 +63,7 @@ test "without a thrust, every tick of these 42 bouts is as it was before there w
 }
 
 // The player leans like this throughout, and presses F on these ticks.
-fn pressing(presses: [Int], lean: Vector, is_sinking: Bool) -> Film {
+pub fn pressing(presses: [Int], lean: Vector, is_sinking: Bool) -> Film {
   first_bout(bout => Intent { lean, is_sinking, starts_thrust: presses.has(bout.tick()) })
 }
 

@@ -1,7 +1,7 @@
 .hint { flex: 1; margin: 0; padding: 0; list-style: none; color: var(--muted-foreground); line-height: 1.7 }
 .hint b { color: var(--foreground) }
 .choices { display: grid; gap: 0.35rem }
-.sink { touch-action: none; user-select: none }
+.sink, .thrust { touch-action: none; user-select: none }
 .sink[aria-pressed="true"] { background: var(--gold); color: var(--ink) }
 
 @media (max-width: 36rem) {

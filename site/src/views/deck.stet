@@ -27,6 +27,7 @@ pub view Deck(contest: Contest) {
         <Hint/>
         <button class="ghost" on.click={ringside.pause()}><Icon name={icons.pause}/>"Pause"</button>
         <SinkButton/>
+        <ThrustButton/>
       }
       :paused => {
         <Hint/>
@@ -56,5 +57,21 @@ view SinkButton() {
     on.contextmenu={event.prevent_default()}
   >
     <Icon name={icons.chevrons_down}/>"Sink"
+  </button>
+}
+
+// It acts as it goes down, since a tap makes no click while other fingers are on the screen. A
+// click with no count comes from a keyboard or a screen reader. It's dimmed without being
+// `disabled`, which would lose it the focus in the middle of a bout.
+view ThrustButton() {
+  <button
+    class="thrust"
+    aria-disabled={not ringside.can_thrust}
+    on.pointerdown={if event.button == 0 { ringside.thrust() }}
+    on.click={if event.click_count == 0 { ringside.thrust() }}
+    on.keydown={if event.key == "Enter" and event.repeat { event.prevent_default() }}
+    on.contextmenu={event.prevent_default()}
+  >
+    <Icon name={icons.hand}/>"Thrust"
   </button>
 }
