@@ -31,6 +31,7 @@ live upcoming: Contest? = match @drill {
 pub live contest: Contest? = if @begun is none { @upcoming } else { @begun }
 pub live is_under_way = @phase is :crouching | :fighting
 pub live is_at_stake = @drill is none and (@is_under_way or @phase == :paused)
+
 pub live can_thrust =
   @phase == :fighting and @begun is some(bout) and bout.film.now().east.can_thrust()
 

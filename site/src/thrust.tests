@@ -68,7 +68,7 @@ pub fn pressing(presses: [Int], lean: Vector, is_sinking: Bool) -> Film {
 }
 
 // He holds Space, and points 60 cm to the right of himself.
-fn pushing_gently(presses: [Int]) -> Film {
+pub fn pushing_gently(presses: [Int]) -> Film {
   pressing(presses, aim.lean_toward(Vector { x: 600_000 }, Vector {}), true)
 }
 

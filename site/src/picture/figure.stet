@@ -15,15 +15,16 @@ const man_height = 140.0
 pub data Flesh { path: Text, width: F64 }
 
 // Each of these is a class in wrestlers.css.
-pub type Paint = belt | bare | cord | hair | topknot | feature | knot
+pub type Paint = belt | bare | cord | hair | topknot | feature | knot | streak
 
 pub data Detail { path: Text, paint: Paint }
 
 pub data Part { side: Side, nearness: F64, flesh: List<Flesh> = [], details: List<Detail> = [] }
 
-pub fn parts_of(east: Wrestler, west: Wrestler, poises: (Poise, Poise)) -> List<Part> {
+// `thrust` is how far east's arms have shot out.
+pub fn parts_of(east: Wrestler, west: Wrestler, poises: (Poise, Poise), thrust: F64) -> List<Part> {
   (east_torso, west_torso) = (pose.torso_of(east), pose.torso_of(west))
-  parts = body(:east, east, poises.0, east_torso, west_torso)
+  parts = body(:east, east, poises.0, east_torso, west_torso, thrust: thrust)
     + body(:west, west, poises.1, west_torso, east_torso)
   back_to_front(parts)
 }
@@ -45,7 +46,14 @@ fn back_to_front(parts: [Part]) -> List<Part> {
   parts.sorted_by(part => part.nearness.ordered_bits())
 }
 
-fn body(side: Side, man: Wrestler, poise: Poise, torso: Torso, other: Torso) -> List<Part> {
+fn body(
+  side: Side,
+  man: Wrestler,
+  poise: Poise,
+  torso: Torso,
+  other: Torso,
+  thrust: F64 = 0.0,
+) -> List<Part> {
   var parts: List<Part> = [
     trunk(side, torso),
     apron(side, torso),
@@ -55,7 +63,14 @@ fn body(side: Side, man: Wrestler, poise: Poise, torso: Torso, other: Torso) -> 
   for hand in Hand.all {
     toes = pose.heading(man) + torso.right() * (pose.sign_of(hand) * 0.7)
     parts.push(leg(side, pose.leg_of(man, torso, hand), toes.at_height(0.0).unit(), torso))
-    parts.push(arm(side, pose.arm_of(man, torso, other, hand), torso))
+    limb = pose.arm_of(man, torso, other, hand, thrust)
+    parts.push(
+      if thrust == 1.0 and not man.is_falling() {
+        thrusting_arm(side, limb, torso)
+      } else {
+        arm(side, limb, torso)
+      }
+    )
   }
 
   parts
@@ -92,6 +107,22 @@ fn arm(side: Side, limb: Limb, torso: Torso) -> Part {
       flesh(limb.end, limb.end, 16.0),
     ],
   }
+}
+
+// His palm is open, and streaks fly from it, since his hands may have been on the other man
+// already.
+fn thrusting_arm(side: Side, limb: Limb, torso: Torso) -> Part {
+  along = (limb.end - limb.root).unit()
+  across = toward_camera.cross(along).unit()
+  var part = arm(side, limb, torso)
+  part.nearness = max(part.nearness, limb.end.nearness())
+  part.flesh.push(flesh(limb.end, limb.end + along * 3.0 + up * 14.0, 13.0))
+  part.details = [-1.3, -0.45, 0.45, 1.3].map(angle => {
+    ray = along * angle.cos() + across * angle.sin()
+    line([limb.end + up * 6.0 + ray * 19.0, limb.end + up * 6.0 + ray * 32.0], :streak)
+  })
+
+  part
 }
 
 fn trunk(side: Side, torso: Torso) -> Part {

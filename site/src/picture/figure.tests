@@ -2,11 +2,13 @@ import ../rules/roster { Rikishi, build_of }
 import ../rules/scripted { Script, charge, play }
 import ../rules/vector { Vector }
 import ../rules/wrestler { Intent }
+import ../thrust { pressing, pushing_gently }
 
 test "every tick of a push, a fall and a walk can be drawn" {
   other: Script = each(:stand, :sidestep(1000, 125), :back_away)
+  arms = each(0.0, 0.5, 1.0)
   for bout in play(charge, other).frames {
-    parts = parts_of(bout.east, bout.west, (bout.east.poise(), bout.west.poise()))
+    parts = parts_of(bout.east, bout.west, (bout.east.poise(), bout.west.poise()), arms)
     expect parts.all(part => part.nearness.is_finite())
     expect not parts.any(part => part.details.any(it => it.path.lower_ascii().contains("nan")))
   }
@@ -74,4 +76,24 @@ test "a man hides one who's behind him, but not one who's beside him, before him
   expect hides_at(0, 90) and hides_at(-64, 64) and hides_at(40, 200)
   expect not hides_at(90, 0) and not hides_at(-85, 30) and not hides_at(0, -90)
   expect not hides_at(120, 120) and not hides_at(0, 300)
+}
+
+test "the arms are out from the tick of a thrust until it's over, and then come back" {
+  film = pushing_gently([125])
+  expect [0, 124, 125, 165, 169, 173, 300].map(tick => pose.thrust_at(film, tick))
+    == [0.0, 0.0, 1.0, 1.0, 0.5, 0.0, 0.0]
+}
+
+test "a thrust puts both arms out straight and level, from the crouch, in the open or in a clinch" {
+  bout = pressing([], Vector { x: 400 }, true).frames[each(1, 30, 140)]
+  (torso, other) = (pose.torso_of(bout.east), pose.torso_of(bout.west))
+  hand = each(Hand.all)
+  (out, usual) = (
+    pose.arm_of(bout.east, torso, other, hand, 1.0),
+    pose.arm_of(bout.east, torso, other, hand, 0.0),
+  )
+
+  expect (out.joint - out.root.toward(out.end, 0.5)).length() < 4.0
+  expect out.end.x - out.root.x > 40.0 and (out.end.z - out.root.z).abs() < 10.0
+  expect (out.end - usual.end).length() > 15.0
 }

@@ -2,8 +2,9 @@
 // rest of him is arranged round those.
 import ../rules/contact
 import ../rules/feet { Hand }
+import ../rules/film { Film }
 import ../rules/vector { whole }
-import ../rules/wrestler { Wrestler, ticks_to_fall }
+import ../rules/wrestler { Wrestler, thrust_ticks, ticks_to_fall }
 import ./space { Point, centimeters, up }
 
 const leg_bone = 41.0
@@ -11,6 +12,9 @@ const arm_bone = 31.0
 
 // He takes this many ticks to come up out of his starting crouch.
 const rising_ticks = 24.0
+
+// His arms take this many ticks to come back after a thrust.
+const recoil_ticks = 8.0
 
 pub data Limb { root: Point, joint: Point, end: Point }
 
@@ -36,6 +40,13 @@ fn fallen(man: Wrestler) -> F64 {
 }
 
 fn crouched(man: Wrestler) -> F64 { max(1.0 - F64(man.ticks) / rising_ticks, 0.0) }
+
+// How far the player's arms have shot out on this tick, from 0 to 1. A thrust is first recorded on
+// the tick after its start, so a replay looks there.
+pub fn thrust_at(film: Film, tick: Int) -> F64 {
+  start = film.frames[min(tick + 1, film.frames.size - 1)].east.thrust_start else return 0.0
+  (1.0 - F64(tick - start - thrust_ticks) / recoil_ticks).clamp(0.0, 1.0)
+}
 
 // The way that his chest faces, along the floor.
 pub fn heading(man: Wrestler) -> Point {
@@ -66,7 +77,7 @@ pub fn leg_of(man: Wrestler, torso: Torso, hand: Hand) -> Limb {
   bent(hip, ankle, leg_bone, outward + heading(man) * 0.9)
 }
 
-pub fn arm_of(man: Wrestler, torso: Torso, other: Torso, hand: Hand) -> Limb {
+pub fn arm_of(man: Wrestler, torso: Torso, other: Torso, hand: Hand, thrust: F64) -> Limb {
   outward = torso.right() * sign_of(hand)
   shoulder = torso.chest() + torso.spine * 6.0 + outward * (torso.radius * 0.8)
   on_guard = shoulder + heading(man) * 36.0 + outward * 8.0 - up * 24.0
@@ -78,9 +89,14 @@ pub fn arm_of(man: Wrestler, torso: Torso, other: Torso, hand: Hand) -> Limb {
   holding = on_guard.toward(on_rival, closeness * (1.0 - share(man.stance.twist.abs()) * 0.6))
 
   on_clay = (shoulder + torso.spine * 16.0 + outward * 10.0).at_height(7.0)
-  reach = holding.toward(on_clay, max(crouched(man), fallen(man).sqrt())) - shoulder
+
+  // A thrust locks his elbows, and in a clinch his palms stop on the other man.
+  shot_out = shoulder + heading(man) * (70.0 - closeness * 24.0) + up * 8.0
+  bone = arm_bone - thrust * closeness * 8.0
+  standing = holding.toward(on_clay, crouched(man)).toward(shot_out, thrust)
+  reach = standing.toward(on_clay, fallen(man).sqrt()) - shoulder
   wrist = shoulder + reach.unit() * min(reach.length(), arm_bone * 2.3)
-  bent(shoulder, wrist, arm_bone, outward - up * 0.7 - heading(man) * 0.3)
+  bent(shoulder, wrist, bone, outward - up * 0.7 - heading(man) * 0.3)
 }
 
 // Two bones of one length, whose joint sticks out toward `bulge`.

@@ -11,10 +11,11 @@ pub view Wrestlers(
   east: Wrestler,
   west: Wrestler,
   poises: (Poise, Poise),
+  thrust: F64,
   rival: Rikishi,
   faded: Side?,
 ) {
-  live parts = figure.parts_of(east, west, poises)
+  live parts = figure.parts_of(east, west, poises, thrust)
 
   <Shadow man={east}/>
   <Shadow man={west}/>

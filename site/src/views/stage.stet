@@ -4,6 +4,7 @@ import ../picture/figure
 import ../picture/frame
 import ../picture/hall { Hall, Referee }
 import ../picture/markers { Balance, Fault, Sway, Tether }
+import ../picture/pose
 import ../picture/space { Point }
 import ../picture/wrestlers { Wrestlers }
 import ../replay
@@ -76,6 +77,7 @@ view Scene(contest: Contest, bout: Bout, poises: (Poise, Poise)) {
       east={bout.east}
       west={bout.west}
       poises={poises}
+      thrust={pose.thrust_at(contest.film, bout.tick())}
       rival={contest.card.opponent}
       faded={@in_the_way}
     />

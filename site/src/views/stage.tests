@@ -1,6 +1,6 @@
 import json
-import test_tabs { BoundingBox, BrowserTab, css }
-import ../playing { fight_holding, open_page, waits_for }
+import test_tabs { BoundingBox, BrowserTab, css, wait }
+import ../playing { fight_holding, open_page, start_bout, waits_for }
 import ../rules/schedule { Win }
 
 with test_tabs
@@ -118,4 +118,33 @@ test "nobody is faded if the beaten man is beside the winner, or on the near sid
   fight_holding(tab, keys)
   expect waits_for(tab, "Balance lost") and tab.is_visible("Kitsunebi beat you")
   expect tab.count(css(".faded")) == 0
+}
+
+fn shows_thrust(tab: BrowserTab) -> Bool { tab.count(css(".colors-aozora .streak")) > 0 }
+
+test "a thrust at thin air shows from the first tick, and only on the player" {
+  tab = open_page()
+  start_bout(tab)
+  expect not shows_thrust(tab)
+  tab.press("shift+f")
+  wait(100ms)
+  expect shows_thrust(tab) and tab.count(css(".colors-mochiyama .streak")) == 0
+  wait(400ms)
+  expect not shows_thrust(tab)
+}
+
+test "the replay shows a thrust at 1.50 s when it's dragged back there, and F adds none" {
+  set_time_limit(120s)
+  tab = open_page()
+  start_bout(tab)
+  tab.key_down("space")
+  wait(1500ms)
+  tab.press("f")
+  expect waits_for(tab, "Continue")
+  for (tick, is_out) in [(200, false), (160, true), (125, true), (124, false), (0, false)] {
+    tab.type("Replay position", "{tick}")
+    tab.press("f")
+    wait(100ms)
+    expect shows_thrust(tab) == is_out
+  }
 }
