@@ -32,6 +32,7 @@ h1 { margin: 0 auto 0 0; color: var(--gold); font-size: 1.5rem }
 }
 
 .deck :is(.primary, .sink, .thrust) { min-width: 9rem; min-height: 3.25rem; font-size: 1.1rem }
+.deck :is(.sink, .thrust) { min-width: 7rem }
 
 .paper { display: grid; gap: 0.5rem; padding: 1rem; border-radius: 4px; background: var(--paper); color: var(--ink) }
 .paper :is(p, h2, h3) { margin: 0 }
@@ -58,12 +59,20 @@ h1 { margin: 0 auto 0 0; color: var(--gold); font-size: 1.5rem }
 }
 
 @media (max-width: 36rem) {
-  .deck { flex-wrap: wrap; align-content: space-between; justify-content: end; height: 10.5rem; padding-inline: 0.75rem }
+  .deck { flex-wrap: wrap; align-content: space-between; justify-content: end; row-gap: 0; height: 10.5rem; padding-inline: 0.75rem }
   .app > header { gap: 0 }
   .app > header button { padding-inline: 0.5rem }
   h1 { font-size: 1rem; line-height: 1.1 }
   .deck > :first-child { flex: 1 0 100% }
   .deck :is(.primary, .sink, .thrust) { flex: 1; min-width: 0 }
+}
+
+/* Where the deck is narrow but still one row, a bout's three buttons make room for the hints. */
+@media (36rem < width < 45rem), (56rem < width < 68rem) {
+  .deck:has(.thrust) { gap: 0.4rem }
+  .deck .hint { font-size: 0.8rem }
+  .deck :is(.pause, .sink, .thrust) { min-width: 3.5rem; padding-inline: 0.5rem; font-size: 0.9rem }
+  .deck :is(.pause, .sink, .thrust) svg { display: none }
 }
 
 /* On a phone that's held sideways, the ring needs all the height that it can get. */

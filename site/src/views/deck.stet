@@ -25,7 +25,9 @@ pub view Deck(contest: Contest) {
       }
       :crouching | :fighting => {
         <Hint/>
-        <button class="ghost" on.click={ringside.pause()}><Icon name={icons.pause}/>"Pause"</button>
+        <button class="ghost pause" on.click={ringside.pause()}>
+          <Icon name={icons.pause}/>"Pause"
+        </button>
         <SinkButton/>
         <ThrustButton/>
       }
@@ -42,6 +44,7 @@ view Hint() {
     <li><b>"Point at him"</b>" to push, and through him to go all in."</li>
     <li><b>"Point to one side"</b>" to let him fall past you."</li>
     <li><b>"Hold Space"</b>" or Sink to grip, while breath lasts."</li>
+    <li><b>"Press F"</b>" or Thrust to push harder, using breath."</li>
   </ul>
 }
 

@@ -185,3 +185,26 @@ test "on a phone the three buttons show whole, and a third finger thrusts" {
   expect tab.attribute("Sink", "aria-pressed") == "true"
   expect tab.texts(css(".tether text")) == ["All in"]
 }
+
+test "the hints and the help explain the thrust" {
+  tab = open_page()
+  expect tab.texts(css(".hint li")).has("Press F or Thrust to push harder, using breath.")
+  tab.click("How to play")
+  expect tab.has_text(role(:dialog), "It costs a tenth of your breath")
+}
+
+test "the hints and the buttons stay inside the deck during a bout, on any screen" {
+  set_time_limit(120s)
+  tab = open_page()
+  tab.click("Fight")
+  for (width, height) in [
+    (1280, 800), (1024, 768), (900, 700), (600, 900), (320, 568), (932, 430), (844, 390),
+  ] {
+    tab.resize(width, height)
+    deck = tab.bounding_box(css(".deck"))
+    for box in tab.bounding_boxes(css(".deck > *")) {
+      expect deck.y <= box.y and box.y + box.height <= deck.y + deck.height
+      expect box.x + box.width <= deck.x + deck.width
+    }
+  }
+}

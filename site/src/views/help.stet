@@ -20,6 +20,12 @@ pub view Help() {
       "to get lower and grip better. It slows your feet and uses breath, and below half your "
       "breath you weaken. The straw at the edge gives you a last foothold."
     </p>
+    <h3>"Thrust for a harder push"</h3>
+    <p>
+      "Press F or Thrust, and for half a second you push half as hard again, if your feet allow it. "
+      "It costs a tenth of your breath, even if you aren't touching him or aren't pushing. You can "
+      "thrust once every 1.5 seconds."
+    </p>
     <h3>"A hard push needs someone to lean on"</h3>
     <p>
       "When a man's lean is red, the other is holding him up. Point to one side, and he may fall "
