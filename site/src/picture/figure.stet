@@ -117,9 +117,9 @@ fn thrusting_arm(side: Side, limb: Limb, torso: Torso) -> Part {
   var part = arm(side, limb, torso)
   part.nearness = max(part.nearness, limb.end.nearness())
   part.flesh.push(flesh(limb.end, limb.end + along * 3.0 + up * 14.0, 13.0))
-  part.details = [-1.3, -0.45, 0.45, 1.3].map(angle => {
+  part.details = [-1.5, -0.6, 0.6, 1.5].map(angle => {
     ray = along * angle.cos() + across * angle.sin()
-    line([limb.end + up * 6.0 + ray * 19.0, limb.end + up * 6.0 + ray * 32.0], :streak)
+    line([limb.end + up * 6.0 + ray * 20.0, limb.end + up * 6.0 + ray * 44.0], :streak)
   })
 
   part

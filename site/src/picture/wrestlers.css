@@ -13,4 +13,4 @@
 .hair { fill: var(--ink) }
 .topknot { stroke: var(--ink); stroke-width: 7 }
 .feature { stroke: var(--ink); stroke-width: 1.9 }
-.streak { stroke: #1f62b8; stroke-width: 3.5 }
+.streak { stroke: var(--belt); stroke-width: 5 }
