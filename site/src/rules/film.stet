@@ -46,6 +46,18 @@ pub proof fn a_fall_lasts(film: Film, side: Side, later: Int) {
   if later > 0 { a_fall_lasts(film, side, later - 1) }
 }
 
+// No two of a man's thrusts start less than 1.5 s apart, however far apart the frames that show
+// them.
+pub proof fn thrusts_are_spaced(film: Film, side: Side, earlier: Int, later: Int) {
+  require 0 <= earlier <= later < film.frames.size
+  claim if film.frames[earlier].man(side).thrust_start is some(first) {
+    film.frames[later].man(side).thrust_start is some(last)
+      and (last == first or last - first >= 125)
+  }
+
+  if later > earlier { thrusts_are_spaced(film, side, earlier, later - 1) }
+}
+
 // How the man on `side` looked `delay` ticks ago, or at the start if that was more recent.
 pub fn Film.glimpse(self, side: Side, delay: Size) -> Glimpse {
   Glimpse.of(@frames[max(@frames.size - 1 - delay, 0)].man(side))

@@ -1,5 +1,5 @@
-// How a rival fights. He works the same two controls as the player, and chooses what to do with
-// them from his plan, the feel of his own body, and a slightly late glimpse of the other man.
+// How a rival fights. He leans and sinks as the player does, but never thrusts. He chooses what to
+// do from his plan, the feel of his own body, and a slightly late glimpse of the other man.
 import json { Json }
 import ./bout { Bout, Side }
 import ./feet { Hand }
@@ -49,6 +49,8 @@ pub fn Rival.new(plan: Plan) -> Rival { Rival { plan } }
 
 // What he does on the next tick of `film`, in which he's on `side`.
 pub fn Rival.decide(edit self, film: Film, side: Side) -> Intent {
+  claim not result.starts_thrust
+
   @respond(film.now().man(side), film.glimpse(side.other(), @plan.reaction))
 }
 

@@ -78,6 +78,8 @@ pub fn Stance.sink_or_rise(edit self, is_sinking: Bool) {
 // Staying low burns breath, the more so while he pushes, and so does holding out on the straw.
 // Standing tall and easy gets it back.
 pub fn Stance.breathe(edit self, push: Vector) {
+  claim -160 <= old @breath - @breath <= 516
+
   effort = min(push.length() * whole / @strength(), whole)
   burned = blend(64, 128, effort) * @depth / whole * 100 / @build.stamina
   strained = if @feet.are_braced() { blend(0, 260, effort) } else { 0 }

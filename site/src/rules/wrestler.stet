@@ -56,6 +56,7 @@ pub type Wrestler {
   claim (@stance.feet.footing == :swept) == (@ticks_falling > 0)
   // Nobody stays up past `spent_tick`.
   claim @ticks_falling >= @ticks - spent_tick
+  claim if @thrust_start is some(start) { start < @ticks }
 
 // He starts in a crouch, and expects to be met.
 pub fn Wrestler.new(build: Build, position: Vector, facing: Vector) -> Wrestler {
@@ -102,6 +103,7 @@ pub spec fn follows(before: Wrestler, after: Wrestler) -> Bool {
     and keeps_planted_feet_still(before, after)
     and feet.comes_down_in_time(before.stance.feet.footing, after.stance.feet.footing)
     and falls_for_good(before, after)
+    and pays_for_thrusts(before, after)
 }
 
 spec fn moves_by_momentum(before: Wrestler, after: Wrestler) -> Bool {
@@ -122,6 +124,22 @@ spec fn keeps_planted_feet_still(before: Wrestler, after: Wrestler) -> Bool {
 spec fn falls_for_good(before: Wrestler, after: Wrestler) -> Bool {
   after.ticks_falling == before.ticks_falling + 1
     or before.ticks_falling == 0 and after.ticks_falling == 0
+}
+
+// A thrust takes a tenth of a breath on its first tick, and none on any other. The rest is a tick's
+// ordinary breathing, which gains at most 160 and uses at most 516.
+spec fn pays_for_thrusts(before: Wrestler, after: Wrestler) -> Bool {
+  spent = before.stance.breath - after.stance.breath
+  if after.thrust_start == before.thrust_start { return -160 <= spent <= 516 }
+  after.thrust_start == some(before.ticks)
+    and is_ready_to_thrust(before)
+    and -160 <= spent - 10_000 <= 516
+}
+
+// He has a tenth of his breath, and began no thrust in the last 1.5 s.
+spec fn is_ready_to_thrust(man: Wrestler) -> Bool {
+  man.stance.breath >= 10_000
+    and (if man.thrust_start is some(start) { man.ticks - start >= 125 } else { true })
 }
 
 // Whether his weight is at least this far from the point between his feet.
@@ -149,6 +167,11 @@ pub fn Wrestler.next(
   claim if @ticks <= 2000 and @ticks_falling == 0 and not leans_by(self, 78 * cm) {
     result.ticks_falling == 0
   }
+
+  // He starts a thrust just when he means to, is ready for one, and isn't falling.
+  claim (result.thrust_start != @thrust_start)
+    == (intent.starts_thrust and is_ready_to_thrust(self) and result.ticks_falling == 0)
+  claim (result.thrust_start != @thrust_start) == (intent.starts_thrust and @can_thrust())
 
   starts_thrust = intent.starts_thrust and @can_thrust()
   thrust_start: Size? = if starts_thrust { @ticks } else { @thrust_start }
@@ -223,6 +246,9 @@ pub fn Wrestler.lean_for(self, push: Vector) -> Vector {
 // The reverse of `lean_for`. He presses as near to `pressure_goal` as his soles reach, and gets the
 // push that comes of that, whether or not it's the one that he wanted.
 fn Wrestler.push_from(self, stance: Stance, pressure_goal: Vector) -> Vector {
+  claim result.is_within(stance.grip())
+  claim if stance.feet.footing == :swept { result == Vector {} }
+
   middle = stance.feet.middle()
   pressure = middle.plus(pressure_goal.minus(middle).limited_to(base_radius))
   push = @position.minus(pressure).scaled(stance.build.weight(), over: stance.height())
@@ -230,6 +256,10 @@ fn Wrestler.push_from(self, stance: Stance, pressure_goal: Vector) -> Vector {
 }
 
 fn Wrestler.next_stance(self, intent: Intent, other: Vector, pressure_goal: Vector) -> Stance {
+  proved require not intent.starts_thrust or @stance.breath >= thrust_cost
+  spec cost = if intent.starts_thrust { thrust_cost } else { 0 }
+  claim -160 <= @stance.breath - result.breath - cost <= 516
+
   var stance = @stance
 
   // He pays before this tick's breathing, which might leave him too little to pay in full.
