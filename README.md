@@ -105,6 +105,17 @@ The proofs are about calls that return, so that the arithmetic never overflows i
 - Grip limits what a man takes from the ground. A collision may exceed it, since it spends speed that
   the feet built up earlier.
 
+**Each thrust is paid for once, in full, and no two start less than 1.5 s apart.**
+- Proved, for every tick of a bout: a man loses a tenth of a full breath on the tick when he starts a
+  thrust, and on no other. That's give or take a tick's ordinary breathing, which gains at most 0.16%
+  and uses at most 0.52%. No two of his thrusts start less than 125 ticks apart.
+- Proved: he starts one just when he's told to on that tick, has the breath, has waited that long and
+  isn't falling. A rival never chooses to. What's proved of grip, above, covers thrusts too.
+- Only tested: how long a thrust lasts, how much it adds and when it adds nothing, and that the page
+  makes one thrust of one press, and none outside a bout.
+- Only tested: that a bout with no thrust goes as it did before there were any. 42 bouts are compared on
+  every tick.
+
 **Rivals choose tactics from completed bouts and visible movement.**
 - Proved: a rival's move depends only on his plan and earlier choices, his own body, and how the other
   man looked as long ago as his reactions take. That look is the man's position, speed, lean and
@@ -164,6 +175,12 @@ controls and all that's drawn are only tested. No test listens to the sound or s
 
 - A foot may pass over the edge in the air, and is out once it's planted there. A fall can't be
   undone, but takes half a second, in which the other man may step out first.
+- A thrust goes for no more than the man's strength, so it adds little or nothing if he's already all in.
+  Going for more would get him no more force, and would topple him with nobody giving way.
+- A man who stands and holds the other off counts as pushing, so a thrust helps him. One who leans away
+  doesn't, even if he's braking. Only the part of a push that's toward the rival is made harder.
+- A thrust needs a deeper lean, which rivals can see and remember like any other.
+- A pause holds a thrust where it is, and the wait for the next. The crouch after it is still the pause.
 - Legs start to give out after 24 seconds, so that a stalemate ends. Any fall that ends a bout after
   about 26 seconds is put down to tired legs.
 - Eight wrestlers each meet once, and the rivals fight each other by the same rules. Those who share
@@ -179,6 +196,7 @@ controls and all that's drawn are only tested. No test listens to the sound or s
   hikiotoshi: the loser "overreached and fell".
 - A tie has one replay, and a man who never got his balance back comes before one who did. If the two
   lost it on the same tick, or neither did, the replay is of the player.
+- A sidestep at the very start that's held for over a second may count as keeping away.
 - A man is remembered as giving way only if he turned aside before the two were passing each other.
 - The career is saved in the browser after each bout. A tied bout is studied like any other. A
   drill isn't. If the save can't be read, a new career begins.
