@@ -86,6 +86,17 @@ test "the button thrusts as it goes down, and not again when it's let go" {
   expect not tab.is_disabled("Thrust")
 }
 
+test "Space only sinks, even when the button has the focus" {
+  tab = open_page()
+  start_bout(tab)
+  tab.click("Thrust")
+  wait(1600ms)
+  expect tab.is_focused("Thrust") and not tab.is_disabled("Thrust")
+  tab.press("space")
+  wait(200ms)
+  expect not tab.is_disabled("Thrust")
+}
+
 test "F thrusts with Shift or Caps Lock, in a bout or a drill, but Ctrl and F is the browser's" {
   set_time_limit(120s)
   (key, is_drill) = each(("shift+f", false), ("F", false), ("f", true), ("ctrl+f", false))
