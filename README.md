@@ -76,100 +76,99 @@ way, and can still be drawn all in and sidestepped.
 
 ## The rules that it keeps
 
-The rules are in site/src/rules, card.stet and contest.stet, in whole numbers, with no vars or views.
-The proofs are about calls that return, so that the arithmetic never overflows is only tested.
+A bout is played in *ticks*, which the page shows for 12 ms each. The proofs cover the game's rules, in
+site/src/rules, card.stet and contest.stet. They leave two things to the tests throughout:
+
+- The page's own part: the controls, the clock, saving, and all that it draws and says. No test listens
+  to the sound or sees a CSS animation.
+- That the rules never stop on an error, such as a number that's too large.
 
 **The first to step out or touch down loses, and a tie on the same tick is fought again.**
-- Proved: a bout stops on the first tick when someone has a planted foot outside the ring, or has
-  been falling for 44 ticks. He loses, and if both are beaten on that tick it's a tie. Every bout has
-  a verdict by its 4,044th tick, which is about 49 seconds.
-- Proved, for every tick of a bout: unless he's falling, a man has a foot on the ground, a planted
-  foot doesn't move, and a lifted one comes down within 17 ticks. A fall is never undone or slowed.
-  He always falls from a lean of 78 cm, and for the first 24 seconds from nothing less.
-- Proved: a tie scores nothing, and the same two men are up next. A win is credited to the right man.
-- Proved: fighting the rivals' bouts comes to an end, from any save. It changes no earlier result,
-  and fights none of the player's bouts. It relies on two rivals never tying in their usual way,
-  which is tested for every pair, and checked at run time if it comes to that.
-- Only tested: how fast legs tire after 24 seconds, that neither side of the ring has an advantage,
-  and that the page saves a tournament bout once and never saves a drill.
+- Proved: a bout stops on the first tick when someone has a planted foot outside the ring, or has been
+  falling for 44 ticks. He loses, and if both are beaten on that tick it's a tie. No bout lasts over 49
+  seconds.
+- Proved: unless he's falling, a man has a foot on the ground. A planted foot doesn't move, and a lifted
+  one comes down within 17 ticks.
+- Proved: a man always falls from a lean of 78 cm, and for the first 24 seconds from nothing less. A fall
+  is never undone or slowed.
+- Proved: a win goes to the right man. A tie scores nothing, and the same two men are up next.
+- Proved: the rivals' bouts with each other come to an end, from any save. They change no earlier result,
+  and none of your bouts is fought for you. That relies on two rivals never tying when both fight in
+  their usual way, which is tested for every pair and checked again whenever it's needed.
+- Only tested: how fast legs tire after 24 seconds, and that neither side of the ring has an advantage.
 
 **Nobody can push harder than his planted feet allow.**
-- Proved: the force that a wrestler takes from the ground is never more than his grip. That grip is
-  never more than his weight, is less on one foot than on two, and is nothing while he falls.
-- Proved, for every tick: a man moves just as far as his momentum takes him. That changes only by his
-  own push and the other man's body, and between them they gain none but what their feet push for.
-  The force between them depends only on their places, momentum, mass and twist, and is nothing from
-  more than 1.1 m apart.
-- Only tested: how much grip sinking, breath and the straw give, how large the force between them is,
+- Proved: a man never pushes on the ground with more than his grip, even in a thrust. His grip is never
+  more than his weight, is less on one foot than on two, and is nothing while he falls. A collision may
+  hit harder, since it spends speed that the feet built up earlier.
+- Proved: nothing moves a man but his own feet and the other man's body. The two feel the same force in
+  opposite directions. It depends only on their places, speeds, weights and how their chests are turned,
+  and is nothing from more than 1.1 m apart.
+- Only tested: how much grip sinking, breath and the straw give, how large the force between the two is,
   and that a hard push falls to a sidestep where a careful one doesn't.
-- Grip limits what a man takes from the ground. A collision may exceed it, since it spends speed that
-  the feet built up earlier.
 
 **Each thrust is paid for once, in full, and no two start less than 1.5 s apart.**
-- Proved, for every tick of a bout: a man loses a tenth of a full breath on the tick when he starts a
-  thrust, and on no other. That's give or take a tick's ordinary breathing, which gains at most 0.16%
-  and uses at most 0.52%. No two of his thrusts start less than 125 ticks apart.
-- Proved: he starts one just when he's told to on that tick, has the breath, has waited that long and
-  isn't falling. A rival never chooses to. What's proved of grip, above, covers thrusts too.
-- Only tested: how long a thrust lasts, how much it adds and when it adds nothing, and that the page
-  makes one thrust of one press, and none outside a bout.
-- Only tested: that a bout with no thrust goes as it did before there were any. 42 bouts are compared on
-  every tick.
+- Proved: a thrust costs a tenth of a full breath on its first tick, and nothing after that. Ordinary
+  breathing goes on too, and changes that tick's total by at most 0.52% of a full breath.
+- Proved: a man who's told to thrust does so on that tick, unless he lacks the breath, is falling, or
+  started one less than 1.5 s ago. He never starts one otherwise, and no rival ever chooses to.
+- Only tested: all that a thrust does to his push, which is how much it adds, when, and for how long.
+- Only tested: that one press is one thrust, and that a press outside a bout does nothing.
+- Only tested: that a bout with no thrust goes as it did before there were any, in 42 bouts.
 
 **Rivals choose tactics from completed bouts and visible movement.**
-- Proved: a rival's move depends only on his plan and earlier choices, his own body, and how the other
-  man looked as long ago as his reactions take. That look is the man's position, speed, lean and
-  twist, and whether he's falling, so it has nothing of his breath or his keys.
-- Proved: in the player's bouts, the rival makes just that move. Whatever the player is pressing on a
-  tick, the rival comes out of that tick the same.
-- Proved: a plan against the player is made from the tournament alone, and a bout that isn't over
-  changes nothing in that. A completed one adds its result, its length and each man's habits, and
-  those habits depend only on how the two men looked.
-- Checked by the compiler: only `Contest.advance` and `rival.fight` add to a film, and nothing
-  that plans, plays, judges or studies a bout can read a var, such as a held key.
-- Proved: he plans to cut a man off just when he believes that he keeps away, and then to hold back.
-- Only tested: which habits he notices, how many bouts he remembers, and how he answers them, that a
-  man who only circles has losing records, that two rivals use their own plans and moves against each
-  other, and that the page passes on the player's controls and the current tournament.
+- Proved: a rival's move depends only on his plan, his earlier choices, his own body, and how the other
+  man looked a reaction time ago. He sees that man's place, speed, lean and turn of the chest, and whether
+  he's falling. He never sees your breath or your keys.
+- Proved: against you, he makes just that move, whatever you're pressing on that tick.
+- Proved: his plan for a tournament bout with you comes from the career's completed bouts alone. All that's
+  kept of a bout is its result, its length and each man's habits, which come only from how the two looked.
+- Proved: he plans to cut a man off just when he believes that the man keeps away, and he then plans to
+  hold back at the start.
+- Checked by the compiler: the code that plans, plays, judges and studies a bout can't look at the page's
+  state, such as a held key. The page has no way to play a tick except through that code.
+- Only tested: which habits he notices, how many bouts he remembers, what he believes from them and how
+  he answers it. So is that a man who only circles has losing records, and that two rivals use their own
+  plans and moves against each other.
 
 **Each result replays the moment when balance was lost.**
-- Proved: every bout that's over has a finish, which is about the loser, or in a tie about a man who
-  lost his balance for good no later than the other. If he ended off balance, its moment starts that
-  last unbroken run, and is never later than the start of his fall.
+- Proved: every result is about the loser. If he ended off balance, the moment is when he lost his balance
+  for good, and is never later than the start of his fall. In a tie, it's about the man who lost it for
+  good first, if either did.
 - Proved: a man who's pushed out within a second of being off balance toward the edge always has a
-  moment, though a tie may show the other man's. If he had steadied himself by the end, it starts the
-  last such spell.
-- Proved: a man has no moment, or is said to have steadied himself, only if he ended able to stop by
-  pressing within 22 cm of the middle of his stance.
-- Proved: the referee never says that a man who fell stepped out, or the reverse. He credits a
-  sidestep only if the winner turned aside, and the loser then went toward where he had stood.
-- Proved: nobody is said to have given ground unless he moved back at least 20 cm, away from the
-  loser, in the two seconds before the fall began.
-- Proved: the rule that colors a replay makes the beaten man red from his moment until he steadies
-  himself, and makes nobody green unless his soles can hold him. That the gauges and the ring round his
-  feet follow it is only tested.
-- Only tested: how a man's sway is measured, how much is too much before the last tick, which name a
-  finish gets beyond that, and that the page plays from the moment. Each of the ten names has a test.
+  moment, though a tie may show the other man's. If he had steadied himself by the end, the moment is the
+  start of his last such spell.
+- Proved: a man is said to have stayed in balance, or to have steadied himself, only if his soles could
+  hold him at the end.
+- Proved: a replay marks the beaten man as off balance from his moment until he steadies himself, and
+  marks nobody as steady unless his soles can hold him.
+- Proved: a man who fell is never said to have stepped out, or the reverse.
+- Proved: nobody is said to have given ground unless he moved back at least 20 cm, away from the loser,
+  in the two seconds before the fall began.
+- Proved: a sidestep gets the credit only if the winner turned aside at some time in the bout, and the
+  loser went on toward where he had stood. That it came in time to cause the loss isn't proved.
+- Only tested: how balance is measured, which all of the above relies on, and how much sway counts as off
+  balance before the last tick. So is the rest of choosing among the ten names for a finish.
 
 **Each finished tournament moves the ranks exactly once.**
-- Proved: nobody moves until there's a champion, and then each man moves by the rules above, from the
-  rank that he fought at. Four or more wins never lower a rank, and fewer never raise it.
+- Proved: nobody moves until there's a champion. Then each man moves as "A career" says, from the rank
+  that he fought at. Four or more wins never lower a rank, and fewer never raise it.
 - Proved: no bout changes the ranks that a tournament is fought at. There's a next tournament just when
   this one has a champion. It has the next number and the new ranks, and starting it moves nobody again.
-- Only tested: counting a man's wins, finding the champion, and that he has a winning record. So is the
-  page's part, which is that a reload or another tab never repeats, skips or undoes a tournament.
+- Only tested: counting a man's wins, finding the champion, and that he has a winning record. So is that
+  a reload or another tab never repeats, skips or undoes a tournament.
 
 **The career's record agrees with the bouts that counted.**
-- Proved: a bout that's entered adds one win or loss, against the rival who was due, and a tie adds
-  nothing. Fighting the rivals' bouts adds none for the player.
+- Proved: a bout that counts adds one win or loss, against the rival who was due, and a tie adds nothing.
+  The rivals' bouts with each other add nothing to your record.
 - Proved: a tournament is listed once, from when it has a champion. Starting the next one changes
   nothing in that list, in the wins and losses, or in what any man believes of another.
-- Only tested: the number of cups, the highest rank, and that the page enters just the bouts that count.
+- Only tested: the number of cups, the highest rank, and which bouts count. Each tournament bout counts
+  once, unless another tab got there first, and a drill never does.
 
 It's also proved that the seven rivals are lined up from the lowest rank to the highest, that nobody is
-paired with himself, or fights on in a playoff that he has lost, and that no button starts the career
-over without a yes. The rest of the schedule, saving, the notice that a bout doesn't count, the
-controls and all that's drawn are only tested. No test listens to the sound or sees a CSS animation.
+paired with himself or fights on in a playoff that he has lost, and that "New career" erases nothing
+without a yes. The rest of the schedule is only tested.
 
 ## What the brief left open
 
