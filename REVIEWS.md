@@ -49,3 +49,52 @@ These are on day 1, unless they say otherwise. README.md names the first four.
   leaves the ring at the bottom, so his lean turns to "Sidestep" and stays so until he comes back.
 - **On a phone, a tap on "Pause" does nothing** while fingers are on the ring and on "Sink".
 - **F does nothing on a Russian keyboard layout,** where that key types "а".
+
+## 2027-01-09, of 9e1e5e9
+
+The code is the same as above, so I left the thrust alone and looked at results, replays and the career.
+In Chromium I played four tournaments with reloads, and their ranks, order of rivals and tallies agreed
+with a model of README.md. I tried two tabs, an older save put back during a bout, blocked storage, which
+does warn, controls let go behind a dialog, and the ceremony, "Career" and replays on phone screens. On the
+rules, I played 12,000 bouts of held keys in 750 careers, and compared each result's words with what the
+two men did. None panicked. I didn't try the sound, a real phone or any other browser.
+
+### Bugs
+
+**1. A man who "never gives way" is said to have won by giving way.**
+- Input: in a new career, hold Left on days 1 to 3. On day 4 hold Right and Down.
+- Right: no credit for a sidestep. The notes before the bout say of Iwakabe, "He never gives way", and he
+  doesn't. He comes to cut the player off, and on no tick does he move away from him. The player slides
+  past, and walks out by himself 1.7 s after they last touched.
+- Seen: "Isamiashi", "Iwakabe gave way, and you ran on over the edge." The same result goes on to say that
+  "he came to cut you off". In the 12,000 bouts, Iwakabe got a sidestep's credit 73 times, and Mochiyama,
+  whose notes say the same, 8 times. Each time he had seen the player keep away.
+
+**2. The result has a man fall one way, and the replay shows the other.**
+- Input: on day 1, hold Up. At 2.4 s let go, and hold Shift and Down.
+- Right: words that agree with the replay, in which he topples away from Mochiyama and lands on his back.
+- Seen: "Hikiotoshi", "Mochiyama gave ground, and you pitched forward." An ordinary charge does it too:
+  hold Space, Shift and Right, and add Up at 2.2 s.
+- The reverse also happens. Hold Shift, Right and Up, and at 0.88 s change to Space and Left. He lands face
+  down, and the result is "Mochiyama knocked you over backward." In 8,000 of the bouts, 12 of the 105 men
+  who "pitched forward" lay face up, and 6 of the 370 who went "over backward" lay face down.
+
+**3. On a phone, "Career" doesn't show which Maegashira rank a tournament was fought at.**
+- Input: finish a tournament, and open "Career" on a screen that's 390 wide.
+- Right: "Maegashira 4" in the Rank column, as on a desktop. Every career starts in those four ranks.
+- Seen: "Maegashir…", so a climb from Maegashira 4 to 1 reads as four rows of one rank. It's the same at
+  each width that I tried from 320 to 430, and with room to spare beside it at 390. The text is one pixel
+  too wide, so another font may fit.
+
+### For the owner to decide
+
+These are on day 1. README.md names the first.
+
+- **A reload escapes any loss that the player sees coming.** With nothing held he's out at 4.26 s, and a
+  reload at 4.0 s gives him the day again at 0–0. Yet README.md says that a new career is the only way out
+  of a bad tournament.
+- **A man who only walks is said to have lost his balance at his first step.** With Left held, it's "off
+  balance at 0.23 s, and never got it back", so the replay holds two seconds before he steps out. But he
+  can turn round as late as 1.9 s and win. With Space held too, he "stayed in balance".
+- **On a phone, a man who falls over the side of the ring lands partly out of the picture.** With Right and
+  Down held, at 390 wide, Mochiyama's head and chest are cut off, at the verdict and at the end of the replay.
