@@ -91,3 +91,31 @@ test "the result says when keeping away shaped a rival's plan, and claims no oth
       "He had seen you keep away, so he came to cut you off instead of throwing himself after you.",
     ]
 }
+
+test "a man who slides past a rival who came to cut him off stepped out by himself" {
+  set_time_limit(120s)
+  tab = open_page()
+  for _ in 1..=3 {
+    fight_holding(tab, ["left"])
+    move_on(tab)
+  }
+
+  expect tab.has_text(css("[aria-label='Next bout']"), "He never gives way")
+  fight_holding(tab, ["right", "down"])
+  expect report(tab)[..3]
+    == ["Fumidashi · 3.46 s", "Iwakabe beat you", "You stepped out with nobody pushing."]
+}
+
+test "a sidestep that brings a man down gets the credit, on day 1 or day 2" {
+  set_time_limit(120s)
+  tab = open_page()
+  if each(false, true) {
+    fight_holding(tab, ["right", "down"])
+    expect report(tab)[..2] == ["Hatakikomi · 3.13 s", "You beat Mochiyama"]
+  } else {
+    fight_holding(tab, [])
+    move_on(tab)
+    fight_holding(tab, ["up"])
+    expect report(tab)[..2] == ["Hatakikomi · 2.00 s", "You beat Inoshishi"]
+  }
+}
