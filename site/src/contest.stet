@@ -3,6 +3,7 @@ import ./card { Card }
 import ./rules/film { Film }
 import ./rules/finish { Finish }
 import ./rules/rival { Rival, decision }
+import ./rules/roster { style_of }
 import ./rules/wrestler { Intent }
 
 // It keeps its own card, since the tournament moves on as soon as it ends.
@@ -14,6 +15,10 @@ pub type Contest {
 }
   // What's replayed and reported is this film's own finish, as soon as it has one.
   claim @finish == Finish.of(@film)
+  // A rival who never gives way is never said to have, whatever the player does.
+  claim if style_of(@card.opponent).habit.patience is none and @finish is some(finish) {
+    not finish.credits_sidestep_to(:west)
+  }
 
 pub fn Contest.new(card: Card) -> Contest {
   claim result.card == card and result.rival == Rival(card.plan) and result.film.frames.size == 1

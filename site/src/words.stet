@@ -68,3 +68,8 @@ pub table sketch_of(rikishi: Rikishi) -> Str {
   :kaminari  => "He drives in long bursts, and gives way just when you've stopped expecting it."
   :shirotaka => "The grand champion. He sees a sidestep coming, so wear him down or use the edge."
 }
+
+// A man whose notes say so is one of those whom Contest never credits with a sidestep.
+claim every rikishi: Rikishi {
+  if sketch_of(rikishi).contains("never gives way") { roster.style_of(rikishi).habit.patience is none }
+}

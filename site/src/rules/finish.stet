@@ -115,6 +115,11 @@ pub data Finish {
   recovery: Size? = none,
 }
 
+// Whether the result says that the man on this side gave way or slipped aside.
+pub fn Finish.credits_sidestep_to(self, side: Side) -> Bool {
+  side != @beaten and @technique is :okuridashi | :isamiashi | :hatakikomi
+}
+
 // Whether he's off balance on this tick, and on every later one.
 spec fn is_lost_from(film: Film, side: Side, start: Int) -> Bool {
   downfall = Downfall.of(film.now(), side)

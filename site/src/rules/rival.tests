@@ -1,3 +1,4 @@
+import ./finish { Finish }
 import ./roster { Rikishi }
 import ./scripted { Script, against_rival, average, charge }
 
@@ -91,4 +92,24 @@ test "a stalker doesn't pitch after a man who backs away" {
 test "a single sidestep drops even a stalker, once a push has drawn him all in" {
   bout = against_rival(:sidestep(1000, 250), Plan { ..reckless, is_stalking: true }).now()
   expect bout.west.has_touched_down()
+}
+
+test "in 600 drawn bouts, a rival wins by a sidestep only if he chose to make one" {
+  set_time_limit(120s)
+  var credits = 0
+  for seed in 0..600 {
+    (plan, build) = scripted.drawn_rival(seed)
+    var film = Film(average, build), rival = Rival(plan), has_chosen = false
+    while film.verdict() is none {
+      film.advance(Script.random_keys(seed).intent(film.now(), :east), rival.decide(film, :west))
+      if rival.tactic is :give_way(_) { has_chosen = true }
+    }
+
+    if Finish.of(film) is some(finish) and finish.credits_sidestep_to(:west) {
+      expect has_chosen
+      credits += 1
+    }
+  }
+
+  expect credits > 20
 }

@@ -1,10 +1,13 @@
 // Wrestlers who follow a script, for other tests to use.
+import random
 import ./aim
 import ./bout { Bout, Side }
 import ./feet { Hand }
 import ./film { Film }
+import ./habits { Reading }
 import ./ring { cm }
-import ./rival { Plan, Rival }
+import ./rival { Opening, Plan, Rival }
+import ./roster { Rikishi }
 import ./stance { Build }
 import ./vector { Vector }
 import ./wrestler { Intent }
@@ -21,6 +24,8 @@ pub type Script =
   | swerve(effort: Int, is_sinking: Bool)
   // He pushes with this effort, and steps to the side at this tick.
   | sidestep(effort: Int, at: Int)
+  // He holds keys that are drawn from this seed, and changes them every 0.5 to 3 seconds.
+  | random_keys(seed: Size)
 
 pub const charge: Script = :push(1000, true)
 
@@ -45,6 +50,11 @@ pub fn Script.intent(self, bout: Bout, side: Side) -> Intent {
 
       Intent { lean: if bout.tick() < at + 60 { ahead.turned_right() } else { Vector {} } }
     }
+    :random_keys(seed) => {
+      var rng = random.new(u64(seed * 1000 + bout.tick() / (40 + seed % 211)))
+      way = Vector { x: [-1000, 0, 1000, 1000][rng.below(4)], y: [-1000, 0, 1000][rng.below(3)] }
+      Intent { lean: way.direction().scaled([620, 1000][rng.below(2)]), is_sinking: rng.below(2) == 0 }
+    }
   }
 }
 
@@ -66,6 +76,21 @@ pub fn against_rival(east: Script, plan: Plan, build: Build = average) -> Film {
   }
 
   film
+}
+
+// Any rival, with a plan that he could make from anything that he might believe.
+pub fn drawn_rival(seed: Size) -> (Plan, Build) {
+  var rng = random.new(u64(seed))
+  rikishi = Rikishi.all[1 + rng.below(7)]
+  reading = Reading {
+    bouts: 1,
+    opening: Opening.all.get(rng.below(4)),
+    leans_hard: rng.below(2) == 0,
+    gives_way: rng.below(2) == 0,
+    keeps_away: rng.below(2) == 0,
+  }
+
+  (roster.style_of(rikishi).plan(reading, rng.below(2000)), roster.build_of(rikishi))
 }
 
 // He never sinks, and points 90 cm to one side of the line to where his rival was 22 ticks ago. He
