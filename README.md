@@ -34,6 +34,13 @@ to allow it. Your arms shoot out, in the bout and in its replay, and it works in
 - One press is one thrust, however long it's held. F works with Shift or Caps Lock too.
 - Rivals don't thrust, and it isn't a habit that they study.
 
+## What a result says
+
+**A rival gives way only when he chooses to sidestep.** Moving sideways to cut you off or to follow you
+never counts, however far it turns his chest. You give way whenever your chest is turned aside by more
+than half, as it soon is when the pointer says "Sidestep". Either man's sidestep lasts until his chest is
+back within half. Where one doesn't count, the finish is named as if there had been none.
+
 ## A career
 
 The ranks are Maegashira 4, 3, 2 and 1, Komusubi, Sekiwake, Ozeki and Yokozuna. You start at the
@@ -147,6 +154,8 @@ site/src/rules, card.stet and contest.stet. They leave two things to the tests t
   in the two seconds before the fall began.
 - Proved: a sidestep gets the credit only if the winner turned aside at some time in the bout, and the
   loser went on toward where he had stood. That it came in time to cause the loss isn't proved.
+- Proved: a rival whose notes say that he never gives way is never credited with a sidestep, in a
+  tournament or a drill. That the others are credited only with one that they chose is only tested.
 - Only tested: how balance is measured, which all of the above relies on, and how much sway counts as off
   balance before the last tick. So is the rest of choosing among the ten names for a finish.
 

@@ -19,6 +19,9 @@ pub type Contest {
   claim if style_of(@card.opponent).habit.patience is none and @finish is some(finish) {
     not finish.credits_sidestep_to(:west)
   }
+  claim if style_of(@card.opponent).habit.patience is none {
+    @rival.never_gives_way() and every frame in @film.frames { not frame.west.is_sidestepping }
+  }
 
 pub fn Contest.new(card: Card) -> Contest {
   claim result.card == card and result.rival == Rival(card.plan) and result.film.frames.size == 1

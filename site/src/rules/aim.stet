@@ -26,7 +26,7 @@ pub table Urge | word: Str {
 // A word for what this lean would have the player do.
 pub fn Urge.of(lean: Vector, bout: Bout) -> Urge {
   ahead = bout.west.position.minus(bout.east.position).direction()
-  if stance.twist_for(ahead, lean).abs() > whole / 2 { return :sidestep }
+  if stance.twist_for(ahead, lean).abs() > stance.sidestep_twist { return :sidestep }
   match lean.along(ahead) {
     forward if forward > safe_effort => :all_in
     forward if forward > 200 => :push

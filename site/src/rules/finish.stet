@@ -168,11 +168,12 @@ spec fn is_last_spell(film: Film, side: Side, start: Int, end: Int) -> Bool {
     and every tick in start..film.frames.size { sways_to_edge(film, side, tick) == (tick < end) }
 }
 
-// Whether the other man turned aside in this frame, and this one ended up further toward where he'd
-// been standing.
+// Whether the other man was sidestepping in this frame, and this one ended up further toward where
+// he'd been standing.
 spec fn was_let_through(frame: Bout, side: Side, end: Vector) -> Bool {
   (man, other) = (frame.man(side).position, frame.man(side.other()))
-  other.stance.twist.abs() > 500
+  other.is_sidestepping
+    and other.stance.twist.abs() > 500
     and (end.x - man.x) * (other.position.x - man.x) + (end.y - man.y) * (other.position.y - man.y)
       > 0
 }
@@ -251,7 +252,7 @@ pub fn Finish.of(film: Film) -> Finish? {
   }
 
   // A sidestep never gets the credit for a man who only went backward from it.
-  claim if result is some(finish) and finish.technique is :okuridashi | :isamiashi | :hatakikomi {
+  claim if result is some(finish) and finish.credits_sidestep_to(finish.beaten.other()) {
     spec end = film.now().man(finish.beaten).position
     any frame in film.frames { was_let_through(frame, finish.beaten, end) }
   }
@@ -360,7 +361,7 @@ fn is_far_enough(retreat: Vector, way: Vector) -> Bool {
 // A sidestep only counts against a man who was leaning toward it, and whose `end` lay that way.
 fn is_being_dodged(bout: Bout, side: Side, end: Vector) -> Bool {
   (man, other) = (Glimpse.of(bout.man(side)), Glimpse.of(bout.man(side.other())))
-  other.is_giving_way()
+  bout.man(side.other()).is_sidestepping
     and man.lean_toward(other.position) > base_radius
     and end.minus(man.position).dot(other.position.minus(man.position)) > 0
 }

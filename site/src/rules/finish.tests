@@ -177,3 +177,11 @@ test "a replay shows a man reeling for just as long as his spell lasts" {
   expect reeling == film.frames[178..211]
   expect not film.frames.any(bout => finish.poise_in(bout, :west) == :reeling)
 }
+
+test "a rival's sidestep still counts while his chest is coming back from it" {
+  // A search found these, in which the player leans toward him only at the very end of it.
+  (seed, technique) = each((4860, Technique.hatakikomi), (19416, Technique.isamiashi))
+  expect Finish.of(scripted.drawn_bout(seed)) is some(finish)
+    and finish.beaten == :east
+    and finish.technique == technique
+}

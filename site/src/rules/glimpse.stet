@@ -1,6 +1,7 @@
 // What can be seen of a wrestler from across the ring. It's all that a rival is told about the
 // other man, so he never learns where the pointer is, which key is held or how much breath is left.
 import ./ring { cm }
+import ./stance { sidestep_twist }
 import ./vector { Vector }
 import ./wrestler { Wrestler }
 
@@ -46,7 +47,7 @@ pub fn Glimpse.lean_toward(self, place: Vector) -> Int {
   @lean.along(place.minus(@position).direction())
 }
 
-pub fn Glimpse.is_giving_way(self) -> Bool { @twist.abs() > 500 }
+pub fn Glimpse.is_giving_way(self) -> Bool { @twist.abs() > sidestep_twist }
 
 // Two men who are closer than this have their hands on each other, or are about to.
 pub fn Glimpse.can_reach(self, place: Vector) -> Bool { place.minus(@position).is_within(110 * cm) }

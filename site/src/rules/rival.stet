@@ -36,6 +36,8 @@ pub data Plan {
   is_stalking: Bool = false,
 }
 
+pub spec fn Plan.has_sidestep(self) -> Bool { @patience is not none or @opening == :sidestep }
+
 type Tactic = drive | press | give_way(toward: Vector) | recover
 
 pub type Rival {
@@ -47,9 +49,14 @@ pub type Rival {
 
 pub fn Rival.new(plan: Plan) -> Rival { Rival { plan } }
 
+pub spec fn Rival.never_gives_way(self) -> Bool {
+  not @plan.has_sidestep() and @tactic is not :give_way(_)
+}
+
 // What he does on the next tick of `film`, in which he's on `side`.
 pub fn Rival.decide(edit self, film: Film, side: Side) -> Intent {
   claim not result.starts_thrust
+  claim if old @never_gives_way() { @never_gives_way() and result.is_pursuing }
 
   @respond(film.now().man(side), film.glimpse(side.other(), @plan.reaction))
 }
@@ -84,7 +91,11 @@ fn Rival.respond(edit self, me: Wrestler, other: Glimpse) -> Intent {
   }
 
   intent = @intent(me, other)
-  Intent { ..intent, lean: away_from_edge(me, intent.lean) }
+  Intent {
+    ..intent,
+    lean: away_from_edge(me, intent.lean),
+    is_pursuing: @tactic is not :give_way(_),
+  }
 }
 
 // A new tactic and how long to keep to it, or none to carry on.

@@ -53,7 +53,10 @@ pub fn Script.intent(self, bout: Bout, side: Side) -> Intent {
     :random_keys(seed) => {
       var rng = random.new(u64(seed * 1000 + bout.tick() / (40 + seed % 211)))
       way = Vector { x: [-1000, 0, 1000, 1000][rng.below(4)], y: [-1000, 0, 1000][rng.below(3)] }
-      Intent { lean: way.direction().scaled([620, 1000][rng.below(2)]), is_sinking: rng.below(2) == 0 }
+      Intent {
+        lean: way.direction().scaled([620, 1000][rng.below(2)]),
+        is_sinking: rng.below(2) == 0,
+      }
     }
   }
 }
@@ -91,6 +94,11 @@ pub fn drawn_rival(seed: Size) -> (Plan, Build) {
   }
 
   (roster.style_of(rikishi).plan(reading, rng.below(2000)), roster.build_of(rikishi))
+}
+
+pub fn drawn_bout(seed: Size) -> Film {
+  (plan, build) = drawn_rival(seed)
+  against_rival(:random_keys(seed), plan, build: build)
 }
 
 // He never sinks, and points 90 cm to one side of the line to where his rival was 22 ticks ago. He

@@ -6,6 +6,9 @@ import ./vector { Share, Vector, approach, blend, whole }
 
 pub const full_breath = 100 * whole
 
+// A chest that's turned further than this looks like a sidestep.
+pub const sidestep_twist = whole / 2
+
 pub type Mass = Int where 50 <= it <= 300
 pub type Percent = Int where 50 <= it <= 200
 

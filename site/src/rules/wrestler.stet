@@ -2,7 +2,7 @@
 // his feet, and the further ahead it is, the more he needs someone there to hold him up.
 import ./feet { Feet }
 import ./ring { cm }
-import ./stance { Build, Stance, full_breath }
+import ./stance { Build, Stance, full_breath, sidestep_twist }
 import ./vector { Vector, whole }
 
 // The milliseconds of movement in one tick.
@@ -32,7 +32,13 @@ const ticks_between_thrusts = 125
 const thrust_cost = full_breath / 10
 
 // What a wrestler is trying to do. A lean whose length is `whole` asks for all that he has.
-pub data Intent { lean: Vector = Vector {}, is_sinking: Bool = false, starts_thrust: Bool = false }
+pub data Intent {
+  lean: Vector = Vector {},
+  is_sinking: Bool = false,
+  starts_thrust: Bool = false,
+  // He has no sidestep in mind, even if following the other man takes him sideways.
+  is_pursuing: Bool = false,
+}
 
 pub type Wrestler {
   pub readonly stance: Stance,
@@ -48,6 +54,8 @@ pub type Wrestler {
   pub readonly ticks_falling: Size = 0,
   // What `ticks` was when he began his latest thrust.
   pub readonly thrust_start: Size? = none,
+  // He turned his chest aside to give way, and it has yet to come back. Only the result reads this.
+  pub readonly is_sidestepping: Bool = false,
 }
   // Nobody can push harder than his planted feet allow.
   claim @push.x * @push.x + @push.y * @push.y <= @stance.grip() * @stance.grip()
@@ -57,6 +65,7 @@ pub type Wrestler {
   // Nobody stays up past `spent_tick`.
   claim @ticks_falling >= @ticks - spent_tick
   claim if @thrust_start is some(start) { start < @ticks }
+  claim if @is_sidestepping { @stance.twist.abs() > 500 }
 
 // He starts in a crouch, and expects to be met.
 pub fn Wrestler.new(build: Build, position: Vector, facing: Vector) -> Wrestler {
@@ -173,6 +182,10 @@ pub fn Wrestler.next(
     == (intent.starts_thrust and is_ready_to_thrust(self) and result.ticks_falling == 0)
   claim (result.thrust_start != @thrust_start) == (intent.starts_thrust and @can_thrust())
 
+  // No pursuit ever becomes a sidestep, and any other turn of his chest is one.
+  claim if intent.is_pursuing and not @is_sidestepping { not result.is_sidestepping }
+  claim if not intent.is_pursuing { result.is_sidestepping == (result.stance.twist.abs() > 500) }
+
   starts_thrust = intent.starts_thrust and @can_thrust()
   thrust_start: Size? = if starts_thrust { @ticks } else { @thrust_start }
   is_thrusting = thrust_start is some(start) and @ticks - start < thrust_ticks
@@ -199,6 +212,8 @@ pub fn Wrestler.next(
     ticks: @ticks + 1,
     ticks_falling: if is_toppling { @ticks_falling + 1 } else { 0 },
     thrust_start,
+    is_sidestepping: stance.twist.abs() > sidestep_twist
+      and (@is_sidestepping or not intent.is_pursuing),
   }
 }
 
