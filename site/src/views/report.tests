@@ -1,6 +1,8 @@
 import json
 import test_tabs { css, wait }
-import ../playing { fight_holding, hide_keeping_away, move_on, open_page, report, waits_for }
+import ../playing {
+  fight_holding, hide_keeping_away, move_on, open_page, report, start_bout, waits_for,
+}
 import ../rules/schedule { Win }
 
 with test_tabs
@@ -118,4 +120,21 @@ test "a sidestep that brings a man down gets the credit, on day 1 or day 2" {
     fight_holding(tab, ["up"])
     expect report(tab)[..2] == ["Hatakikomi · 2.00 s", "You beat Inoshishi"]
   }
+}
+
+test "a sidestep that comes after a man has begun to fall changes nothing in the result" {
+  set_time_limit(120s)
+  tab = open_page()
+  fight_holding(tab, [])
+  move_on(tab)
+  tab.key_down("left")
+  start_bout(tab)
+  wait(1500ms)
+  if each(false, true) { tab.key_down("up") }
+  expect waits_for(tab, "Continue")
+  expect report(tab)[..3] == [
+    "Hikiotoshi · 1.76 s",
+    "You beat Inoshishi",
+    "You gave ground, and Inoshishi pitched forward.",
+  ]
 }
