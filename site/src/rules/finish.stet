@@ -251,10 +251,13 @@ pub fn Finish.of(film: Film) -> Finish? {
       == (film.now().man(finish.beaten).ticks_falling == 0)
   }
 
-  // A sidestep never gets the credit for a man who only went backward from it.
+  // A sidestep never gets the credit for a man who only went backward from it, or for a fall that
+  // had already begun.
   claim if result is some(finish) and finish.credits_sidestep_to(finish.beaten.other()) {
     spec end = film.now().man(finish.beaten).position
-    any frame in film.frames { was_let_through(frame, finish.beaten, end) }
+    any frame in film.frames {
+      was_let_through(frame, finish.beaten, end) and frame.man(finish.beaten).ticks_falling == 0
+    }
   }
 
   // Nobody is said to have given ground unless he did, in the two seconds before the fall began.
