@@ -39,7 +39,10 @@ to allow it. Your arms shoot out, in the bout and in its replay, and it works in
 **A rival gives way only when he chooses to sidestep.** Moving sideways to cut you off or to follow you
 never counts, however far it turns his chest. You give way whenever your chest is turned aside by more
 than half, as it soon is when the pointer says "Sidestep". Either man's sidestep lasts until his chest is
-back within half. Where one doesn't count, the finish is named as if there had been none.
+back within half.
+
+**A sidestep counts against a man who fell only if it came before his fall began.** Where one doesn't
+count, the finish is named as if there had been none.
 
 ## A career
 
@@ -152,8 +155,8 @@ site/src/rules, card.stet and contest.stet. They leave two things to the tests t
 - Proved: a man who fell is never said to have stepped out, or the reverse.
 - Proved: nobody is said to have given ground unless he moved back at least 20 cm, away from the loser,
   in the two seconds before the fall began.
-- Proved: a sidestep gets the credit only if the winner turned aside at some time in the bout, and the
-  loser went on toward where he had stood. That it came in time to cause the loss isn't proved.
+- Proved: a sidestep gets the credit only if the winner turned aside before any fall of the loser's had
+  begun, and the loser went on toward where he had stood. That it's what beat him isn't proved.
 - Proved: a rival whose notes say that he never gives way is never credited with a sidestep, in a
   tournament or a drill. That the others are credited only with one that they chose is only tested.
 - Only tested: how balance is measured, which all of the above relies on, and how much sway counts as off

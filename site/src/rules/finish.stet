@@ -361,10 +361,12 @@ fn is_far_enough(retreat: Vector, way: Vector) -> Bool {
   retreat.dot(way) >= least_retreat * way.length()
 }
 
-// A sidestep only counts against a man who was leaning toward it, and whose `end` lay that way.
+// A sidestep only counts against a man who was still on his feet and leaning toward it, and whose
+// `end` lay that way.
 fn is_being_dodged(bout: Bout, side: Side, end: Vector) -> Bool {
   (man, other) = (Glimpse.of(bout.man(side)), Glimpse.of(bout.man(side.other())))
   bout.man(side.other()).is_sidestepping
+    and not man.is_falling
     and man.lean_toward(other.position) > base_radius
     and end.minus(man.position).dot(other.position.minus(man.position)) > 0
 }
