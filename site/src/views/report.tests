@@ -138,3 +138,29 @@ test "a sidestep that comes after a man has begun to fall changes nothing in the
     "You gave ground, and Inoshishi pitched forward.",
   ]
 }
+
+// Day 1, with the first keys held from before "Fight", and the second from this time on.
+fn report_after_change(first: List<Text>, time: Duration, second: List<Text>) -> List<Text> {
+  tab = open_page()
+  tab.set_frame_rate(25)
+  for key in first { tab.key_down(key) }
+  start_bout(tab)
+  wait(time)
+  for key in first.filter(it => not second.has(it)) { tab.key_up(key) }
+  for key in second.filter(it => not first.has(it)) { tab.key_down(key) }
+  expect waits_for(tab, "Continue")
+  report(tab)
+}
+
+test "a man who lands on his back isn't said to have pitched forward" {
+  set_time_limit(120s)
+  charge: List<Text> = ["space", "shift", "right"]
+  expect report_after_change(charge, 2200ms, charge + ["up"])[..3]
+    == ["Tsukihiza · 3.95 s", "Mochiyama beat you", "You overreached and fell."]
+}
+
+test "a man who lands face down isn't said to have been knocked over backward" {
+  set_time_limit(120s)
+  expect report_after_change(["shift", "right", "up"], 880ms, ["space", "left"])[..3]
+    == ["Tsukihiza · 1.80 s", "Mochiyama beat you", "You overreached and fell."]
+}
