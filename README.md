@@ -44,6 +44,11 @@ back within half.
 **A sidestep counts against a man who fell only if it came before his fall began.** Where one doesn't
 count, the finish is named as if there had been none.
 
+**A fall is told the way that it's drawn.** Hikiotoshi, "pitched forward", is only for a man who lands
+face down, and oshitaoshi, "knocked over backward", only for one who lands face up. A man on his side is
+taken as whichever is nearer. If the name would go against how he lands, or neither is nearer, the finish
+is tsukihiza, "overreached and fell", even if the winner moved back.
+
 ## A career
 
 The ranks are Maegashira 4, 3, 2 and 1, Komusubi, Sekiwake, Ozeki and Yokozuna. You start at the
@@ -153,6 +158,8 @@ site/src/rules, card.stet and contest.stet. They leave two things to the tests t
 - Proved: a replay marks the beaten man as off balance from his moment until he steadies himself, and
   marks nobody as steady unless his soles can hold him.
 - Proved: a man who fell is never said to have stepped out, or the reverse.
+- Proved: a man who "pitched forward" toppled toward where his chest faced, and one who was "knocked over
+  backward" toppled away from there. That the picture then has him face down or face up is only tested.
 - Proved: nobody is said to have given ground unless he moved back at least 20 cm, away from the loser,
   in the two seconds before the fall began.
 - Proved: a sidestep gets the credit only if the winner turned aside before any fall of the loser's had

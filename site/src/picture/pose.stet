@@ -49,10 +49,7 @@ pub fn thrust_at(film: Film, tick: Int) -> F64 {
 }
 
 // The way that his chest faces, along the floor.
-pub fn heading(man: Wrestler) -> Point {
-  facing = Point.on_floor(man.stance.facing).unit()
-  (facing - facing.turned_right() * share(man.stance.twist)).unit()
-}
+pub fn heading(man: Wrestler) -> Point { Point.on_floor(man.stance.heading()).unit() }
 
 pub fn torso_of(man: Wrestler) -> Torso {
   radius = centimeters(contact.belly_radius(man.stance.build))

@@ -24,7 +24,6 @@ pub fn Point.dot(self, other: Point) -> F64 { @x * other.x + @y * other.y + @z *
 pub fn Point.length(self) -> F64 { @dot(self).sqrt() }
 pub fn Point.unit(self) -> Point { self / max(@length(), 0.0001) }
 pub fn Point.toward(self, other: Point, share: F64) -> Point { self + (other - self) * share }
-pub fn Point.turned_right(self) -> Point { Point { x: -@y, y: @x } }
 pub fn Point.at_height(self, z: F64) -> Point { Point { ..self, z } }
 
 // The direction nearest to this one that's at right angles to `axis`.

@@ -6,7 +6,7 @@ import ./film { Film, a_fall_lasts }
 import ./glimpse { Glimpse }
 import ./ring { cm }
 import ./vector { Vector }
-import ./wrestler { Poise, base_radius, tipping_lean }
+import ./wrestler { Landing, Poise, base_radius, tipping_lean }
 
 // A moving weight takes about this many milliseconds' worth of its speed to stop.
 const stopping_ms = 300
@@ -186,6 +186,13 @@ spec fn backs_off(film: Film, side: Side, from: Int, to: Int) -> Bool {
   end.position.minus(start.position).dot(way) >= 20 * cm * way.length()
 }
 
+// Whether he lands face down, and wasn't toppling away from a man who had just touched him.
+spec fn pitched_forward(film: Film, side: Side) -> Bool {
+  (man, other) = (film.now().man(side), film.now().man(side.other()))
+  man.landing() == :face_down
+    and not (ends_in_contact(film.frames) and Glimpse.of(man).lean_toward(other.position) < 0)
+}
+
 spec fn start_of_fall(film: Film, side: Side) -> Size? {
   film.frames.find_where(frame => frame.man(side).ticks_falling > 0)
 }
@@ -267,8 +274,18 @@ pub fn Finish.of(film: Film) -> Finish? {
     }
   }
 
-  // A man who ends those two seconds that much further back is never denied the credit.
-  claim if result is some(finish) and finish.technique == :tsukihiza {
+  // A name that says which way he fell agrees with how he lands.
+  claim if result is some(finish) {
+    spec landing = film.now().man(finish.beaten).landing()
+    (if finish.technique == :hikiotoshi { landing == :face_down })
+      and (if finish.technique == :oshitaoshi { landing == :face_up })
+  }
+
+  // A man who ends those two seconds that much further back is never denied the credit for one who
+  // pitched forward.
+  claim if result is some(finish)
+      and finish.technique == :tsukihiza
+      and pitched_forward(film, finish.beaten) {
     if start_of_fall(film, finish.beaten) is some(fall) and fall > 0 {
       not backs_off(film, finish.beaten, max(fall - 2000 / 12, 0), fall)
     }
@@ -335,7 +352,7 @@ fn technique_against(ending: [Bout], side: Side, gave_ground: Bool) -> Technique
   if loser.lean_limit() < tipping_lean * 9 / 10 { return :koshikudake }
 
   fell_away = was_pushed and Glimpse.of(loser).lean_toward(winner.position) < 0
-  way_down(was_dodged, ending.any(is_in_contact), fell_away, gave_ground)
+  way_down(was_dodged, ending.any(is_in_contact), fell_away, gave_ground, loser.landing())
 }
 
 // Whether he fell, and the other man moved back from him in the two seconds before that began.
@@ -387,10 +404,11 @@ table way_down(
   was_touched: Bool,
   fell_away: Bool,
   gave_ground: Bool,
+  landing: Landing,
 ) -> Technique {
-  true  | _     | _     | _     => :hatakikomi
-  false | false | _     | _     => :tsukite
-  false | true  | true  | _     => :oshitaoshi
-  false | true  | false | true  => :hikiotoshi
-  false | true  | false | false => :tsukihiza
+  true  | _     | _     | _    | _          => :hatakikomi
+  false | false | _     | _    | _          => :tsukite
+  false | true  | true  | _    | :face_up   => :oshitaoshi
+  false | true  | false | true | :face_down => :hikiotoshi
+  false | true  | _     | _    | _          => :tsukihiza
 }

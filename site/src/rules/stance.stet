@@ -39,6 +39,11 @@ pub fn Stance.spread(self) -> Int { blend(24 * cm, 34 * cm, @depth) }
 // How far a lifted foot moves in a tick.
 pub fn Stance.stride(self) -> Size { blend(35 * mm, 26 * mm, @depth) * @build.quickness / 100 }
 
+// The way that his chest faces. It isn't scaled back to `whole`, so nothing is rounded away.
+pub fn Stance.heading(self) -> Vector {
+  @facing.times(whole).minus(@facing.turned_right().times(@twist))
+}
+
 // In millimeters a second.
 pub fn Stance.top_speed(self) -> Int { blend(1800, 1150, @depth) }
 

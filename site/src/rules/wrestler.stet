@@ -104,6 +104,14 @@ pub fn Wrestler.poise(self) -> Poise {
   if @lean().is_within(heavy_lean) { :leaning } else { :depending }
 }
 
+// A man who topples at all toward where his chest faces is nearer to face down than to face up.
+pub type Landing = face_down | face_up | exactly_on_side
+
+pub fn Wrestler.landing(self) -> Landing {
+  forward = @lean().dot(@stance.heading())
+  if forward > 0 { :face_down } else if forward < 0 { :face_up } else { :exactly_on_side }
+}
+
 // What holds from any tick to the next, whatever he and the other man do.
 pub spec fn follows(before: Wrestler, after: Wrestler) -> Bool {
   after.ticks == before.ticks + 1
