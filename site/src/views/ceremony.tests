@@ -1,9 +1,13 @@
 import json
-import test_tabs { BrowserTab, css }
+import test_tabs { BrowserTab, css, wait }
+import ../card { Card }
+import ../contest { Contest }
 import ../playing { move_on, page_after, point_to, standings, start_bout, waits_for }
+import ../rules/basho { Basho }
 import ../rules/career { Entry }
 import ../rules/ranks { Rank }
 import ../rules/results
+import ../rules/wrestler { Intent }
 
 with test_tabs
 
@@ -43,14 +47,51 @@ test "a player who shares the lead fights a playoff, which doesn't change his sc
   expect tab.count(css("svg .colors-shirotaka")) > 0 and tab.count(css("svg .colors-aozora")) == 0
 }
 
-test "pressing Space twice after the last bout goes on by one tournament, and loses nothing" {
+// The player has touched nothing in seven bouts, of which only the last is fought on the page.
+fn page_at_last_result() -> BrowserTab {
+  var basho = Basho()
+  for _ in 1..=6 {
+    var contest = Contest(Card.next_in(basho) else panic("it has seven days"))
+    while contest.finish is none { contest.advance(Intent {}) }
+    basho.record(contest.film)
+    basho.play_rivals()
+  }
+
+  tab = playing.open_page()
+  tab.store(:local, "basho", json.encode(basho))
+  tab.reload()
+  playing.fight_holding(tab, [])
+  tab
+}
+
+fn shows_ceremony(tab: BrowserTab) -> Bool {
+  tab.is_visible("The tournament is over") and playing.saved_in(tab).number() == 1
+}
+
+test "a quick second press on the last result leaves the ceremony, and a fresh one moves on" {
+  set_time_limit(120s)
+  (key, held) = (each("space", "enter"), each(0s, 2s))
+  tab = page_at_last_result()
+  tab.press(key)
+  wait(150ms)
+  tab.key_down(key)
+  wait(held)
+  tab.key_up(key)
+  expect shows_ceremony(tab)
+  wait(2s - held)
+  tab.press(key)
+  expect tab.is_visible("Tournament 2") and tab.is_visible("Day 1 of 7")
+}
+
+test "pressing Space twice at the ceremony goes on by one tournament, and loses nothing" {
   tab = page_after_seven_days(:yanagi)
   start_bout(tab)
   expect waits_for(tab, "Continue")
   tab.press("space")
+  wait(1s)
   tab.press("space")
 
-  // A third press only begins a bout.
+  // A further press only begins a bout.
   tab.press("space")
   tab.reload()
   expect tab.is_visible("Tournament 2") and tab.is_visible("Day 1 of 7")
