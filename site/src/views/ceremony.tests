@@ -83,6 +83,68 @@ test "a quick second press on the last result leaves the ceremony, and a fresh o
   expect tab.is_visible("Tournament 2") and tab.is_visible("Day 1 of 7")
 }
 
+test "no key that goes down in the ceremony's first second ends it, however it's held or let go" {
+  set_time_limit(120s)
+  (opener, is_mouse_down) = (each("click", "space", "enter"), each(false, true))
+  tab = page_at_last_result()
+  if opener == "click" { tab.click("Continue") } else { tab.press(opener) }
+  for pause in [0s, 500ms, 490ms] {
+    wait(pause)
+    for key in ["space", "enter", "shift+space", "shift+enter"] {
+      tab.press(key)
+      expect shows_ceremony(tab)
+    }
+  }
+
+  for key in ["space", "enter"] { tab.key_down(key) }
+  if is_mouse_down {
+    tab.hover("Next tournament")
+    tab.pointer_down()
+  }
+
+  for key in ["space", "enter"] {
+    wait(1s)
+    tab.key_repeat(key)
+    tab.key_up(key)
+    expect shows_ceremony(tab)
+  }
+}
+
+test "the Enter that pressed Continue doesn't end the ceremony by repeating" {
+  set_time_limit(120s)
+  tab = page_at_last_result()
+  tab.key_down("enter")
+  for _ in 0..4 {
+    wait(500ms)
+    tab.key_repeat("enter")
+    expect shows_ceremony(tab)
+  }
+}
+
+test "a click, a tap or a screen reader ends the ceremony at once, and a key does after a second" {
+  set_time_limit(120s)
+  way = each("click", "tap", "screen reader", "space", "enter")
+  tab = page_at_last_result()
+  tab.press("space")
+  match way {
+    "click" => tab.click("Next tournament")
+    "tap" => tab.tap("Next tournament")
+    "screen reader" => tab.fire_event("Next tournament", "click")
+    else => {
+      wait(1s)
+      tab.press(way)
+    }
+  }
+
+  expect tab.is_visible("Tournament 2")
+}
+
+test "a key ends at once a ceremony that came up by a reload" {
+  tab = page_after_seven_days(none)
+  tab.press(each("space", "enter"))
+  expect tab.is_visible("Tournament 2")
+}
+
 test "pressing Space twice at the ceremony goes on by one tournament, and loses nothing" {
   tab = page_after_seven_days(:yanagi)
   start_bout(tab)
