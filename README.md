@@ -63,6 +63,8 @@ It gives nobody any strength. Once there's a champion, all eight move by their w
 
 **Next tournament** asks nothing. You meet your rivals from the lowest rank to the highest, and equals
 in the order of the first tournament. Each man's study carries over, for as many bouts as he remembers.
+It ignores a press of Space or Enter that begins less than a second after "Continue" brought up the
+ceremony, however long it's held. A click or a tap works at once.
 
 **Career** pauses a bout, and lists the finished tournaments, newest first. It also has your cups, your
 highest rank, and your wins and losses against each rival. Those count each bout as it ends, playoffs

@@ -2,6 +2,7 @@
 import ../picture/frame
 import ../picture/hall { Hall, Referee }
 import ../picture/wrestlers { Champion }
+import ../ringside
 import ../rules/ranks { Place }
 import ../rules/roster { Rikishi, player }
 import ../rules/schedule
@@ -43,8 +44,30 @@ pub view Ceremony(champion: Rikishi) {
   </div>
   <div class="deck">
     <p>"Your rivals will remember what they've seen of you."</p>
-    <button class="primary" autofocus on.click={season.start_next()}>"Next tournament"</button>
+    <NextButton/>
   </div>
+}
+
+// It takes over the focus from "Continue", so it ignores a key that goes down too soon after that.
+// Space presses a button as it's let go, which may be much later.
+view NextButton() {
+  var has_heard_space = false
+
+  <button
+    class="primary"
+    autofocus
+    on.keydown={
+      if ringside.has_just_moved_on or event.repeat {
+        if event.key is " " | "Enter" { event.prevent_default() }
+      } else if event.key == " " {
+        @has_heard_space = true
+      }
+    }
+    on.keyup={if event.key == " " and not @has_heard_space { event.prevent_default() }}
+    on.click={season.start_next()}
+  >
+    "Next tournament"
+  </button>
 }
 
 view Rays() {
