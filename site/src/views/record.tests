@@ -1,5 +1,5 @@
 import json
-import test_tabs { BrowserTab, css, wait }
+import test_tabs { BrowserTab, css, open_blank_tab, wait }
 import ../playing { billing, fight_holding, open_page, page_after, report, standings, start_bout }
 import ../rules/results
 
@@ -122,4 +122,23 @@ test "a save from before there were careers is the first tournament of one, wher
 
   tab.click("Career")
   expect totals(tab) == "0, Maegashira 4, 1–0, 0–1, 0–1, 0–0, 0–0, 0–0, 0–0"
+}
+
+// "Career" is open on a touch screen, with this saved.
+fn record_on_phone(save: Str) -> BrowserTab {
+  tab = open_blank_tab()
+  tab.add_touch_screen()
+  tab.resize(390, 800)
+  tab.store(:local, "basho", save)
+  tab.visit("/")
+  tab.tap("Career")
+  tab
+}
+
+test "on a phone, the first tournament's rank reads in full" {
+  tab = record_on_phone(json.fill(`{"wins": ?}`, results.upsets()))
+  tab.resize(each(390, 320), 800)
+  expect lines(tab) == ["1 | Maegashira 4 | 7–0 | You"]
+  expect not tab.overflows_horizontally(css(".tournaments td", text: "Maegashira 4"))
+  expect not tab.overflows_horizontally(css("html"))
 }
