@@ -1,6 +1,6 @@
 // Steps and readings that the page's tests share.
 import json
-import test_tabs { BrowserTab, becomes_true, css, open_tab, role, wait }
+import test_tabs { BrowserTab, becomes_true, css, open_blank_tab, open_tab, role, wait }
 import ./rules/basho { Basho }
 import ./rules/schedule { Win }
 
@@ -16,6 +16,29 @@ pub fn page_after(wins: List<Win>) -> BrowserTab {
   tab.store(:local, "basho", json.fill(`{"wins": ?}`, wins))
   tab.reload()
   tab
+}
+
+// The page on a touch screen, whose text is larger than a narrow window's, with this saved.
+pub fn phone_with(save: Str) -> BrowserTab {
+  tab = open_blank_tab()
+  tab.add_touch_screen()
+  tab.resize(390, 800)
+  tab.store(:local, "basho", save)
+  tab.visit("/")
+  tab
+}
+
+// No cell of the table in this element is cut off, or has to be scrolled to sideways. The last
+// width is that of a phone on its side.
+pub fn expect_whole_on_phones(tab: BrowserTab, selector: Str) {
+  for width in [320, 340, 353, 360, 375, 390, 412, 430, 844] {
+    tab.resize(width, 800)
+    expect not tab.overflows_horizontally(css("{selector} :is(td, th)"))
+    expect not tab.overflows_horizontally(css("{selector} > div"))
+    expect not tab.overflows_horizontally(css("html"))
+    box = tab.bounding_box(css("{selector} table"))
+    expect box.x >= 0.0 and box.x + box.width <= F64(width)
+  }
 }
 
 pub fn saved_in(tab: BrowserTab) -> Basho {

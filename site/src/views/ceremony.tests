@@ -190,6 +190,12 @@ test "the ceremony shows each man's old and new rank" {
   expect tab.texts(css(".promotion")) == ["You rise to Maegashira 2."]
 }
 
+test "the new ranks and the standings show whole on any phone" {
+  set_time_limit(120s)
+  tab = playing.phone_with(json.fill(`{"wins": ?}`, results.upsets()))
+  playing.expect_whole_on_phones(tab, each(".promotions", ".standings"))
+}
+
 // The player has won every bout at this rank.
 fn page_after_cup_as(rank: Rank) -> BrowserTab {
   places = Rank.all.map(other => Place { rank: if other == :maegashira_4 { rank } else { other } })

@@ -1,6 +1,10 @@
 import json
-import test_tabs { BrowserTab, css, open_blank_tab, wait }
-import ../playing { billing, fight_holding, open_page, page_after, report, standings, start_bout }
+import test_tabs { BrowserTab, css, wait }
+import ../playing {
+  billing, expect_whole_on_phones, phone_with, fight_holding, open_page, page_after, report,
+  standings, start_bout,
+}
+import ../rules/ranks { Rank }
 import ../rules/results
 
 with test_tabs
@@ -124,21 +128,25 @@ test "a save from before there were careers is the first tournament of one, wher
   expect totals(tab) == "0, Maegashira 4, 1–0, 0–1, 0–1, 0–0, 0–0, 0–0, 0–0"
 }
 
-// "Career" is open on a touch screen, with this saved.
-fn record_on_phone(save: Str) -> BrowserTab {
-  tab = open_blank_tab()
-  tab.add_touch_screen()
-  tab.resize(390, 800)
-  tab.store(:local, "basho", save)
-  tab.visit("/")
-  tab.tap("Career")
-  tab
-}
-
 test "on a phone, the first tournament's rank reads in full" {
-  tab = record_on_phone(json.fill(`{"wins": ?}`, results.upsets()))
+  tab = phone_with(json.fill(`{"wins": ?}`, results.upsets()))
+  tab.tap("Career")
   tab.resize(each(390, 320), 800)
   expect lines(tab) == ["1 | Maegashira 4 | 7–0 | You"]
   expect not tab.overflows_horizontally(css(".tournaments td", text: "Maegashira 4"))
   expect not tab.overflows_horizontally(css("html"))
+}
+
+test "every rank, record and champion in the list shows whole on any phone" {
+  set_time_limit(120s)
+  finished = List.filled_by(each(8, 1000), i => Entry {
+    rank: Rank.all[i % 8],
+    wins: i % 8,
+    champion: Rikishi.all[i % 8],
+  })
+
+  tab = phone_with(json.fill(`{"earlier": {"finished": ?}}`, finished))
+  tab.tap("Career")
+  expect lines(tab).size >= 8
+  expect_whole_on_phones(tab, ".tournaments")
 }
