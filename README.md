@@ -68,7 +68,8 @@ ceremony, however long it's held. A click or a tap works at once.
 
 **Career** pauses a bout, and lists the finished tournaments, newest first. It also has your cups, your
 highest rank, and your wins and losses against each rival. Those count each bout as it ends, playoffs
-included, but no ties, drills or bouts that didn't count.
+included, but no ties, drills or bouts that didn't count. Each rank, record and champion in the list shows
+whole on a touch screen from 320 wide.
 
 **New career** erases everything, after a yes. There's no other way out of a bad tournament. A save
 from before there were careers is the first tournament of one, where it stood.

@@ -31,7 +31,7 @@ pub fn phone_with(save: Str) -> BrowserTab {
 // No cell of the table in this element is cut off, or has to be scrolled to sideways. The last
 // width is that of a phone on its side.
 pub fn expect_whole_on_phones(tab: BrowserTab, selector: Str) {
-  for width in [320, 340, 353, 360, 375, 390, 412, 430, 844] {
+  for width in [320, 340, 360, 375, 385, 390, 412, 430, 844] {
     tab.resize(width, 800)
     expect not tab.overflows_horizontally(css("{selector} :is(td, th)"))
     expect not tab.overflows_horizontally(css("{selector} > div"))

@@ -51,7 +51,7 @@ Line is fields.Fields
 view Tournaments(finished: List<Entry>) {
   live columns = [
     data_table.column("number", "No.", sortable: false, width: 48),
-    data_table.column("rank", "Rank", sortable: false, width: 100),
+    data_table.column("rank", "Rank", sortable: false, width: 112),
     data_table.column("record", "Record", sortable: false, width: 56),
     data_table.column("champion", "Champion", sortable: false, width: 104),
   ]

@@ -12,3 +12,7 @@
 .lost { border: 1.5px solid #8d8378; background: black }
 .to-come { background: #8d8378; scale: 0.25 }
 .playoff { margin: 0.4rem 0.5rem 0; color: var(--muted-foreground) }
+
+@media (max-width: 24rem) {
+  .standings :global(:is(td, th)) { padding-inline: 0.25rem }
+}
