@@ -86,6 +86,32 @@ test "the button thrusts as it goes down, and not again when it's let go" {
   expect not tab.is_disabled("Thrust")
 }
 
+test "letting go of Space while the mouse is down on the button isn't a second thrust" {
+  set_time_limit(120s)
+  tab = leaning_page()
+  wait(1s)
+  tab.hover("Thrust")
+  tab.pointer_down()
+  wait(2s)
+  expect breath(tab) == 64
+  tab.key_up("space")
+  wait(100ms)
+  expect breath(tab) >= 63 and not tab.is_disabled("Thrust")
+}
+
+test "letting go of Space doesn't bring back a press that was refused in the crouch" {
+  tab = open_page()
+  tab.click("Fight")
+  for key in ["space", "right"] { tab.key_down(key) }
+  tab.hover("Thrust")
+  tab.pointer_down()
+  wait(2200ms)
+  expect breath(tab) == 96
+  tab.key_up("space")
+  wait(100ms)
+  expect breath(tab) >= 95 and not tab.is_disabled("Thrust")
+}
+
 test "Space only sinks, even when the button has the focus" {
   tab = open_page()
   start_bout(tab)
