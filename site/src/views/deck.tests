@@ -112,6 +112,38 @@ test "letting go of Space doesn't bring back a press that was refused in the cro
   expect breath(tab) >= 95 and not tab.is_disabled("Thrust")
 }
 
+test "no key thrusts as it's let go, whatever is on the button and whichever keys are still down" {
+  set_time_limit(120s)
+  (holder, modifier) = (each("mouse", "finger", "focus"), each("alt", "shift", "meta"))
+  keys: List<Text> = ["space", "enter", "f", "right"]
+  tab = open_page()
+  tab.click("Fight")
+  tab.focus("Thrust")
+  tab.key_down(modifier)
+  for key in keys { tab.key_down(key) }
+  if holder == "finger" { tab.finger_down("Thrust", 20.0, 20.0) }
+  if holder == "mouse" {
+    tab.hover("Thrust")
+    tab.pointer_down()
+  }
+
+  wait(1700ms)
+  for key in keys + [modifier] {
+    tab.key_up(key)
+    wait(100ms)
+    expect not tab.is_disabled("Thrust") and breath(tab) > 90
+  }
+}
+
+// Enter makes the same click as a screen reader does.
+test "Enter on the button thrusts, even just as Space is let go" {
+  tab = leaning_page()
+  tab.key_up("space")
+  tab.press_in("Thrust", "enter")
+  wait(100ms)
+  expect tab.is_disabled("Thrust") and breath(tab) < 91
+}
+
 test "Space only sinks, even when the button has the focus" {
   tab = open_page()
   start_bout(tab)
