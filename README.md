@@ -31,7 +31,8 @@ to allow it. Your arms shoot out, in the bout and in its replay, and it works in
 - You can't start one with less breath than that, within 1.5 s of the start of your last, or while
   you're falling. Nor can you before the bout begins, in a pause, or after it ends. The button is then
   dimmed, and a press costs nothing and isn't saved for later.
-- One press is one thrust, however long it's held. F works with Shift or Caps Lock too.
+- One press is one thrust, however long it's held, and letting go of a key never starts one. F works with
+  Shift or Caps Lock too.
 - Rivals don't thrust, and it isn't a habit that they study.
 
 ## What a result says
@@ -131,7 +132,8 @@ site/src/rules, card.stet and contest.stet. They leave two things to the tests t
 - Proved: a man who's told to thrust does so on that tick, unless he lacks the breath, is falling, or
   started one less than 1.5 s ago. He never starts one otherwise, and no rival ever chooses to.
 - Only tested: all that a thrust does to his push, which is how much it adds, when, and for how long.
-- Only tested: that one press is one thrust, and that a press outside a bout does nothing.
+- Only tested: that one press is one thrust, that letting go of a key is none, and that a refused press
+  does nothing, then or later.
 - Only tested: that a bout with no thrust goes as it did before there were any, in 42 bouts.
 
 **Rivals choose tactics from completed bouts and visible movement.**

@@ -22,7 +22,7 @@ claim before season.start_over() { dialog.confirm returned true }
 claim never uses basho.Basho.restarted except [season.start_over]
 
 view Page() {
-  <div class="app dark" on.keydown={press_key(event)} on.keyup={controls.release(event.key)}>
+  <div class="app dark" on.keydown={press_key(event)} on.keyup={release_key(event)}>
     <header><Masthead/></header>
     <main>
       if ringside.contest is some(contest) {
@@ -43,4 +43,11 @@ fn press_key(event: KeyEvent) {
   // A key that's still down when a bout ends mustn't press the button that comes up next.
   if ringside.is_under_way or event.key == " " and event.repeat { event.prevent_default() }
   controls.hold(event.key)
+}
+
+fn release_key(event: KeyEvent) {
+  // A browser clicks the focused button as Space is let go, even if it's the mouse that holds it
+  // down. In a bout, Space only sinks.
+  if ringside.is_under_way and event.key == " " { event.prevent_default() }
+  controls.release(event.key)
 }
