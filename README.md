@@ -163,8 +163,8 @@ site/src/rules, card.stet and contest.stet. They leave two things to the tests t
 - Proved: a replay marks the beaten man as off balance from his moment until he steadies himself, and
   marks nobody as steady unless his soles can hold him.
 - Proved: a man who fell is never said to have stepped out, or the reverse.
-- Proved: a man who "pitched forward" toppled toward where his chest faced, and one who was "knocked over
-  backward" toppled away from there. That the picture then has him face down or face up is only tested.
+- Proved: a man is said to have pitched forward only if the rules have him landing face down, and to have
+  gone over backward only if face up. Working out how he lands, and that the picture agrees, is only tested.
 - Proved: nobody is said to have given ground unless he moved back at least 20 cm, away from the loser,
   in the two seconds before the fall began.
 - Proved: a sidestep gets the credit only if the winner turned aside before any fall of the loser's had

@@ -19,6 +19,7 @@ pub type Contest {
   claim if style_of(@card.opponent).habit.patience is none and @finish is some(finish) {
     not finish.credits_sidestep_to(:west)
   }
+  // That's because he never starts a sidestep.
   claim if style_of(@card.opponent).habit.patience is none {
     @rival.never_gives_way() and every frame in @film.frames { not frame.west.is_sidestepping }
   }
