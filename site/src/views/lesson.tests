@@ -1,5 +1,7 @@
 import test_tabs { css, wait }
-import ../playing { move_on, open_page, start_bout, waits_for, win_first_bout }
+import ../playing {
+  fight_holding, move_on, open_page, report, start_bout, waits_for, win_first_bout,
+}
 
 with test_tabs
 
@@ -34,4 +36,14 @@ test "a drill can be left halfway, but practice is no way out of a tournament bo
   start_bout(tab)
   tab.click("Pause")
   expect tab.is_disabled("Practice")
+}
+
+test "winning the last drill leads to the tournament" {
+  set_time_limit(120s)
+  tab = open_page()
+  for button in ["Practice", "3. Keep your feet"] { tab.click(button) }
+  fight_holding(tab, ["space", "right"])
+  expect report(tab)[..2] == ["Oshidashi · 4.93 s", "You beat Yanagi"]
+  move_on(tab)
+  expect tab.texts(css(".paper :is(.eyebrow, h2)")) == ["Day 1 of 7", "Mochiyama"]
 }

@@ -164,3 +164,34 @@ test "a man who lands face down isn't said to have been knocked over backward" {
   expect report_after_change(["shift", "right", "up"], 880ms, ["space", "left"])[..3]
     == ["Tsukihiza · 1.80 s", "Mochiyama beat you", "You overreached and fell."]
 }
+
+test "a man who swerves as he charges is knocked over backward" {
+  tab = open_page()
+  fight_holding(tab, ["space", "shift", "right", "up"])
+  expect report(tab) == [
+    "Oshitaoshi · 1.81 s",
+    "Mochiyama beat you",
+    "Mochiyama knocked you over backward.",
+    "You went off balance at 0.60 s, and never got it back.",
+  ]
+}
+
+test "a rival who's let through at the edge runs on over it" {
+  set_time_limit(120s)
+  expect report_after_change([], 3s, ["right", "up"]) == [
+    "Isamiashi · 5.82 s",
+    "You beat Mochiyama",
+    "You gave way, and Mochiyama ran on over the edge.",
+    "Mochiyama went off balance at 5.15 s, and never got it back.",
+  ]
+}
+
+test "a rival who's still being touched as he goes by is sent out" {
+  set_time_limit(120s)
+  expect report_after_change(["space"], 3s, ["right", "up"]) == [
+    "Okuridashi · 5.53 s",
+    "You beat Mochiyama",
+    "You slipped aside and sent Mochiyama out.",
+    "Mochiyama went off balance at 4.68 s, and never got it back.",
+  ]
+}

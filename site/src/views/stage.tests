@@ -148,3 +148,20 @@ test "the replay shows a thrust at 1.50 s when it's dragged back there, and F ad
     expect shows_thrust(tab) == is_out
   }
 }
+
+fn call(tab: BrowserTab) -> Text { tab.texts(css(".call")).join("") }
+
+test "the call over the ring gives the aim, then the start, and then gets out of the way" {
+  tab = open_page()
+  tab.key_down("left")
+  expect tab.texts(css(".tether text")) == ["Back off"]
+  expect call(tab) == "Put him out of the ring, or down on the clay"
+  tab.click("Fight")
+  expect call(tab) == "Ready…"
+
+  // The crouch takes 1.6 s, so these are at 0.10, 0.50 and 0.70 s.
+  for (pause, words) in [(1700ms, "Hakkeyoi!"), (400ms, "Hakkeyoi!"), (200ms, "")] {
+    wait(pause)
+    expect call(tab) == words
+  }
+}
