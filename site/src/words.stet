@@ -1,9 +1,9 @@
 // The names and sentences that the page uses for things in the rules.
 import ./rules/basho { Change }
-import ./rules/finish { Technique }
 import ./rules/ranks { Place, Rank }
 import ./rules/rival { Opening }
 import ./rules/roster { Rikishi }
+import ./rules/technique { Technique }
 
 pub fn name_of(rikishi: Rikishi) -> Text { capitalized(rikishi.name) }
 

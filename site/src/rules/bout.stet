@@ -30,6 +30,8 @@ pub fn Bout.man(self, side: Side) -> Wrestler {
 
 pub fn Bout.tick(self) -> Size { @east.ticks }
 
+pub fn Bout.is_in_contact(self) -> Bool { contact.overlap(@east, @west) > 0 }
+
 // The rule as the rule book has it, with its own numbers, for the claims to be held to.
 spec fn is_beaten(man: Wrestler) -> Bool {
   feet = man.stance.feet

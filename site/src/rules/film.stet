@@ -4,6 +4,9 @@ import ./glimpse { Glimpse }
 import ./stance { Build }
 import ./wrestler { Intent }
 
+// A touch counts as a push for this long afterward.
+const push_ticks = 70
+
 pub type Film { pub readonly frames: List<Bout> }
   claim @frames.size >= 1
   // Nobody was beaten before the last frame, so its verdict goes against whoever was first.
@@ -16,6 +19,11 @@ pub fn Film.new(east: Build, west: Build) -> Film { Film { frames: [Bout(east, w
 
 pub fn Film.now(self) -> Bout { @frames[@frames.size - 1] }
 pub fn Film.verdict(self) -> Verdict? { @now().verdict() }
+
+// Whether the two have touched so lately that a man who's beaten now was pushed.
+pub fn Film.ends_in_contact(self) -> Bool {
+  @frames[max(@frames.size - push_ticks, 0)..].any(bout => bout.is_in_contact())
+}
 
 pub fn Film.advance(edit self, east: Intent, west: Intent) {
   claim @frames.size == old @frames.size + (if old @verdict() is none { 1 } else { 0 })

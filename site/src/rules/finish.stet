@@ -1,22 +1,18 @@
 // Looks back over a bout for how it was decided, and for the moment when balance was lost.
-import json { Json }
 import ./bout { Bout, Side }
 import ./contact
 import ./film { Film, a_fall_lasts }
 import ./glimpse { Glimpse }
 import ./ring { cm }
+import ./technique { Technique }
 import ./vector { Vector }
-import ./wrestler { Landing, Poise, base_radius, tipping_lean }
+import ./wrestler { Poise, base_radius, tipping_lean }
 
 // A moving weight takes about this many milliseconds' worth of its speed to stop.
 const stopping_ms = 300
 
-// As many ticks as fit in these times on the player's clock.
+// As many ticks as fit in a second on the player's clock.
 const one_second = 83
-const two_seconds = 166
-
-// A man has to move back this far to be said to have given ground.
-const least_retreat = 20 * cm
 
 // Where a man would have to press on the ground to come to rest, measured from the middle of his
 // stance. It counts his lean, his speed, and how much the other man is holding him up or shoving.
@@ -34,7 +30,7 @@ data Downfall { side: Side, way: Vector, limit: Int }
 // swayed further than any step could reach.
 fn Downfall.of(last: Bout, side: Side) -> Downfall {
   final_sway = sway(last, side)
-  is_running = not is_in_contact(last) and not final_sway.is_within(tipping_lean)
+  is_running = not last.is_in_contact() and not final_sway.is_within(tipping_lean)
   limit = if last.man(side).is_falling() or is_running { tipping_lean } else { base_radius }
   Downfall { side, way: final_sway, limit }
 }
@@ -82,7 +78,7 @@ fn last_stagger(film: Film, side: Side) -> Stagger? {
   claim if result is some(stagger) { is_last_spell(film, side, stagger.start, stagger.end) }
 
   man = film.now().man(side)
-  if man.is_falling() or not ends_in_contact(film.frames) { return none }
+  if man.is_falling() or not film.ends_in_contact() { return none }
 
   proof a_fall_lasts(film, side, film.frames.size - 1)
   toward_edge = Downfall { side, way: man.position, limit: base_radius }
@@ -90,21 +86,6 @@ fn last_stagger(film: Film, side: Side) -> Stagger? {
   if film.frames.size - end > one_second { return none }
   Stagger { start: try toward_edge.start_in(film.frames[..end]), end }
 }
-
-// These are the referee's names for the ways that a bout can end.
-pub type Technique =
-  | oshidashi
-  | okuridashi
-  | isamiashi
-  | fumidashi
-  | oshitaoshi
-  | hatakikomi
-  | hikiotoshi
-  | tsukihiza
-  | tsukite
-  | koshikudake
-
-pub Technique is Json
 
 // In a tie both men are beaten, and this is about the one who lost his balance first.
 pub data Finish {
@@ -190,7 +171,7 @@ spec fn backs_off(film: Film, side: Side, from: Int, to: Int) -> Bool {
 spec fn pitched_forward(film: Film, side: Side) -> Bool {
   (man, other) = (film.now().man(side), film.now().man(side.other()))
   man.landing() == :face_down
-    and not (ends_in_contact(film.frames) and Glimpse.of(man).lean_toward(other.position) < 0)
+    and not (film.ends_in_contact() and Glimpse.of(man).lean_toward(other.position) < 0)
 }
 
 spec fn start_of_fall(film: Film, side: Side) -> Size? {
@@ -297,10 +278,7 @@ pub fn Finish.of(film: Film) -> Finish? {
   }
 
   moment = balance_lost_at(film, beaten)
-
-  // What beat him may have begun a little before he lost his balance.
-  ending = film.frames[max((moment else film.frames.size) - 160, 0)..]
-  technique = technique_against(ending, beaten, was_given_ground(film, beaten))
+  technique = Technique.against(film, beaten, moment)
   if moment is none and last_stagger(film, beaten) is some(stagger) {
     return Finish { beaten, technique, moment: stagger.start, recovery: stagger.end }
   }
@@ -341,74 +319,4 @@ fn first_off_balance(film: Film) -> Side {
   }
 
   if (west else film.frames.size) < (east else film.frames.size) { :west } else { :east }
-}
-
-fn technique_against(ending: [Bout], side: Side, gave_ground: Bool) -> Technique {
-  last = ending.last() else panic("a film has at least one frame")
-  (loser, winner) = (last.man(side), last.man(side.other()))
-  was_dodged = ending.any(bout => is_being_dodged(bout, side, loser.position))
-  was_pushed = ends_in_contact(ending)
-  if loser.has_stepped_out() { return way_out(was_dodged, was_pushed) }
-  if loser.lean_limit() < tipping_lean * 9 / 10 { return :koshikudake }
-
-  fell_away = was_pushed and Glimpse.of(loser).lean_toward(winner.position) < 0
-  way_down(was_dodged, ending.any(is_in_contact), fell_away, gave_ground, loser.landing())
-}
-
-// Whether he fell, and the other man moved back from him in the two seconds before that began.
-fn was_given_ground(film: Film, side: Side) -> Bool {
-  fall = film.frames.find_where(bout => bout.man(side).is_falling()) else return false
-  start = max(fall - two_seconds, 0)
-  end = film.frames[fall].man(side.other()).position
-
-  // A man who runs on past him moves away from him too, but not the way that was back at the start.
-  back = away_from(film.frames[start], side)
-  film.frames[start..fall].any(bout => {
-    retreat = end.minus(bout.man(side.other()).position)
-    is_far_enough(retreat, away_from(bout, side)) and is_far_enough(retreat, back)
-  })
-}
-
-// The line from this man to the other.
-fn away_from(bout: Bout, side: Side) -> Vector {
-  bout.man(side.other()).position.minus(bout.man(side).position)
-}
-
-fn is_far_enough(retreat: Vector, way: Vector) -> Bool {
-  retreat.dot(way) >= least_retreat * way.length()
-}
-
-// A sidestep only counts against a man who was still on his feet and leaning toward it, and whose
-// `end` lay that way.
-fn is_being_dodged(bout: Bout, side: Side, end: Vector) -> Bool {
-  (man, other) = (Glimpse.of(bout.man(side)), Glimpse.of(bout.man(side.other())))
-  bout.man(side.other()).is_sidestepping
-    and not man.is_falling
-    and man.lean_toward(other.position) > base_radius
-    and end.minus(man.position).dot(other.position.minus(man.position)) > 0
-}
-
-fn is_in_contact(bout: Bout) -> Bool { contact.overlap(bout.east, bout.west) > 0 }
-
-fn ends_in_contact(frames: [Bout]) -> Bool { frames[max(frames.size - 70, 0)..].any(is_in_contact) }
-
-table way_out(was_dodged: Bool, was_pushed: Bool) -> Technique {
-  false | true  => :oshidashi
-  true  | true  => :okuridashi
-  true  | false => :isamiashi
-  false | false => :fumidashi
-}
-
-table way_down(
-  was_dodged: Bool,
-  was_touched: Bool,
-  fell_away: Bool,
-  gave_ground: Bool,
-  landing: Landing,
-) -> Technique {
-  true  | _     | _     | _    | _          => :hatakikomi
-  false | false | _     | _    | _          => :tsukite
-  false | true  | true  | _    | :face_up   => :oshitaoshi
-  false | true  | false | true | :face_down => :hikiotoshi
-  false | true  | _     | _    | _          => :tsukihiza
 }

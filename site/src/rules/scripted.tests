@@ -4,6 +4,7 @@ import ./aim
 import ./bout { Bout, Side }
 import ./feet { Hand }
 import ./film { Film }
+import ./finish { Finish }
 import ./habits { Reading }
 import ./ring { cm }
 import ./rival { Opening, Plan, Rival }
@@ -71,6 +72,19 @@ pub fn play(east: Script, west: Script) -> Film {
 }
 
 pub fn ending(east: Script, west: Script) -> Bout { play(east, west).now() }
+
+pub fn finish_of(east: Script, west: Script) -> Finish {
+  Finish.of(play(east, west)) else panic("the bout was played to its end")
+}
+
+// Iwakabe is let through at speed by Kaminari, when both fight in their usual way.
+pub fn run_over_edge() -> Film {
+  rival.fight(
+    Film(roster.build_of(:iwakabe), roster.build_of(:kaminari)),
+    roster.style_of(:iwakabe).habit,
+    roster.style_of(:kaminari).habit,
+  )
+}
 
 pub fn against_rival(east: Script, plan: Plan, build: Build = average) -> Film {
   var film = Film(average, build), rival = Rival(plan)
