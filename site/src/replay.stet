@@ -12,7 +12,7 @@ var showings = 0
 pub live last_tick = (ringside.contest?.film.frames.size else 1) - 1
 
 // If he never lost his balance, the tick that matters is the one on which he was beaten.
-pub live moment: Int = ringside.contest?.finish?.moment else @last_tick
+pub live moment: Int = ringside.contest?.finish?.moment() else @last_tick
 
 pub fn start() {
   @playhead = max(@moment - lead_in_ticks, 0)

@@ -1,6 +1,7 @@
 import json
 import test_tabs { BrowserTab, css, wait }
 import ./playing { gauge, open_page, start_bout, waits_for }
+import ./rules/balance
 import ./rules/bout { Side }
 import ./rules/film { Film }
 import ./rules/finish { Finish }
@@ -13,7 +14,7 @@ with test_tabs
 // The first bout as the rules play it, with a player who does nothing.
 fn idle_bout() -> (Film, Int) {
   played = scripted.against_rival(:stand, style_of(:mochiyama).habit, build: build_of(:mochiyama))
-  (played, Finish.of(played)?.moment else panic("he lost his balance"))
+  (played, Finish.of(played)?.moment() else panic("he lost his balance"))
 }
 
 fn lose_first_bout() -> BrowserTab {
@@ -82,7 +83,7 @@ test "the chart draws each man's own sway, and shades from the moment on" {
   expect tab.attribute(css(".chart .lost"), "x") == "{lost_at}"
   for (side, name) in [(Side.east, "aozora"), (Side.west, "mochiyama")] {
     points = tab.attribute(css("polyline.colors-{name}"), "points") else ""
-    expect points.contains(" 200,{finish.sway(played.frames[200], side).length() / 10_000} ")
+    expect points.contains(" 200,{balance.sway(played.frames[200], side).length() / 10_000} ")
   }
 }
 
@@ -144,7 +145,7 @@ test "nowhere in a replay is a man green unless his soles can hold him" {
     bout = played.frames[tick]
     for (side, label) in [(Side.east, "Your lean"), (Side.west, "His lean")] {
       is_steady =
-        finish.sway(bout, side).is_within(220_000) and bout.man(side).lean().is_within(220_000)
+        balance.sway(bout, side).is_within(220_000) and bout.man(side).lean().is_within(220_000)
       expect (tab.count(css(".steady [aria-label='{label}']")) == 1) == is_steady
       if side == :east { expect shows_green(tab) == is_steady }
     }

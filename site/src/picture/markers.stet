@@ -1,9 +1,9 @@
 // The marks that explain what's going on: where each man's weight is, and where the player is
 // sending his.
 import ../rules/aim { Urge }
+import ../rules/balance
 import ../rules/bout { Bout, Side }
 import ../rules/feet { Hand }
-import ../rules/finish
 import ../rules/vector { Vector }
 import ../rules/wrestler { Poise, Wrestler }
 import ./frame { pointer_height }
@@ -44,7 +44,7 @@ pub view Tether(bout: Bout, lean: Vector) {
 pub view Sway(bout: Bout, side: Side, is_behind: Bool) {
   live man = bout.man(side)
   live base = Point.on_floor(@man.stance.feet.middle())
-  live needed = @base + Point.on_floor(finish.sway(bout, side))
+  live needed = @base + Point.on_floor(balance.sway(bout, side))
   live belly = pose.torso_of(@man).belly
   live front_foot =
     Point.on_floor(Vector { y: max(@man.stance.feet.left.y, @man.stance.feet.right.y) })
@@ -53,7 +53,7 @@ pub view Sway(bout: Bout, side: Side, is_behind: Bool) {
   <g class="sway">
     <path class="plumb" d={path_through([@belly, @belly.at_height(0.0)])}/>
     <circle transform="translate({@belly.drawn()})" r="5"/>
-    if not finish.sway(bout, side).is_within(wrestler.base_radius) and not @man.is_falling() {
+    if not balance.sway(bout, side).is_within(wrestler.base_radius) and not @man.is_falling() {
       <path class="plumb" d={path_through([@base, @needed])}/>
       <g transform="translate({@needed.drawn()})">
         <path class="cross" d="M -7 -4 l 14 8 M -7 4 l 14 -8"/>

@@ -1,13 +1,18 @@
 // Names the way that a man was beaten, as the referee would.
 import json { Json }
+import ./balance { Spell }
 import ./bout { Bout, Side }
 import ./film { Film }
+import ./finish_claims {
+  backs_off_before_fall, ends_further_back, pitched_forward, was_let_through_on_his_feet,
+}
 import ./glimpse { Glimpse }
 import ./ring { cm }
 import ./vector { Vector }
 import ./wrestler { base_radius, tipping_lean }
 
-// What beat a man may have begun this long before he lost his balance.
+// What beat a man may have begun this long before he lost his balance for good, or else before the
+// end of the bout.
 const lead_up_ticks = 160
 
 // A fall is put down to tired legs once the lean that they can bear is less than this.
@@ -31,10 +36,21 @@ pub type Technique =
 
 pub Technique is Json
 
-// What beat the man on `side`. `lost_at` is when he lost his balance for good, if he did.
-pub fn Technique.against(film: Film, side: Side, lost_at: Size?) -> Technique {
+// What beat the man on `side`, whose last spell off balance was `spell`.
+pub fn Technique.against(film: Film, side: Side, spell: Spell?) -> Technique {
+  // finish_claims.stet says what these mean, and carries them through to the result.
+  claim if result is :okuridashi | :isamiashi | :hatakikomi {
+    was_let_through_on_his_feet(film, side)
+  }
+
+  claim if result == :hikiotoshi { backs_off_before_fall(film, side) }
+  claim if result == :tsukihiza and pitched_forward(film, side) {
+    not ends_further_back(film, side)
+  }
+
   loser = film.now().man(side)
-  ending = film.frames[max((lost_at else film.frames.size) - lead_up_ticks, 0)..]
+  lost_at = if spell is some(Spell { moment, recovery: none }) { moment } else { film.frames.size }
+  ending = film.frames[max(lost_at - lead_up_ticks, 0)..]
   was_dodged = ending.any(bout => is_being_dodged(bout, side, loser.position))
   if loser.has_stepped_out() { return way_out(was_dodged, film.ends_in_contact()) }
   if loser.lean_limit() < tired_lean_limit { return :koshikudake }
@@ -76,6 +92,8 @@ fn is_knocked_away(film: Film, side: Side) -> Bool {
 
 // Whether he fell, and the other man moved back from him just before that began.
 fn was_given_ground(film: Film, side: Side) -> Bool {
+  claim if result { backs_off_before_fall(film, side) } else { not ends_further_back(film, side) }
+
   fall = film.frames.find_where(bout => bout.man(side).is_falling()) else return false
   start = max(fall - retreat_ticks, 0)
   end = film.frames[fall].man(side.other()).position

@@ -3,6 +3,7 @@ import ../pace { seconds_at }
 import ../replay
 import ../contest { Contest }
 import ../ringside
+import ../rules/balance { Spell }
 import ../rules/basho { Change }
 import ../rules/finish { Finish }
 import ../rules/roster { player, style_of }
@@ -37,10 +38,10 @@ pub view Report(contest: Contest, finish: Finish) {
       <p>{words.how(finish.technique, @winner, @loser)}</p>
     }
     <p class="moment">
-      if finish.moment is some(tick) {
+      if finish.spell is some(Spell { moment, recovery }) {
         "{capitalized(@loser)} went off balance at "
-        <button class="link" on.click={replay.seek(tick)}>"{seconds_at(tick)} s"</button>
-        match (finish.recovery, finish.beaten) {
+        <button class="link" on.click={replay.seek(moment)}>"{seconds_at(moment)} s"</button>
+        match (recovery, finish.beaten) {
           (none, _) => ", and never got it back."
           (some(_), :east) => ", and steadied yourself too late."
           (some(_), :west) => ", and steadied himself too late."

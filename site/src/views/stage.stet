@@ -11,6 +11,7 @@ import ../replay
 import ../contest { Contest }
 import ../ringside
 import ../rules/bout { Bout, Side }
+import ../rules/marking { poise_in_replay }
 import ../rules/wrestler { Poise }
 import ./meters { Meters }
 
@@ -48,7 +49,7 @@ pub view Stage(contest: Contest) {
 
 fn poise_of(contest: Contest, bout: Bout, side: Side) -> Poise {
   match contest.finish {
-    some(finish) if ringside.phase == :reviewing => finish.poise_in(bout, side)
+    some(finish) if ringside.phase == :reviewing => poise_in_replay(finish, bout, side)
     else => bout.man(side).poise()
   }
 }
@@ -120,7 +121,7 @@ view Call(contest: Contest) {
       some(:won(:west)) => <p>"You lose"</p>
       else => <p>"A tie"</p>
     }
-    :reviewing => if contest.finish?.moment == replay.playhead {
+    :reviewing => if contest.finish?.moment() == replay.playhead {
       <p>"Balance lost"</p>
     } else {
       <small>"Replay"</small>

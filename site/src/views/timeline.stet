@@ -1,9 +1,9 @@
 // A chart of both men's balance through the bout, which is also the replay's slider.
 import ../pace { seconds_at }
 import ../replay
+import ../rules/balance
 import ../rules/bout { Bout, Side }
 import ../rules/film { Film }
-import ../rules/finish
 import ../rules/ring { cm }
 import ../rules/roster { Rikishi }
 import ../rules/wrestler { base_radius, tipping_lean }
@@ -63,7 +63,7 @@ fn trace_of(frames: [Bout], side: Side) -> Text {
   for tick in 0..frames.size by frames.size.ceil_div(most_points) {
     // A man whose legs give out may fall with hardly any sway, but he still belongs in the red.
     least = if frames[tick].man(side).is_falling() { tipping_lean } else { 0 }
-    sway = max(finish.sway(frames[tick], side).length(), least)
+    sway = max(balance.sway(frames[tick], side).length(), least)
     points.push("{tick},{min(sway / cm, deepest_sway)}")
   }
 
