@@ -16,7 +16,7 @@ pub type Card {
   // In a tournament, his plan comes from its completed bouts and from nothing else.
   claim if @occasion is :tournament(basho) { @plan == basho.plan(@opponent, player) }
   // Neither a drill nor what he has studied teaches a man to give way, if he never does.
-  claim if roster.style_of(@opponent).habit.patience is none { not @plan.has_sidestep() }
+  claim if roster.style_of(@opponent).never_gives_way() { not @plan.has_sidestep() }
 
 // This is none once the tournament is over.
 pub fn Card.next_in(basho: Basho) -> Card? {

@@ -16,12 +16,12 @@ pub type Contest {
   // What's replayed and reported is this film's own finish, as soon as it has one.
   claim @finish == Finish.of(@film)
   // A rival who never gives way is never said to have, whatever the player does.
-  claim if style_of(@card.opponent).habit.patience is none and @finish is some(finish) {
+  claim if style_of(@card.opponent).never_gives_way() and @finish is some(finish) {
     not finish.credits_sidestep_to(:west)
   }
   // That's because he never starts a sidestep.
-  claim if style_of(@card.opponent).habit.patience is none {
-    @rival.never_gives_way() and every frame in @film.frames { not frame.west.is_sidestepping }
+  claim if style_of(@card.opponent).never_gives_way() {
+    @rival.cannot_sidestep() and every frame in @film.frames { not frame.west.is_sidestepping }
   }
 
 pub fn Contest.new(card: Card) -> Contest {

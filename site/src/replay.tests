@@ -13,7 +13,8 @@ with test_tabs
 
 // The first bout as the rules play it, with a player who does nothing.
 fn idle_bout() -> (Film, Int) {
-  played = scripted.against_rival(:stand, style_of(:mochiyama).habit, build: build_of(:mochiyama))
+  played =
+    scripted.against_rival(:stand, style_of(:mochiyama).usual_plan, build: build_of(:mochiyama))
   (played, Finish.of(played)?.moment() else panic("he lost his balance"))
 }
 

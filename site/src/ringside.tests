@@ -12,7 +12,7 @@ test "a long bout on the page ends on the very tick that the rules alone give" {
   set_time_limit(120s)
   is_sinking = each(false, true)
   var played = Film(build_of(player), build_of(:mochiyama))
-  var opponent = Rival(style_of(:mochiyama).habit)
+  var opponent = Rival(style_of(:mochiyama).usual_plan)
   while played.verdict() is none {
     played.advance(Intent { lean: Vector { x: 620 }, is_sinking }, opponent.decide(played, :west))
   }

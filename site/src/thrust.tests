@@ -35,7 +35,7 @@ test "without a thrust, the first bout ends when it did before there were thrust
 fn fingerprint(script: Script) -> Int {
   var hash = 0
   for rival in Rikishi.all[1..] {
-    film = scripted.against_rival(script, style_of(rival).habit, build: build_of(rival))
+    film = scripted.against_rival(script, style_of(rival).usual_plan, build: build_of(rival))
     for bout in film.frames {
       for side in Side.all {
         man = bout.man(side)

@@ -71,7 +71,5 @@ pub table sketch_of(rikishi: Rikishi) -> Str {
 
 // A man whose notes say so is one of those whom Contest never credits with a sidestep.
 claim every rikishi: Rikishi {
-  if sketch_of(rikishi).contains("never gives way") {
-    roster.style_of(rikishi).habit.patience is none
-  }
+  if sketch_of(rikishi).contains("never gives way") { roster.style_of(rikishi).never_gives_way() }
 }

@@ -260,5 +260,9 @@ fn Basho.settle(edit self, pairing: Pairing, most_ties: Size = 5) {
 }
 
 fn usual_bout(east: Rikishi, west: Rikishi) -> Film {
-  rival.fight(Film(build_of(east), build_of(west)), style_of(east).habit, style_of(west).habit)
+  rival.fight(
+    Film(build_of(east), build_of(west)),
+    style_of(east).usual_plan,
+    style_of(west).usual_plan,
+  )
 }

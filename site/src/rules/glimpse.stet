@@ -47,7 +47,9 @@ pub fn Glimpse.lean_toward(self, place: Vector) -> Int {
   @lean.along(place.minus(@position).direction())
 }
 
-pub fn Glimpse.is_giving_way(self) -> Bool { @twist.abs() > sidestep_twist }
+// This looks like a sidestep, but a rival's chest also turns as he follows a man round. Only
+// `Wrestler.is_sidestepping` tells the two apart.
+pub fn Glimpse.is_turned_aside(self) -> Bool { @twist.abs() > sidestep_twist }
 
 // Two men who are closer than this have their hands on each other, or are about to.
 pub fn Glimpse.can_reach(self, place: Vector) -> Bool { place.minus(@position).is_within(110 * cm) }

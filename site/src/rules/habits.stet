@@ -105,7 +105,7 @@ fn is_stepping_aside(seen: [Glimpse], other: [Glimpse], tick: Int) -> Bool {
   proved require turning_ticks <= tick < seen.size, other.size == seen.size
 
   before = tick - turning_ticks
-  seen[tick].is_giving_way() and not are_passing(seen[before], other[before])
+  seen[tick].is_turned_aside() and not are_passing(seen[before], other[before])
 }
 
 fn are_passing(one: Glimpse, other: Glimpse) -> Bool {
@@ -118,7 +118,7 @@ fn is_leaning_hard(glimpse: Glimpse) -> Bool {
 }
 
 fn opening_in(early: [Glimpse]) -> Opening {
-  if early.any(glimpse => glimpse.is_giving_way()) { return :sidestep }
+  if early.any(glimpse => glimpse.is_turned_aside()) { return :sidestep }
   if early.any(is_leaning_hard) { :charge } else { :meet }
 }
 

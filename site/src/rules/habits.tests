@@ -83,7 +83,7 @@ fn is_seen_keeping_away(film: Film) -> Bool { Habits.seen_in(film, :east)?.kept_
 
 test "a man who goes round his rival is seen to keep away, and the rival isn't" {
   (hand, rival) = (each(Hand.all), each(Rikishi.all[1..]))
-  film = scripted.circling(hand, style_of(rival).habit, build_of(rival))
+  film = scripted.circling(hand, style_of(rival).usual_plan, build_of(rival))
   expect is_seen_keeping_away(film) and Habits.seen_in(film, :west)?.kept_away == false
 }
 
@@ -110,7 +110,7 @@ test "neither a push nor a single sidestep out of one is keeping away, whatever 
 }
 
 test "a man whose speed carries him on past his one sidestep isn't keeping away" {
-  plan = Plan { ..style_of(:mochiyama).habit, is_stalking: true }
+  plan = Plan { ..style_of(:mochiyama).usual_plan, is_stalking: true }
   film = scripted.against_rival(:sidestep(812, 30), plan, build: build_of(:mochiyama))
   expect not is_seen_keeping_away(film)
 }

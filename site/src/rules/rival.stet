@@ -49,14 +49,15 @@ pub type Rival {
 
 pub fn Rival.new(plan: Plan) -> Rival { Rival { plan } }
 
-pub spec fn Rival.never_gives_way(self) -> Bool {
+// He isn't giving way now, and nothing in his plan could make him.
+pub spec fn Rival.cannot_sidestep(self) -> Bool {
   not @plan.has_sidestep() and @tactic is not :give_way(_)
 }
 
 // What he does on the next tick of `film`, in which he's on `side`.
 pub fn Rival.decide(edit self, film: Film, side: Side) -> Intent {
   claim not result.starts_thrust
-  claim if old @never_gives_way() { @never_gives_way() and result.is_pursuing }
+  claim if old @cannot_sidestep() { @cannot_sidestep() and not result.may_sidestep }
 
   @respond(film.now().man(side), film.glimpse(side.other(), @plan.reaction))
 }
@@ -91,11 +92,7 @@ fn Rival.respond(edit self, me: Wrestler, other: Glimpse) -> Intent {
   }
 
   intent = @intent(me, other)
-  Intent {
-    ..intent,
-    lean: away_from_edge(me, intent.lean),
-    is_pursuing: @tactic is not :give_way(_),
-  }
+  Intent { ..intent, lean: away_from_edge(me, intent.lean), may_sidestep: @tactic is :give_way(_) }
 }
 
 // A new tactic and how long to keep to it, or none to carry on.
@@ -105,7 +102,7 @@ fn Rival.change_of_tactic(self, me: Wrestler, other: Glimpse) -> (Tactic, Int)? 
     return if @ticks_left > 0 { none } else { (:press, @plan.pause_ticks / 2) }
   }
 
-  is_exposed = other.is_giving_way() and me.poise() == :depending
+  is_exposed = other.is_turned_aside() and me.poise() == :depending
   if is_exposed or other.is_falling { return (:recover, recovery_ticks) }
   if @has_had_enough(me, other) { return (:give_way(@way_out(me, other)), dodge_ticks) }
   if @ticks_left > 0 { return none }

@@ -48,7 +48,7 @@ test "two rivals fight to a verdict" {
 
 test "in a long bout between rivals, each decides for himself, and neither side has an advantage" {
   (light, heavy) = (roster.build_of(:kitsunebi), roster.build_of(:shirotaka))
-  (sly, patient) = (roster.style_of(:kitsunebi).habit, roster.style_of(:shirotaka).habit)
+  (sly, patient) = (roster.style_of(:kitsunebi).usual_plan, roster.style_of(:shirotaka).usual_plan)
   var by_hand = Film(light, heavy), east = Rival(sly), west = Rival(patient)
   while by_hand.verdict() is none {
     (one, other) = (east.decide(by_hand, :east), west.decide(by_hand, :west))
@@ -64,7 +64,7 @@ test "in a long bout between rivals, each decides for himself, and neither side 
 }
 
 fn stalking_plan(rikishi: Rikishi) -> Plan {
-  Plan { ..roster.style_of(rikishi).habit, opening: :meet, is_stalking: true }
+  Plan { ..roster.style_of(rikishi).usual_plan, opening: :meet, is_stalking: true }
 }
 
 test "a stalker keeps his feet against a man who goes round him, and beats him" {

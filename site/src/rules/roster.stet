@@ -31,9 +31,11 @@ pub table build_of(rikishi: Rikishi) -> Build {
   :shirotaka => Build { mass: 166, quickness: 105, stamina: 105 }
 }
 
-// `memory` is how many of an opponent's bouts he studies, and `habit` is how he fights when those
-// tell him nothing.
-pub data Style { memory: Size, habit: Plan }
+// `memory` is how many of an opponent's bouts he studies, and `usual_plan` is how he fights when
+// those tell him nothing.
+pub data Style { memory: Size, usual_plan: Plan }
+
+pub fn Style.never_gives_way(self) -> Bool { @usual_plan.patience is none }
 
 fn style(
   memory: Size,
@@ -46,7 +48,14 @@ fn style(
 ) -> Style {
   Style {
     memory,
-    habit: Plan { opening, effort, drive_ticks: drive, pause_ticks: pause, patience, reaction },
+    usual_plan: Plan {
+      opening,
+      effort,
+      drive_ticks: drive,
+      pause_ticks: pause,
+      patience,
+      reaction,
+    },
   }
 }
 
@@ -65,18 +74,21 @@ pub const longest_memory: Size = 6
 
 claim every rikishi: Rikishi { style_of(rikishi).memory <= longest_memory }
 
+// Other claims depend on who these are, so they're named here apart from their plans.
+claim every rikishi: Rikishi {
+  style_of(rikishi).never_gives_way() == (rikishi is :aozora | :mochiyama | :inoshishi | :iwakabe)
+}
+
 // A charge flattens a careful start, a sidestep drops a charge, and care exposes a sidestep. A man
 // who never gives way can only answer a charge with another.
-table answer_to(expected: Opening, can_give_way: Bool) -> Opening {
+table answer_to(expected: Opening, never_gives_way: Bool) -> Opening {
   :meet     | _     => :charge
-  :charge   | true  => :sidestep
-  :charge   | false => :charge
+  :charge   | false => :sidestep
+  :charge   | true  => :charge
   :sidestep | _     => :meet
 }
 
-pub fn Style.answer(self, expected: Opening) -> Opening {
-  answer_to(expected, @habit.patience is not none)
-}
+pub fn Style.answer(self, expected: Opening) -> Opening { answer_to(expected, @never_gives_way()) }
 
 // `whim` is any number from the completed bouts. It varies the timing and the side of a sidestep,
 // so that those can't be learned by heart.
@@ -87,7 +99,7 @@ pub fn Style.plan(self, reading: Reading, whim: Size) -> Plan {
     not result.is_stalking
   }
 
-  var plan = @habit
+  var plan = @usual_plan
   if reading.opening is some(expected) { plan.opening = @answer(expected) }
 
   // He neither charges at a man who won't be there, nor steps aside from him.

@@ -81,8 +81,8 @@ pub fn finish_of(east: Script, west: Script) -> Finish {
 pub fn run_over_edge() -> Film {
   rival.fight(
     Film(roster.build_of(:iwakabe), roster.build_of(:kaminari)),
-    roster.style_of(:iwakabe).habit,
-    roster.style_of(:kaminari).habit,
+    roster.style_of(:iwakabe).usual_plan,
+    roster.style_of(:kaminari).usual_plan,
   )
 }
 

@@ -51,7 +51,7 @@ pub fn Technique.against(film: Film, side: Side, spell: Spell?) -> Technique {
   loser = film.now().man(side)
   lost_at = if spell is some(Spell { moment, recovery: none }) { moment } else { film.frames.size }
   ending = film.frames[max(lost_at - lead_up_ticks, 0)..]
-  was_dodged = ending.any(bout => is_being_dodged(bout, side, loser.position))
+  was_dodged = ending.any(bout => leans_into_sidestep(bout, side, loser.position))
   if loser.has_stepped_out() { return way_out(was_dodged, film.ends_in_contact()) }
   if loser.lean_limit() < tired_lean_limit { return :koshikudake }
   if was_dodged { return :hatakikomi }
@@ -76,7 +76,7 @@ table way_out(was_dodged: Bool, was_pushed: Bool) -> Technique {
 
 // A sidestep only counts against a man who was still on his feet and leaning toward it, and whose
 // `end` lay that way.
-fn is_being_dodged(bout: Bout, side: Side, end: Vector) -> Bool {
+fn leans_into_sidestep(bout: Bout, side: Side, end: Vector) -> Bool {
   (man, other) = (Glimpse.of(bout.man(side)), Glimpse.of(bout.man(side.other())))
   bout.man(side.other()).is_sidestepping
     and not man.is_falling

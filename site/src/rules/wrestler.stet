@@ -36,8 +36,9 @@ pub data Intent {
   lean: Vector = Vector {},
   is_sinking: Bool = false,
   starts_thrust: Bool = false,
-  // He has no sidestep in mind, even if following the other man takes him sideways.
-  is_pursuing: Bool = false,
+  // Whether turning his chest aside now would start a sidestep. For the player it always would, but
+  // for a rival only while he has chosen to give way.
+  may_sidestep: Bool = true,
 }
 
 pub type Wrestler {
@@ -190,9 +191,9 @@ pub fn Wrestler.next(
     == (intent.starts_thrust and is_ready_to_thrust(self) and result.ticks_falling == 0)
   claim (result.thrust_start != @thrust_start) == (intent.starts_thrust and @can_thrust())
 
-  // No pursuit ever becomes a sidestep, and any other turn of his chest is one.
-  claim if intent.is_pursuing and not @is_sidestepping { not result.is_sidestepping }
-  claim if not intent.is_pursuing { result.is_sidestepping == (result.stance.twist.abs() > 500) }
+  // No sidestep starts unless he may make one, and then any turn of his chest is one.
+  claim if not intent.may_sidestep and not @is_sidestepping { not result.is_sidestepping }
+  claim if intent.may_sidestep { result.is_sidestepping == (result.stance.twist.abs() > 500) }
 
   starts_thrust = intent.starts_thrust and @can_thrust()
   thrust_start: Size? = if starts_thrust { @ticks } else { @thrust_start }
@@ -221,7 +222,7 @@ pub fn Wrestler.next(
     ticks_falling: if is_toppling { @ticks_falling + 1 } else { 0 },
     thrust_start,
     is_sidestepping: stance.twist.abs() > sidestep_twist
-      and (@is_sidestepping or not intent.is_pursuing),
+      and (@is_sidestepping or intent.may_sidestep),
   }
 }
 
