@@ -1,8 +1,8 @@
+import ../bouts { pressing, pushing_gently }
 import ../rules/roster { Rikishi, build_of }
 import ../rules/scripted { Script, charge, play }
 import ../rules/vector { Vector }
 import ../rules/wrestler { Intent }
-import ../thrust { pressing, pushing_gently }
 
 test "every tick of a push, a fall and a walk can be drawn" {
   other: Script = each(:stand, :sidestep(1000, 125), :back_away)

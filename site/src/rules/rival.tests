@@ -113,3 +113,34 @@ test "in 600 drawn bouts, a rival wins by a sidestep only if he chose to make on
 
   expect credits > 20
 }
+
+// One number that depends on both men's place, push and breath on every tick, against every rival.
+fn fingerprint(script: Script) -> Int {
+  var hash = 0
+  for rival in Rikishi.all[1..] {
+    film = against_rival(script, roster.style_of(rival).usual_plan, build: roster.build_of(rival))
+    for bout in film.frames {
+      for side in Side.all {
+        man = bout.man(side)
+        for n in [man.position.x, man.position.y, man.push.x, man.push.y, man.stance.breath] {
+          hash = (hash * 31 + n).floor_mod(1_000_000_007)
+        }
+      }
+    }
+  }
+
+  hash
+}
+
+test "every tick of six scripts against each of the seven rivals matches its recorded fingerprint" {
+  scripts: List<Script> = [
+    :stand,
+    charge,
+    :push(400, true),
+    :back_away,
+    :swerve(600, false),
+    :sidestep(800, 125),
+  ]
+  expect scripts.map(fingerprint)
+    == [191308558, 828276221, 862982449, 630601006, 646046695, 334786035]
+}

@@ -1,13 +1,10 @@
 import json
 import test_tabs { BrowserTab, css, wait }
-import ../card { Card }
-import ../contest { Contest }
+import ../bouts { after_idle_bouts }
 import ../playing { move_on, page_after, point_to, standings, start_bout, waits_for }
-import ../rules/basho { Basho }
 import ../rules/career { Entry }
 import ../rules/ranks { Rank }
 import ../rules/results
-import ../rules/wrestler { Intent }
 
 with test_tabs
 
@@ -49,16 +46,8 @@ test "a player who shares the lead fights a playoff, which doesn't change his sc
 
 // The player has touched nothing in seven bouts, of which only the last is fought on the page.
 fn page_at_last_result() -> BrowserTab {
-  var basho = Basho()
-  for _ in 1..=6 {
-    var contest = Contest(Card.next_in(basho) else panic("it has seven days"))
-    while contest.finish is none { contest.advance(Intent {}) }
-    basho.record(contest.film)
-    basho.play_rivals()
-  }
-
   tab = playing.open_page()
-  tab.store(:local, "basho", json.encode(basho))
+  tab.store(:local, "basho", json.encode(after_idle_bouts(6)))
   tab.reload()
   playing.fight_holding(tab, [])
   tab

@@ -1,7 +1,7 @@
 import test_tabs { BrowserTab, css, open_blank_tab, role, wait }
+import ../bouts { pressing }
 import ../playing { gauge, move_on, open_page, start_bout, waits_for }
 import ../rules/vector { Vector }
-import ../thrust { pressing }
 
 with test_tabs
 
