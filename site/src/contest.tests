@@ -18,6 +18,6 @@ test "a day is planned, fought, judged and studied without reading a var" {
 }
 
 test "a drill is played without reading a var" {
-  card = Card.for_drill(each(Drill.all))
-  expect without_vars(() => played_out(card, _ => Intent {})).verdict() is not none
+  drill = each(Drill.all)
+  expect without_vars(() => played_out(Card.for_drill(drill), _ => Intent {})).verdict() is not none
 }
