@@ -1,5 +1,7 @@
-import test_tabs { BrowserTab, css, open_blank_tab, role, wait }
-import ./playing { charge, gauge, move_on, open_page, point_to, start_bout, waits_for }
+import test_tabs { BrowserTab, css, role, wait }
+import ./playing {
+  charge, gauge, move_on, open_page, open_touch_screen, point_to, start_bout, waits_for,
+}
 
 with test_tabs
 
@@ -64,11 +66,7 @@ test "leaving the window pauses the bout and lets go of the keys" {
 }
 
 test "on a phone the page fits, one finger leans and another sinks" {
-  tab = open_blank_tab()
-  tab.add_touch_screen()
-  tab.resize(360, 740)
-  tab.set_frame_rate(10)
-  tab.visit("/")
+  tab = open_touch_screen(360, 740)
   expect not tab.overflows_horizontally(css("html"))
   tab.tap("Fight")
   tab.finger_down(role(:img, "The ring"), 300.0, -64.0)
@@ -87,10 +85,7 @@ test "on a phone the page fits, one finger leans and another sinks" {
 }
 
 test "Sink isn't left down if it goes away under the finger" {
-  tab = open_blank_tab()
-  tab.add_touch_screen()
-  tab.set_frame_rate(10)
-  tab.visit("/")
+  tab = open_touch_screen(1280, 800)
   tab.tap("Fight")
   tab.finger_down("Sink", 20.0, 20.0)
   expect waits_for(tab, "You lose")

@@ -31,10 +31,11 @@ pub fn after_idle_bouts(count: Size) -> Basho {
 // Day 1 of a new career, against Mochiyama. The player leans like this throughout, and presses F on
 // these ticks.
 pub fn pressing(presses: [Int], lean: Vector, is_sinking: Bool) -> Film {
-  played_out(
-    next_card(Basho()),
-    bout => Intent { lean, is_sinking, starts_thrust: presses.has(bout.tick()) },
-  )
+  played_out(next_card(Basho()), bout => Intent {
+    lean,
+    is_sinking,
+    starts_thrust: presses.has(bout.tick()),
+  })
 }
 
 // He holds Space, and points 60 cm to the right of himself.

@@ -2,7 +2,6 @@
 import json
 import test_tabs { BrowserTab, becomes_true, css, open_blank_tab, open_tab, role, wait }
 import ./rules/basho { Basho }
-import ./rules/schedule { Win }
 
 pub fn open_page() -> BrowserTab {
   tab = open_tab("/")
@@ -10,21 +9,35 @@ pub fn open_page() -> BrowserTab {
   tab
 }
 
-// The page with a first tournament that has had these results.
-pub fn page_after(wins: List<Win>) -> BrowserTab {
-  tab = open_page()
-  tab.store(:local, "basho", json.fill(`{"wins": ?}`, wins))
-  tab.reload()
+// Its text is larger than a narrow window's.
+pub fn open_touch_screen(width: Int, height: Int) -> BrowserTab {
+  tab = open_blank_tab()
+  tab.add_touch_screen()
+  tab.resize(width, height)
+  tab.set_frame_rate(10)
+  tab.visit("/")
   tab
 }
 
-// The page on a touch screen, whose text is larger than a narrow window's, with this saved.
+// Writes a save as another tab would.
+pub fn store_save(tab: BrowserTab, save: Str, is_heard: Bool = true) {
+  tab.store(:local, "basho", save, is_heard: is_heard)
+}
+
+pub fn reload_with(tab: BrowserTab, save: Str) {
+  store_save(tab, save)
+  tab.reload()
+}
+
+pub fn page_with(save: Str) -> BrowserTab {
+  tab = open_page()
+  reload_with(tab, save)
+  tab
+}
+
 pub fn phone_with(save: Str) -> BrowserTab {
-  tab = open_blank_tab()
-  tab.add_touch_screen()
-  tab.resize(390, 800)
-  tab.store(:local, "basho", save)
-  tab.visit("/")
+  tab = open_touch_screen(390, 800)
+  reload_with(tab, save)
   tab
 }
 
@@ -92,7 +105,7 @@ pub fn fight_holding(tab: BrowserTab, keys: List<Text>) {
 // Takes one habit out of the save, so that the next rival doesn't believe that anyone keeps away.
 pub fn hide_keeping_away(tab: BrowserTab) {
   save = json.encode(saved_in(tab))
-  tab.store(:local, "basho", save.replace(`"kept_away":true`, `"kept_away":false`))
+  store_save(tab, save.replace(`"kept_away":true`, `"kept_away":false`))
 }
 
 // Each line of the result.

@@ -1,12 +1,12 @@
-import json
 import test_tabs { BrowserTab, css, wait }
-import ./playing { gauge, open_page, start_bout, waits_for }
+import ./playing { gauge, open_page, page_with, start_bout, waits_for }
 import ./rules/balance
 import ./rules/bout { Side }
 import ./rules/film { Film }
 import ./rules/finish { Finish }
+import ./rules/results
 import ./rules/roster { build_of, style_of }
-import ./rules/schedule { Win }
+import ./rules/saves { save_of, seen }
 import ./rules/scripted
 
 with test_tabs
@@ -90,15 +90,8 @@ test "the chart draws each man's own sway, and shades from the moment on" {
 
 test "a tie replays the rival if he lost his balance first" {
   // A search found that a charge ties with Kaminari on day 6, given this to study and this timing.
-  wins = List.filled(20, Win { winner: :yanagi, loser: :iwakabe })
-  sighting = `{"rikishi": "aozora", "habits": {"opening": "sidestep", "leaned_hard": true}}`
-  tab = open_page()
-  tab.store(
-    :local,
-    "basho",
-    "\{\"wins\": {json.encode(wins)}, \"sightings\": [{sighting}], \"latest_ticks\": 47}",
-  )
-  tab.reload()
+  sightings = [seen(:aozora, :sidestep, leaned_hard: true)]
+  tab = page_with(save_of(wins: results.before_day(6), sightings: sightings, latest_ticks: 47))
   tab.click("Fight")
   for key in ["shift", "right"] { tab.key_down(key) }
   expect waits_for(tab, "Balance lost")

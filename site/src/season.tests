@@ -1,14 +1,19 @@
-import json
 import test_tabs { BrowserTab, becomes_true, css, wait }
 import ./playing {
-  charge, fight_holding, let_go, move_on, open_page, page_after, report, saved_in, standings,
-  start_bout, waits_for, win_first_bout,
+  charge, fight_holding, let_go, move_on, open_page, page_with, report, saved_in, standings,
+  start_bout, store_save, waits_for, win_first_bout,
 }
+import ./rules/career { Entry }
 import ./rules/results
+import ./rules/saves { save_of, seen }
+import ./rules/schedule { Win }
 
 with test_tabs
 
 fn heading(tab: BrowserTab) -> List<Text> { tab.texts(css(".paper :is(.eyebrow, h2)")) }
+
+// The rest of day 1 is fought as the page reads this.
+fn first_bout_won() -> Text { save_of(wins: [Win { winner: :aozora, loser: :mochiyama }]) }
 
 test "the first day starts with no results, and a rival who knows nothing" {
   tab = open_page()
@@ -55,9 +60,7 @@ test "a rival who has watched the player charge steps aside when he charges agai
 }
 
 test "a tie on the same tick is fought again" {
-  tab = open_page()
-  tab.store(:local, "basho", `{"wins": [{"winner": "aozora", "loser": "mochiyama"}]}`)
-  tab.reload()
+  tab = page_with(first_bout_won())
 
   // A search found that this run for the edge ends on the very tick that Inoshishi lands.
   tab.click("Fight")
@@ -102,7 +105,7 @@ test "one bout that's fought in two tabs at once counts once" {
 test "a bout that another tab has already settled doesn't overwrite its result" {
   tab = open_page()
   start_bout(tab)
-  tab.store(:local, "basho", `{"wins": [{"winner": "aozora", "loser": "mochiyama"}]}`)
+  store_save(tab, first_bout_won())
   expect waits_for(tab, "Continue")
   expect tab.is_visible("Mochiyama beat you") and standings(tab).has("You 1–0")
 }
@@ -181,13 +184,10 @@ test "a result says that it doesn't count, and why, just when another tab got th
 
 test "the notice stays with its own bout, and a tie that doesn't count isn't said to be fought again" {
   set_time_limit(120s)
-  tab = open_page()
-  win = `{"winner": "aozora", "loser": "mochiyama"}`
-  tab.store(:local, "basho", "\{\"wins\": [{win}]}")
-  tab.reload()
+  tab = page_with(first_bout_won())
   tab.click("Fight")
   for key in ["shift", "left", "up"] { tab.key_down(key) }
-  tab.store(:local, "basho", `{"restarts": 1}`)
+  store_save(tab, save_of(restarts: 1))
   expect waits_for(tab, "Continue")
   expect report(tab)[1..4] == ["A tie", started_over, "You were both beaten on the same tick."]
 
@@ -199,23 +199,14 @@ test "the notice stays with its own bout, and a tie that doesn't count isn't sai
 }
 
 test "the notes before a bout keep the rival's starts apart from the player's" {
-  tab = open_page()
-  sightings = [("aozora", "sidestep"), ("mochiyama", "meet"), ("mochiyama", "charge")].map(
-    ((who, opening)) => {
-      json.fill(`{"rikishi": ?, "habits": {"opening": ?}}`, who, opening)
-    }
-  )
-
-  tab.store(:local, "basho", "\{\"sightings\": [{sightings.join(",")}]}")
-  tab.reload()
+  sightings = [seen(:aozora, :sidestep), seen(:mochiyama, :meet), seen(:mochiyama, :charge)]
+  tab = page_with(save_of(sightings: sightings))
   expect tab.texts(css("dd"))
     == ["Held back, charged.", "From your last bout: you sidestepped at the start, you give way."]
 }
 
 test "a save that can't be read starts a new career" {
-  tab = open_page()
-  tab.store(:local, "basho", `{"wins": [{"winner": "nobody"}]}`)
-  tab.reload()
+  tab = page_with(`{"wins": [{"winner": "nobody"}]}`)
   expect heading(tab) == ["Day 1 of 7", "Mochiyama"]
 }
 
@@ -244,10 +235,10 @@ test "the rivals remember the last tournament, until a yes to a new career erase
 test "tabs and reloads at a ceremony move each rank once, and a bout from before it doesn't count" {
   set_time_limit(120s)
   wins = results.upsets()
-  paused = page_after(wins[..24])
+  paused = page_with(save_of(wins: wins[..24]))
   paused.click("Fight")
   paused.press("p")
-  (one, other) = (page_after(wins), open_page())
+  (one, other) = (page_with(save_of(wins: wins)), open_page())
   one.reload()
   expect one.is_visible("You take the cup") and other.is_visible("You take the cup")
   for tab in [one, other] {
@@ -269,13 +260,9 @@ test "tabs and reloads at a ceremony move each rank once, and a bout from before
 test "a tab that hasn't heard of a later tournament neither undoes it nor skips past it" {
   set_time_limit(120s)
   is_at_ceremony = each(true, false)
-  tab = page_after(results.upsets()[..if is_at_ceremony { 28 } else { 24 }])
-  later = json.fill(
-    `{"wins": ?, "earlier": {"finished": [{"rank": "maegashira_4", "wins": 7, "champion": "aozora"}]}}`,
-    results.upsets(),
-  )
-
-  tab.store(:local, "basho", later, is_heard: false)
+  tab = page_with(save_of(wins: results.upsets()[..if is_at_ceremony { 28 } else { 24 }]))
+  first = Entry { rank: :maegashira_4, wins: 7, champion: :aozora }
+  store_save(tab, save_of(wins: results.upsets(), finished: [first]), is_heard: false)
   save = saved_in(tab)
   if is_at_ceremony {
     tab.click("Next tournament")
@@ -290,7 +277,7 @@ test "a tab that hasn't heard of a later tournament neither undoes it nor skips 
 
 test "a career goes on for as long as its tab is open, though the browser has no room to save it" {
   set_time_limit(120s)
-  tab = page_after(results.upsets())
+  tab = page_with(save_of(wins: results.upsets()))
   tab.set_storage_full(true)
   tab.click("Next tournament")
   fight_holding(tab, [])

@@ -3,6 +3,7 @@ import ./career { Entry, Tally }
 import ./feet
 import ./finish { Finish }
 import ./results
+import ./saves { save_of }
 import ./vector { Vector }
 import ./wrestler { Intent }
 import ./scripted { charge, play }
@@ -214,5 +215,18 @@ test "a man who only goes round his rivals beats the first, and then has three l
     expect basho.number() > 1 or basho.wins[0] == Win { winner: player, loser: :mochiyama }
     expect schedule.score_of(basho.wins, player) < 4
     basho = next_after(basho)
+  }
+}
+
+test "a save may leave out whatever is as in a new career" {
+  for (short, full) in [
+    (`{}`, save_of()),
+    (`{"restarts": 1, "earlier": {}}`, save_of(restarts: 1)),
+    (
+      `{"sightings": [{"rikishi": "aozora", "habits": {"opening": "sidestep"}}]}`,
+      save_of(sightings: [saves.seen(:aozora, :sidestep)]),
+    ),
+  ] {
+    expect json.encode(json.decode<Basho>(short)) == full
   }
 }

@@ -28,3 +28,10 @@ table victims_of(rikishi: Rikishi) -> List<Rikishi> {
 
 // The player wins 7, Yanagi 6, Mochiyama 4, Kitsunebi, Kaminari and Shirotaka 3, and the others 1.
 pub fn upsets() -> List<Win> { seven_days((one, other) => victims_of(one).has(other)) }
+
+// Enough results to bring a tournament to the player's bout on this day. Who's due depends only on
+// how many there are, and no rival's plan depends on them at all, so one will do for all four a
+// day.
+pub fn before_day(day: Int) -> List<Win> {
+  List.filled((day - 1) * 4, Win { winner: :yanagi, loser: :iwakabe })
+}

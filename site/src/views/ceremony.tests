@@ -1,10 +1,14 @@
 import json
 import test_tabs { BrowserTab, css, wait }
 import ../bouts { after_idle_bouts }
-import ../playing { move_on, page_after, point_to, standings, start_bout, waits_for }
+import ../playing {
+  billing, expect_whole_on_phones, fight_holding, move_on, page_with, phone_with, point_to,
+  saved_in, standings, start_bout, waits_for,
+}
 import ../rules/career { Entry }
 import ../rules/ranks { Rank }
 import ../rules/results
+import ../rules/saves { save_of }
 
 with test_tabs
 
@@ -15,7 +19,7 @@ fn page_after_seven_days(conqueror: Rikishi?) -> BrowserTab {
     if east == player { conqueror != west } else { Int(east) > Int(west) }
   })
 
-  page_after(wins)
+  page_with(save_of(wins: wins))
 }
 
 test "a player who wins every bout takes the cup, and goes on to the next tournament" {
@@ -46,15 +50,13 @@ test "a player who shares the lead fights a playoff, which doesn't change his sc
 
 // The player has touched nothing in seven bouts, of which only the last is fought on the page.
 fn page_at_last_result() -> BrowserTab {
-  tab = playing.open_page()
-  tab.store(:local, "basho", json.encode(after_idle_bouts(6)))
-  tab.reload()
-  playing.fight_holding(tab, [])
+  tab = page_with(json.encode(after_idle_bouts(6)))
+  fight_holding(tab, [])
   tab
 }
 
 fn shows_ceremony(tab: BrowserTab) -> Bool {
-  tab.is_visible("The tournament is over") and playing.saved_in(tab).number() == 1
+  tab.is_visible("The tournament is over") and saved_in(tab).number() == 1
 }
 
 test "a quick second press on the last result leaves the ceremony, and a fresh one moves on" {
@@ -146,7 +148,7 @@ test "pressing Space twice at the ceremony goes on by one tournament, and loses 
   tab.press("space")
   tab.reload()
   expect tab.is_visible("Tournament 2") and tab.is_visible("Day 1 of 7")
-  expect playing.saved_in(tab).career().finished
+  expect saved_in(tab).career().finished
     == [Entry { rank: :maegashira_4, wins: 6, champion: :shirotaka }]
 }
 
@@ -163,7 +165,7 @@ test "the mouse button isn't left down if the ring goes away under it" {
 }
 
 test "the ceremony shows each man's old and new rank" {
-  tab = page_after(results.upsets())
+  tab = page_with(save_of(wins: results.upsets()))
   expect tab.texts(css(".promotions td")).chunks(3).map(row => row.join(" | ")) == [
     "Shirotaka | Yokozuna | Yokozuna",
     "Kaminari | Ozeki | Ozeki, kadoban",
@@ -181,31 +183,20 @@ test "the ceremony shows each man's old and new rank" {
 
 test "the new ranks and the standings show whole on any phone" {
   set_time_limit(120s)
-  tab = playing.phone_with(json.fill(`{"wins": ?}`, results.upsets()))
-  playing.expect_whole_on_phones(tab, each(".promotions", ".standings"))
-}
-
-// The player has won every bout at this rank.
-fn page_after_cup_as(rank: Rank) -> BrowserTab {
-  places = Rank.all.map(other => Place { rank: if other == :maegashira_4 { rank } else { other } })
-  tab = playing.open_page()
-  tab.store(
-    :local,
-    "basho",
-    json.fill(`{"wins": ?, "banzuke": {"places": ?}}`, results.upsets(), places),
-  )
-  tab.reload()
-  tab
+  tab = phone_with(save_of(wins: results.upsets()))
+  expect_whole_on_phones(tab, each(".promotions", ".standings"))
 }
 
 test "only becoming Yokozuna is made an occasion of, and the career goes on after it" {
   rank: Rank = each(:sekiwake, :ozeki, :yokozuna)
-  tab = page_after_cup_as(rank)
+  places = Rank.all.map(other => Place { rank: if other == :maegashira_4 { rank } else { other } })
+
+  // The player has won every bout at that rank.
+  tab = page_with(save_of(wins: results.upsets(), places: places))
   expect tab.is_visible("You are Yokozuna") == (rank == :ozeki)
   expect tab.count(css(".rope")) == Int(rank == :ozeki)
   tab.click("Next tournament")
-  expect playing.billing(tab)
-    .contains(if rank == :sekiwake { "You're Ozeki" } else { "You're Yokozuna" })
+  expect billing(tab).contains(if rank == :sekiwake { "You're Ozeki" } else { "You're Yokozuna" })
 }
 
 test "the player is told what has become of his rank" {

@@ -1,6 +1,6 @@
-import test_tabs { BrowserTab, css, open_blank_tab, role, wait }
+import test_tabs { BrowserTab, css, role, wait }
 import ../bouts { pressing }
-import ../playing { gauge, move_on, open_page, start_bout, waits_for }
+import ../playing { gauge, move_on, open_page, open_touch_screen, start_bout, waits_for }
 import ../rules/vector { Vector }
 
 with test_tabs
@@ -229,11 +229,7 @@ test "the button is dimmed for a man who's rested, but has less than a tenth of 
 
 test "on a phone the three buttons show whole, and a third finger thrusts" {
   set_time_limit(120s)
-  tab = open_blank_tab()
-  tab.add_touch_screen()
-  tab.resize(390, 800)
-  tab.set_frame_rate(10)
-  tab.visit("/")
+  tab = open_touch_screen(390, 800)
   tab.tap("Fight")
   wait(2s)
   for label in ["Pause", "Sink", "Thrust"] {

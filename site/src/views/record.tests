@@ -1,11 +1,12 @@
 import json
 import test_tabs { BrowserTab, css, wait }
 import ../playing {
-  billing, expect_whole_on_phones, phone_with, fight_holding, open_page, page_after, report,
+  billing, expect_whole_on_phones, fight_holding, open_page, page_with, phone_with, report,
   standings, start_bout,
 }
 import ../rules/ranks { Rank }
 import ../rules/results
+import ../rules/saves { save_of }
 
 with test_tabs
 
@@ -36,7 +37,7 @@ test "a bout is in the record as soon as it ends, and a drill never is" {
 }
 
 test "a finished tournament is listed once, from its ceremony on" {
-  tab = page_after(results.upsets())
+  tab = page_with(save_of(wins: results.upsets()))
   for is_next_begun in [false, true] {
     if is_next_begun { tab.click("Next tournament") }
     tab.click("Career")
@@ -57,23 +58,15 @@ test "opening the record pauses a bout, which stays paused behind it" {
 }
 
 // Only the first tournament differs from the rest.
-fn page_after_200() -> BrowserTab {
+fn career_of_200() -> Text {
   finished = [Entry { rank: :ozeki, wins: 6, champion: :aozora }]
     + List.filled(199, Entry { rank: :maegashira_4, wins: 2, champion: :mochiyama })
-  tallies = List.filled(8, career.Tally { won: 100, lost: 114 })
-  tab = open_page()
-  tab.store(
-    :local,
-    "basho",
-    json.fill(`{"earlier": {"finished": ?, "tallies": ?}}`, finished, tallies),
-  )
-  tab.reload()
-  tab
+  save_of(finished: finished, tallies: List.filled(8, career.Tally { won: 100, lost: 114 }))
 }
 
 test "a career of 200 tournaments lists them all, newest first, and fits a phone" {
   set_time_limit(120s)
-  tab = page_after_200()
+  tab = page_with(career_of_200())
   tab.resize(360, 740)
   expect tab.is_visible("Tournament 201") and not tab.overflows_horizontally(css("html"))
   tab.click("Career")
@@ -106,15 +99,12 @@ const old_wins: List<(Text, Text)> = [
 ]
 
 test "a save from before there were careers is the first tournament of one, where it stood" {
+  // This is written out by hand, since it has to be the very text that the page wrote then.
   wins = old_wins.map(((winner, loser)) => json.fill(`{"winner":?,"loser":?}`, winner, loser))
   seen = `{"rikishi":"aozora","habits":{"opening":"charge","leaned_hard":true,"gave_way":false}}`
-  tab = open_page()
-  tab.store(
-    :local,
-    "basho",
-    "\{\"wins\":[{wins.join(",")}],\"sightings\":[{seen},{seen},{seen}],\"latest_ticks\":910,\"restarts\":2}",
+  tab = page_with(
+    "\{\"wins\":[{wins.join(",")}],\"sightings\":[{seen},{seen},{seen}],\"latest_ticks\":910,\"restarts\":2}"
   )
-  tab.reload()
   expect tab.is_visible("Tournament 1") and tab.is_visible("Day 4 of 7")
   expect tab.texts(css("h2")) == ["Iwakabe"]
   expect billing(tab) == "He's Komusubi. You're Maegashira 4, and 0–0 against him."
@@ -129,7 +119,7 @@ test "a save from before there were careers is the first tournament of one, wher
 }
 
 test "on a phone, the first tournament's rank reads in full" {
-  tab = phone_with(json.fill(`{"wins": ?}`, results.upsets()))
+  tab = phone_with(save_of(wins: results.upsets()))
   tab.tap("Career")
   tab.resize(each(390, 320), 800)
   expect lines(tab) == ["1 | Maegashira 4 | 7–0 | You"]
@@ -145,7 +135,7 @@ test "every rank, record and champion in the list shows whole on any phone" {
     champion: Rikishi.all[i % 8],
   })
 
-  tab = phone_with(json.fill(`{"earlier": {"finished": ?}}`, finished))
+  tab = phone_with(save_of(finished: finished))
   tab.tap("Career")
   expect lines(tab).size >= 8
   expect_whole_on_phones(tab, ".tournaments")

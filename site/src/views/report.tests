@@ -1,9 +1,9 @@
-import json
 import test_tabs { css, wait }
 import ../playing {
-  fight_holding, hide_keeping_away, move_on, open_page, report, start_bout, waits_for,
+  fight_holding, hide_keeping_away, move_on, open_page, page_with, report, start_bout, waits_for,
 }
-import ../rules/schedule { Win }
+import ../rules/results
+import ../rules/saves { save_of }
 
 with test_tabs
 
@@ -37,10 +37,7 @@ test "a rival who steadies himself too late is spoken of, and not to" {
   set_time_limit(120s)
 
   // A search found this timing for Yanagi, on day 3.
-  wins = List.filled(8, Win { winner: :yanagi, loser: :iwakabe })
-  tab = open_page()
-  tab.store(:local, "basho", json.fill(`{"wins": ?, "latest_ticks": 11}`, wins))
-  tab.reload()
+  tab = page_with(save_of(wins: results.before_day(3), latest_ticks: 11))
   fight_holding(tab, ["space", "right"])
   expect report(tab)[3] == "Yanagi went off balance at 13.28 s, and steadied himself too late."
 }

@@ -1,7 +1,7 @@
-import json
 import test_tabs { BoundingBox, BrowserTab, css, wait }
-import ../playing { fight_holding, open_page, start_bout, waits_for }
-import ../rules/schedule { Win }
+import ../playing { fight_holding, open_page, reload_with, start_bout, waits_for }
+import ../rules/results
+import ../rules/saves { save_of, seen }
 
 with test_tabs
 
@@ -77,22 +77,14 @@ test "every word in the ring is legible and whole on a phone, whichever way up i
 }
 
 // It's day 5, and Kitsunebi expects a sidestep, but not that the player will keep away.
-fn page_against_kitsunebi() -> BrowserTab {
-  wins = List.filled(16, Win { winner: :yanagi, loser: :iwakabe })
-  save = json.fill(
-    `{"wins": ?, "sightings": [{"rikishi": "aozora", "habits": {"opening": "sidestep"}}]}`,
-    wins,
-  )
-
-  tab = still_page()
-  tab.store(:local, "basho", save)
-  tab.reload()
-  tab
+fn facing_kitsunebi() -> Text {
+  save_of(wins: results.before_day(5), sightings: [seen(:aozora, :sidestep)])
 }
 
 test "a man who's pushed out at the far side shows through the winner, but only in the replay" {
   set_time_limit(120s)
-  tab = page_against_kitsunebi()
+  tab = still_page()
+  reload_with(tab, facing_kitsunebi())
   for key in ["space", "up"] { tab.key_down(key) }
   tab.click("Fight")
   expect waits_for(tab, "You lose") and tab.count(css(".faded")) == 0
@@ -114,7 +106,8 @@ test "a man who's pushed out at the far side shows through the winner, but only 
 test "nobody is faded if the beaten man is beside the winner, or on the near side" {
   set_time_limit(120s)
   keys: List<Text> = each([], ["space", "down"])
-  tab = page_against_kitsunebi()
+  tab = still_page()
+  reload_with(tab, facing_kitsunebi())
   fight_holding(tab, keys)
   expect waits_for(tab, "Balance lost") and tab.is_visible("Kitsunebi beat you")
   expect tab.count(css(".faded")) == 0

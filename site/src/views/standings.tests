@@ -1,6 +1,7 @@
 import test_tabs { BrowserTab, css }
-import ../playing { billing, open_page, page_after }
+import ../playing { billing, open_page, page_with }
 import ../rules/results
+import ../rules/saves { save_of }
 
 with test_tabs
 
@@ -22,7 +23,7 @@ test "a new career has one man at each rank, and the player at the bottom" {
 }
 
 test "the standings keep the ranks that were fought at, until the next tournament" {
-  tab = page_after(results.upsets())
+  tab = page_with(save_of(wins: results.upsets()))
   expect ranks(tab)[..3] == ["You: Maegashira 4", "Yanagi: Maegashira 1", "Mochiyama: Maegashira 3"]
   tab.click("Next tournament")
   expect tab.texts(css("h2")) == ["Inoshishi"]
