@@ -10,6 +10,7 @@ import ./rules/rival
 import ./season
 import ./views/ceremony { Ceremony }
 import ./views/deck { Deck }
+import ./views/key_guards
 import ./views/masthead { Masthead }
 import ./views/sidebar { Sidebar }
 import ./views/stage { Stage }
@@ -37,17 +38,11 @@ view Page() {
 }
 
 fn press_key(event: KeyEvent) {
-  // A Mac never reports a key that's let go while Command is down.
-  if event.meta or not controls.is_control(event.key) { return commands.press(event) }
-
-  // A key that's still down when a bout ends mustn't press the button that comes up next.
-  if ringside.is_under_way or event.key == " " and event.repeat { event.prevent_default() }
-  controls.hold(event.key)
+  key_guards.page_key_down(event)
+  if controls.is_control(event) { controls.hold(event.key) } else { commands.press(event) }
 }
 
 fn release_key(event: KeyEvent) {
-  // A browser clicks the focused button as Space is let go, even if it's the mouse that holds it
-  // down. In a bout, Space only sinks.
-  if ringside.is_under_way and event.key == " " { event.prevent_default() }
+  key_guards.page_key_up(event)
   controls.release(event.key)
 }

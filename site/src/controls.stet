@@ -35,7 +35,10 @@ fn axis(backward: Str, forward: Str) -> Int {
   (Int(@held_keys.has(forward)) - Int(@held_keys.has(backward))) * whole
 }
 
-pub fn is_control(key: Str) -> Bool { key == " " or key == "Shift" or arrows.has(key) }
+// A key that goes down with Command isn't one, since a Mac would never report that it was let go.
+pub fn is_control(event: KeyEvent) -> Bool {
+  not event.meta and (event.key is " " | "Shift" or arrows.has(event.key))
+}
 
 pub fn hold(key: Str) {
   @held_keys.add(key)

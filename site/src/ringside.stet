@@ -10,7 +10,6 @@ import ./season
 
 const crouch_time = 1600ms
 const verdict_time = 1500ms
-const settling_time = 1s
 
 pub type Phase = waiting | crouching | fighting | paused | decided | reviewing
 
@@ -54,16 +53,6 @@ pub fn clear_for(next: Drill?) {
 pub fn move_on() {
   has_won = @begun is some(bout) and bout.film.verdict() is some(:won(:east))
   clear_for(if has_won and @drill is some(drill) { drill.following() } else { @drill })
-  settle()
-}
-
-// For this long after "Continue", a key may be a second press that was meant for it.
-pub live has_just_moved_on = settle.running
-
-action settle() {
-  restart if running
-
-  await sleep(settling_time)
 }
 
 pub fn thrust() {

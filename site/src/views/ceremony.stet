@@ -2,12 +2,12 @@
 import ../picture/frame
 import ../picture/hall { Hall, Referee }
 import ../picture/wrestlers { Champion }
-import ../ringside
 import ../rules/ranks { Place }
 import ../rules/roster { Rikishi, player }
 import ../rules/schedule
 import ../season
 import ../words { name_of, rank_name }
+import ./key_guards
 
 const cushion_count = 14
 
@@ -48,22 +48,14 @@ pub view Ceremony(champion: Rikishi) {
   </div>
 }
 
-// It takes over the focus from "Continue", so it ignores a key that goes down too soon after that.
-// Space presses a button as it's let go, which may be much later.
 view NextButton() {
-  var has_heard_space = false
+  live guard = key_guards.fresh_keys_only()
 
   <button
     class="primary"
     autofocus
-    on.keydown={
-      if ringside.has_just_moved_on or event.repeat {
-        if event.key is " " | "Enter" { event.prevent_default() }
-      } else if event.key == " " {
-        @has_heard_space = true
-      }
-    }
-    on.keyup={if event.key == " " and not @has_heard_space { event.prevent_default() }}
+    on.keydown={@guard.key_down(event)}
+    on.keyup={@guard.key_up(event)}
     on.click={season.start_next()}
   >
     "Next tournament"

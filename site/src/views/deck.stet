@@ -4,6 +4,7 @@ import ../controls
 import ../replay
 import ../contest { Contest }
 import ../ringside
+import ./key_guards
 import ./timeline { Timeline }
 
 pub view Deck(contest: Contest) {
@@ -13,7 +14,7 @@ pub view Deck(contest: Contest) {
       :reviewing => {
         <Timeline film={contest.film} rival={contest.card.opponent}/>
         <div class="choices">
-          <button class="primary" autofocus on.click={ringside.move_on()}>"Continue"</button>
+          <button class="primary" autofocus on.click={press_continue()}>"Continue"</button>
           <button class="ghost" on.click={replay.start()}>
             <Icon name={icons.rotate_ccw}/>"Replay"
           </button>
@@ -37,6 +38,11 @@ pub view Deck(contest: Contest) {
       }
     }
   </div>
+}
+
+fn press_continue() {
+  ringside.move_on()
+  key_guards.note_continue()
 }
 
 view Hint() {
@@ -72,7 +78,7 @@ view ThrustButton() {
     aria-disabled={not ringside.can_thrust}
     on.pointerdown={if event.button == 0 { ringside.thrust() }}
     on.click={if event.click_count == 0 { ringside.thrust() }}
-    on.keydown={if event.key == "Enter" and event.repeat { event.prevent_default() }}
+    on.keydown={key_guards.thrust_key_down(event)}
     on.contextmenu={event.prevent_default()}
   >
     <Icon name={icons.hand}/>"Thrust"
