@@ -34,7 +34,7 @@ pub fn pressing(presses: [Int], lean: Vector, is_sinking: Bool) -> Film {
   played_out(next_card(Basho()), bout => Intent {
     lean,
     is_sinking,
-    starts_thrust: presses.has(bout.tick()),
+    asks_to_thrust: presses.has(bout.tick()),
   })
 }
 

@@ -110,7 +110,7 @@ fn play(ticks: Int) {
   if edit @begun is some(bout) {
     for _ in 0..ticks {
       held = controls.intent_at(bout.film.now().east.position)
-      bout.advance(Intent { ..held, starts_thrust: @is_thrust_due })
+      bout.advance(Intent { ..held, asks_to_thrust: @is_thrust_due })
       @is_thrust_due = false
     }
   }

@@ -2,7 +2,6 @@
 import browser
 import storage
 import ./ringside
-import ./rules/contact
 
 live muted = storage.slot("muted", false)
 pub live is_muted = @muted.value
@@ -10,8 +9,7 @@ pub live is_muted = @muted.value
 // A browser allows sound only after a click or a key press, so this is made for the first one.
 var audio: AudioContext? = none
 
-live are_touching = ringside.contest is some(contest)
-  and contact.overlap(contest.film.now().east, contest.film.now().west) > 0
+live are_touching = ringside.contest is some(contest) and contest.film.now().is_in_contact()
 
 pub fn toggle() { @muted.set(not @is_muted) }
 

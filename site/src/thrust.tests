@@ -1,7 +1,6 @@
 // What a thrust costs and adds, in the first bout of a career.
 import ./bouts { outcome, pressing, pushing_gently }
 import ./rules/bout { Bout }
-import ./rules/contact
 import ./rules/film { Film }
 import ./rules/vector { Vector }
 
@@ -41,8 +40,7 @@ test "a press within 1.5 s of the last thrust costs nothing, and isn't saved for
 test "a thrust at thin air is paid for, and moves nobody until the two touch" {
   lean = Vector { x: each(0, 400, 1000) }
   (thrust, plain) = (pressing([0], lean, false), pressing([], lean, false))
-  touch = plain.frames.find_where(bout => contact.overlap(bout.east, bout.west) > 0)
-    else panic("they meet")
+  touch = plain.frames.find_where(bout => bout.is_in_contact()) else panic("they meet")
   expect payments(thrust) == [0]
   expect places(thrust.frames[..=touch]) == places(plain.frames[..=touch])
 }
@@ -50,7 +48,7 @@ test "a thrust at thin air is paid for, and moves nobody until the two touch" {
 test "a man who's backing off pays for a thrust, and it adds nothing, even as he brakes" {
   lean = Vector { x: -300 }
   (thrust, plain) = (pressing([125], lean, true), pressing([], lean, true))
-  expect plain.frames[126..165].all(bout => contact.overlap(bout.east, bout.west) > 0)
+  expect plain.frames[126..165].all(bout => bout.is_in_contact())
   expect payments(thrust) == [125] and average_push(plain) > 0
   expect places(thrust.frames[..200]) == places(plain.frames[..200])
 }

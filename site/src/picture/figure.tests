@@ -29,7 +29,10 @@ test "a man who has touched down is drawn with his belly on the clay" {
 // A man who has come up out of his crouch, and faces this way.
 fn standing(who: Rikishi, facing: Vector, is_sinking: Bool) -> Wrestler {
   var man = Wrestler(build_of(who), Vector {}, facing.direction())
-  for _ in 0..30 { man = man.next(Intent { is_sinking }, facing, Vector {}) }
+  for _ in 0..30 {
+    man = man.next(Intent { is_sinking }, facing, Vector {}, is_touching: false)
+  }
+
   man
 }
 

@@ -46,7 +46,10 @@ pub view Champion(who: Rikishi) {
 fn standing(who: Rikishi) -> Wrestler {
   front = Vector { y: whole }
   var man = Wrestler(roster.build_of(who), Vector {}, front)
-  for _ in 0..30 { man = man.next(Intent {}, front, Vector {}) }
+  for _ in 0..30 {
+    man = man.next(Intent {}, front, Vector {}, is_touching: false)
+  }
+
   man
 }
 

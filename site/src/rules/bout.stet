@@ -102,10 +102,10 @@ pub fn Bout.advance(edit self, east: Intent, west: Intent) {
 
   // Both men move from where both were, so neither gains by going first.
   force = contact.force(@east, @west)
-  is_touching = contact.overlap(@east, @west) > 0
+  is_touching = @is_in_contact()
   (@east, @west) = (
-    @east.next(east, @west.position, force.reversed(), is_touching: is_touching),
-    @west.next(west, @east.position, force, is_touching: is_touching),
+    @east.next(east, @west.position, force.reversed(), is_touching),
+    @west.next(west, @east.position, force, is_touching),
   )
 }
 

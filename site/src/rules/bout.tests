@@ -32,13 +32,13 @@ test "a man at the edge braces on the straw before he goes out" {
   expect frames.count(bout => bout.west.stance.feet.are_braced()) > 50
 }
 
-data Move { x: i8, y: i8, is_sinking: Bool, starts_thrust: Bool }
+data Move { x: i8, y: i8, is_sinking: Bool, asks_to_thrust: Bool }
 
 fn Move.intent(self, sign: Int) -> Intent {
   Intent {
     lean: Vector { x: @x, y: @y }.times(12 * sign),
     is_sinking: @is_sinking,
-    starts_thrust: @starts_thrust,
+    asks_to_thrust: @asks_to_thrust,
   }
 }
 

@@ -56,7 +56,7 @@ pub spec fn Rival.cannot_sidestep(self) -> Bool {
 
 // What he does on the next tick of `film`, in which he's on `side`.
 pub fn Rival.decide(edit self, film: Film, side: Side) -> Intent {
-  claim not result.starts_thrust
+  claim not result.asks_to_thrust
   claim if old @cannot_sidestep() { @cannot_sidestep() and not result.may_sidestep }
 
   @respond(film.now().man(side), film.glimpse(side.other(), @plan.reaction))

@@ -35,7 +35,8 @@ const thrust_cost = full_breath / 10
 pub data Intent {
   lean: Vector = Vector {},
   is_sinking: Bool = false,
-  starts_thrust: Bool = false,
+  // He's granted one only if he `can_thrust`.
+  asks_to_thrust: Bool = false,
   // Whether turning his chest aside now would start a sidestep. For the player it always would, but
   // for a rival only while he has chosen to give way.
   may_sidestep: Bool = true,
@@ -94,6 +95,10 @@ pub fn Wrestler.has_stepped_out(self) -> Bool { @stance.feet.are_out() }
 pub fn Wrestler.can_thrust(self) -> Bool {
   is_too_soon = @thrust_start is some(start) and @ticks - start < ticks_between_thrusts
   @stance.breath >= thrust_cost and not is_too_soon and not @is_toppling()
+}
+
+fn Wrestler.is_in_mid_thrust(self) -> Bool {
+  @thrust_start is some(start) and @ticks - start < thrust_ticks
 }
 
 // Only a replay, which knows how the bout ended, can tell that a man was reeling.
@@ -168,13 +173,14 @@ spec fn leans_by(man: Wrestler, distance: Int) -> Bool {
   x * x + y * y >= distance * distance
 }
 
-// The wrestler one tick later. `contact` is the force of the other man's body on his.
+// The wrestler one tick later. The other man is at `other`, and `contact` is the force of that
+// man's body on his. It may be nothing even though the two are touching.
 pub fn Wrestler.next(
   self,
   intent: Intent,
   other: Vector,
   contact: Vector,
-  is_touching: Bool = false,
+  is_touching: Bool,
 ) -> Wrestler {
   // Nothing moves him but his own feet and the other man.
   claim result.momentum == @momentum.plus(result.push.plus(contact).times(step_ms))
@@ -186,18 +192,20 @@ pub fn Wrestler.next(
     result.ticks_falling == 0
   }
 
-  // He starts a thrust just when he means to, is ready for one, and isn't falling.
+  // He starts a thrust just when he asks for one, is ready for it, and isn't falling.
   claim (result.thrust_start != @thrust_start)
-    == (intent.starts_thrust and is_ready_to_thrust(self) and result.ticks_falling == 0)
-  claim (result.thrust_start != @thrust_start) == (intent.starts_thrust and @can_thrust())
+    == (intent.asks_to_thrust and is_ready_to_thrust(self) and result.ticks_falling == 0)
+
+  // That was the rule, in its own numbers. This says that `can_thrust` foretells it, since the page
+  // goes by that to dim its button and to refuse a press.
+  claim (result.thrust_start != @thrust_start) == (intent.asks_to_thrust and @can_thrust())
 
   // No sidestep starts unless he may make one, and then any turn of his chest is one.
   claim if not intent.may_sidestep and not @is_sidestepping { not result.is_sidestepping }
   claim if intent.may_sidestep { result.is_sidestepping == (result.stance.twist.abs() > 500) }
 
-  starts_thrust = intent.starts_thrust and @can_thrust()
-  thrust_start: Size? = if starts_thrust { @ticks } else { @thrust_start }
-  is_thrusting = thrust_start is some(start) and @ticks - start < thrust_ticks
+  starts_thrust = intent.asks_to_thrust and @can_thrust()
+  is_thrusting = starts_thrust or @is_in_mid_thrust()
 
   lean = intent.lean.limited_to(whole)
   wanted = if is_thrusting and is_touching { @thrust_push(lean, other) } else { @wanted_push(lean) }
@@ -206,7 +214,8 @@ pub fn Wrestler.next(
   stance = if is_toppling {
     @swept_stance()
   } else {
-    @next_stance(Intent { ..intent, lean, starts_thrust }, other, pressure_goal)
+    breath_paid = if starts_thrust { thrust_cost } else { 0 }
+    @next_stance(lean, intent.is_sinking, breath_paid, other, pressure_goal)
   }
 
   push = @push_from(stance, pressure_goal)
@@ -220,7 +229,7 @@ pub fn Wrestler.next(
     trust: @trust.plus(felt.minus(@trust).scaled(1, over: ticks_to_trust)),
     ticks: @ticks + 1,
     ticks_falling: if is_toppling { @ticks_falling + 1 } else { 0 },
-    thrust_start,
+    thrust_start: if starts_thrust { @ticks } else { @thrust_start },
     is_sidestepping: stance.twist.abs() > sidestep_twist
       and (@is_sidestepping or intent.may_sidestep),
   }
@@ -279,18 +288,24 @@ fn Wrestler.push_from(self, stance: Stance, pressure_goal: Vector) -> Vector {
   push.limited_to(stance.grip())
 }
 
-fn Wrestler.next_stance(self, intent: Intent, other: Vector, pressure_goal: Vector) -> Stance {
-  proved require not intent.starts_thrust or @stance.breath >= thrust_cost
-  spec cost = if intent.starts_thrust { thrust_cost } else { 0 }
-  claim -160 <= @stance.breath - result.breath - cost <= 516
+fn Wrestler.next_stance(
+  self,
+  lean: Vector,
+  is_sinking: Bool,
+  breath_paid: Size,
+  other: Vector,
+  pressure_goal: Vector,
+) -> Stance {
+  proved require breath_paid <= @stance.breath
+  claim -160 <= @stance.breath - result.breath - breath_paid <= 516
 
   var stance = @stance
 
   // He pays before this tick's breathing, which might leave him too little to pay in full.
-  if intent.starts_thrust { stance.breath -= thrust_cost }
-  stance.sink_or_rise(intent.is_sinking)
+  stance.breath -= breath_paid
+  stance.sink_or_rise(is_sinking)
   stance.breathe(@push)
-  stance.turn(other.minus(@position).direction(), intent.lean)
+  stance.turn(other.minus(@position).direction(), lean)
 
   // He steps to where he'll need his feet in 130 ms, and keeps them in while his weight is in.
   free_goal =

@@ -33,8 +33,8 @@ fn has_just_continued() -> Bool {
   @continued_at is some(time) and Clock.monotonic() - time < double_press_time
 }
 
-// The ceremony's button takes over the focus from "Continue", so it only takes a fresh key: one that
-// didn't go down too soon after that, however long it's then held.
+// The ceremony's button takes over the focus from "Continue", so it only takes a fresh key: one
+// that didn't go down too soon after that, however long it's then held.
 pub helper fresh_keys_only() {
   var has_heard_fresh_space = false
 
