@@ -1,7 +1,7 @@
-// How the ticks of a bout are laid out in the player's time.
+// How the ticks of a bout are laid out on the page's clock.
+import ./rules/clock
 
-// A tick is 8 ms of movement. Showing it for 12 gives a person time to read a lean and answer it.
-pub const tick_ms = 12.0
+const tick_ms = F64(clock.tick_ms)
 
 // A hidden or busy tab gets no frames, and a long gap counts as a short one.
 const longest_gap_ms = 100.0

@@ -1,5 +1,6 @@
 // Measures a man's balance, and looks back over a bout for when he lost it.
 import ./bout { Bout, Side }
+import ./clock { ticks_in }
 import ./contact
 import ./film { Film, a_fall_lasts }
 import ./finish_claims { is_last_spell, is_moment_of, is_spell_to_show, was_shoved_out }
@@ -10,7 +11,7 @@ import ./wrestler { base_radius, tipping_lean }
 const stopping_ms = 300
 
 // A man who steadied himself longer than this before he went out is said to have stayed in balance.
-const recent_ticks = 83
+const recent_ticks = ticks_in(1s)
 
 // Where a man would have to press on the ground to come to rest, measured from the middle of his
 // stance. It counts his lean, his speed, and how much the other man is holding him up or shoving.

@@ -1,9 +1,4 @@
-import ../pace
 import ./scripted { charge, play }
-
-test "a spell is recent for a second of the player's clock" {
-  expect F64(recent_ticks) == (1000.0 / pace.tick_ms).floor()
-}
 
 test "a man who leans hard is in balance for as long as he's held up" {
   bout = play(charge, charge).frames[250]

@@ -1,11 +1,12 @@
 // A bout with every one of its ticks. Rivals watch it as it grows, and it's replayed afterward.
 import ./bout { Bout, Side, Verdict }
+import ./clock { ticks_in }
 import ./glimpse { Glimpse }
 import ./stance { Build }
 import ./wrestler { Intent }
 
 // A touch counts as a push for this long afterward.
-const push_ticks = 70
+const push_ticks = ticks_in(840ms)
 
 pub type Film { pub readonly frames: List<Bout> }
   claim @frames.size >= 1

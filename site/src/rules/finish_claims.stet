@@ -120,7 +120,7 @@ spec fn sways_to_edge(film: Film, side: Side, tick: Int) -> Bool {
     and sway(film.frames[tick], side).reaches_past(22 * cm, film.now().man(side).position)
 }
 
-// The player's clock gives each tick 12 ms.
+// The page's clock gives each tick 12 ms.
 spec fn is_within_ms(earlier: Int, later: Int, ms: Int) -> Bool {
   0 <= (later - earlier) * 12 <= ms
 }

@@ -1,6 +1,7 @@
 // What the other wrestlers learn about a man by watching his bouts.
 import json { Json }
 import ./bout { Side }
+import ./clock { ticks_in }
 import ./film { Film }
 import ./glimpse { Glimpse }
 import ./rival { Opening, opening_ticks }
@@ -15,8 +16,8 @@ const passing_speed = 200
 // It takes a man this many ticks to turn his chest far enough for it to show.
 const turning_ticks = 8
 
-// A man may spend this many ticks on a sidestep, which is 1.5 s on the player's clock.
-const sidestep_ticks = 125
+// A man may spend this long on a sidestep.
+const sidestep_ticks = ticks_in(1.5s)
 
 // What one man was seen to do in one bout.
 pub data Habits {

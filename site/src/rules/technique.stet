@@ -2,6 +2,7 @@
 import json { Json }
 import ./balance { Spell }
 import ./bout { Bout, Side }
+import ./clock { ticks_in }
 import ./film { Film }
 import ./finish_claims {
   backs_off_before_fall, ends_further_back, pitched_forward, was_let_through_on_his_feet,
@@ -13,14 +14,14 @@ import ./wrestler { base_radius, tipping_lean }
 
 // What beat a man may have begun this long before he lost his balance for good, or else before the
 // end of the bout.
-const lead_up_ticks = 160
+const lead_up_ticks = ticks_in(1920ms)
 
 // A fall is put down to tired legs once the lean that they can bear is less than this.
 const tired_lean_limit = tipping_lean * 9 / 10
 
 // To have given ground, a man has to move back this far, in this long before the other's fall.
 const least_retreat = 20 * cm
-const retreat_ticks = 166
+const retreat_ticks = ticks_in(2s)
 
 pub type Technique =
   | oshidashi

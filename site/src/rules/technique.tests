@@ -1,4 +1,3 @@
-import ../pace
 import ./finish { Finish }
 import ./scripted { Script, average, charge, finish_of, play }
 
@@ -87,8 +86,4 @@ test "a man who comes forward and then backs off gave ground, though he ends ahe
   expect film.frames.map(bout => bout.west.position.x / cm).min() == 34
   expect film.frames[film.frames.size - 44].west.position.x / cm == 57
   expect Finish.of(film) is some(Finish { beaten: :east, technique: :hikiotoshi, .. })
-}
-
-test "giving ground is measured over two seconds of the player's clock" {
-  expect F64(retreat_ticks) == (2000.0 / pace.tick_ms).floor()
 }

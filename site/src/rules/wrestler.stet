@@ -1,5 +1,6 @@
 // A wrestler is a weight balanced over two feet. He can only push by getting that weight ahead of
 // his feet, and the further ahead it is, the more he needs someone there to hold him up.
+import ./clock { ticks_in }
 import ./feet { Feet }
 import ./ring { cm }
 import ./stance { Build, Stance, full_breath, sidestep_twist }
@@ -26,9 +27,9 @@ const spent_tick = 4000
 // It takes about this many ticks to come to rely on the other man, or to stop relying on him.
 const ticks_to_trust = 90
 
-// A thrust lasts 0.48 s on the player's clock, and the next can start 1.5 s after it did.
-pub const thrust_ticks = 40
-const ticks_between_thrusts = 125
+// How long a thrust lasts, and how soon after its start the next can start.
+pub const thrust_ticks = ticks_in(480ms)
+const ticks_between_thrusts = ticks_in(1.5s)
 const thrust_cost = full_breath / 10
 
 // What a wrestler is trying to do. A lean whose length is `whole` asks for all that he has.
