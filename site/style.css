@@ -1,4 +1,5 @@
 @import "stet/look";
+@import "./tables.css";
 
 @palette { color: #c8402f }
 
@@ -40,10 +41,6 @@ h1 { margin: 0 auto 0 0; color: var(--gold); font-size: 1.5rem }
 .paper .link { color: #a52c1d }
 .eyebrow { color: #a52c1d; font-size: 0.78rem; font-weight: 700; letter-spacing: 0.06em }
 
-/* A column's width gives way to its text, which is larger on a touch screen and varies by font. */
-.data-table table { table-layout: auto; min-width: 0 }
-.data-table :is(td, th) { max-width: none }
-
 .colors-aozora { --belt: #2b7bd6; --skin: #f6cba0 }
 .colors-mochiyama { --belt: #e685a3; --skin: #fbdcc0 }
 .colors-inoshishi { --belt: #7d4a26; --skin: #dfa273 }
@@ -69,10 +66,6 @@ h1 { margin: 0 auto 0 0; color: var(--gold); font-size: 1.5rem }
   h1 { font-size: 1rem; line-height: 1.1 }
   .deck > :first-child { flex: 1 0 100% }
   .deck :is(.primary, .sink, .thrust) { flex: 1; min-width: 0 }
-}
-
-@media (max-width: 24rem) {
-  .data-table :is(td, th) { font-size: 0.8rem }
 }
 
 /* Where the deck is narrow but still one row, a bout's three buttons make room for the hints. */

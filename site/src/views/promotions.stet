@@ -4,7 +4,7 @@ import extra/data_table
 import ../rules/ranks { Banzuke }
 import ../rules/roster { Rikishi }
 import ../words { place_name }
-import ./standings { Name }
+import ./name { Name }
 
 data Move { rikishi: Rikishi, was: Text, now: Text, steps: Int }
 Move is fields.Fields

@@ -12,9 +12,6 @@ p, dl, dd { margin: 0 }
 .tallies dt { color: var(--foreground); font-size: inherit; font-weight: 400 }
 .tallies dd { font-variant-numeric: tabular-nums }
 
-.tournaments { min-width: 0 }
-.tournaments :global(:is(td, th)) { height: auto; padding: 0.3rem 0 0.3rem 0.25rem; white-space: nowrap }
-
 @media (max-width: 36rem) {
   .tallies { column-gap: 0.75rem; font-size: 0.8rem }
 }

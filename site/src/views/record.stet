@@ -9,7 +9,7 @@ import ../rules/career { Career, Entry }
 import ../rules/roster { Rikishi }
 import ../rules/schedule
 import ../words { rank_name }
-import ./standings { Name }
+import ./name { Name }
 
 pub view Record(basho: Basho) {
   live career = basho.career()

@@ -2,9 +2,10 @@
 import fields
 import extra/data_table
 import ../rules/ranks { Banzuke }
-import ../rules/roster { Rikishi, player }
+import ../rules/roster { Rikishi }
 import ../rules/schedule { Win }
 import ../words { capitalized, place_name, subject }
+import ./name { Name }
 
 data Standing { rikishi: Rikishi, name: Text, stars: Text, wins: Int, losses: Int }
 Standing is fields.Fields
@@ -35,13 +36,6 @@ pub view Standings(wins: List<Win>, banzuke: Banzuke) {
       <p class="playoff">"Playoff: {subject(win.winner)} beat {subject(win.loser)}."</p>
     }
   </section>
-}
-
-// A man's name, after the color of his belt.
-pub view Name(rikishi: Rikishi) {
-  <span class="name colors-{rikishi.name}" class.you={rikishi == player}>
-    {capitalized(subject(rikishi))}
-  </span>
 }
 
 fn standing_of(wins: [Win], rikishi: Rikishi) -> Standing {
