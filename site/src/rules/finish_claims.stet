@@ -42,6 +42,15 @@ pub proof fn tie_shows_who_lost_it_first(film: Film, finish: Finish) {
 
   // It has a moment if either man was shoved out.
   claim if was_shoved_out(film, finish.beaten.other()) { finish.spell is not none }
+
+  // Both follow from the spell that the other man would have been shown.
+  spec other = balance.last_spell(film, finish.beaten.other())
+  prove if was_shoved_out(film, finish.beaten.other()) { other is not none }
+  prove every tick in 0..film.frames.size {
+    if is_lost_from(film, finish.beaten.other(), tick) {
+      other is some(Spell { moment, recovery: none }) and moment <= tick
+    }
+  }
 }
 
 pub proof fn names_what_happened(film: Film, finish: Finish) {
@@ -107,7 +116,7 @@ pub spec fn is_moment_of(film: Film, side: Side, moment: Size?) -> Bool {
 }
 
 // Whether he stepped out, and the two touched in the last 70 ticks.
-spec fn was_pushed_out(film: Film, side: Side) -> Bool {
+pub spec fn was_pushed_out(film: Film, side: Side) -> Bool {
   film.now().man(side).ticks_falling == 0
     and any tick in max(film.frames.size - 70, 0)..film.frames.size {
       contact.overlap(film.frames[tick].east, film.frames[tick].west) > 0

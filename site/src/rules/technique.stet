@@ -6,6 +6,7 @@ import ./clock { ticks_in }
 import ./film { Film }
 import ./finish_claims {
   backs_off_before_fall, ends_further_back, pitched_forward, was_let_through_on_his_feet,
+  was_pushed_out,
 }
 import ./glimpse { Glimpse }
 import ./ring { cm }
@@ -39,7 +40,10 @@ pub Technique is Json
 
 // What beat the man on `side`, whose last spell off balance was `spell`.
 pub fn Technique.against(film: Film, side: Side, spell: Spell?) -> Technique {
+  proved require film.now().man(side).has_stepped_out() or film.now().man(side).has_touched_down()
+
   // finish_claims.stet says what these mean, and carries them through to the result.
+  claim (result is :oshidashi | :okuridashi) == was_pushed_out(film, side)
   claim if result is :okuridashi | :isamiashi | :hatakikomi {
     was_let_through_on_his_feet(film, side)
   }
